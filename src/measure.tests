@@ -1,0 +1,40 @@
+test "a length can be written in several ways" {
+  text = each("23 1/2", "23-1/2", "23.5", "47/2", `23 1/2"`, " 23.50 in ", "596.9mm")
+  expect parse(text, :inches) == 23 * inch + inch / 2
+}
+
+expect parse(".75", :inches) == 3 * inch / 4
+expect parse("600", :millimeters) == 600 * millimeter
+expect parse(`1"`, :millimeters) == inch
+
+test "what isn't a length is refused" {
+  text = each("", ".", "mm", "-3", "-1/2", "-1 1/2", "1/0", "1 2", "1.2.3", "1.5/2", "1/2/3", "4ft")
+  expect parse(text, :inches) fails :unreadable
+}
+
+expect parse("0", :inches) fails :zero
+expect parse("1/3", :inches) fails :too_fine
+expect parse("0.1", :inches) fails :too_fine
+expect parse("100000", :millimeters) == max_length
+expect parse("100000.1", :millimeters) fails :too_long
+expect parse("999999999999999 1/999999999999999", :inches) fails :too_long
+
+expect show(23 * inch + 5 * inch / 8, :inches) == `23 5/8"`
+expect show(inch / 64, :inches) == `1/64"`
+expect show(inch / 8, :millimeters) == "3.175mm"
+expect show(600 * millimeter, :inches) == "600mm"
+
+test "what's shown reads back exactly" (length: Length, shown_in: Units, read_in: Units) {
+  expect parse(show(length, shown_in), read_in) == length
+}
+
+test "so does every 64th of an inch" {
+  for count in 1..=200 {
+    length = count * inch / 64
+    expect parse(show(length, :inches), :millimeters) == length
+  }
+}
+
+test "no text causes a panic" (text: Text, units: Units) {
+  _ = parse(text, units) catch _ {}
+}
