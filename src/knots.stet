@@ -1,0 +1,122 @@
+// Finds the parts that make a layout impossible to cut. A *knot* is a group of parts that no
+// straight cut can divide, such as four in a pinwheel, or two that are closer than the blade is
+// wide.
+//
+// Taking parts away never spoils a cut, so any cut that divides a group is as good as any other,
+// and nothing here has to backtrack.
+import ./bench { Outline }
+import ./geometry { Axis, Position }
+import ./measure { Length }
+
+pub type Knot = List<Outline>
+
+// A blade that starts at `at` misses all of the parts, and has some on each side.
+pub spec fn divides(parts: [Outline], axis: Axis, at: Int, kerf: Int) -> Bool {
+  (every part in parts {
+    part.rect.span(axis).end <= at or at + kerf <= part.rect.span(axis).start
+  })
+    and (any part in parts { part.rect.span(axis).end <= at })
+    and any part in parts { at + kerf <= part.rect.span(axis).start }
+}
+
+pub spec fn is_knot(parts: [Outline], kerf: Int) -> Bool {
+  parts.size >= 2 and every at: Int {
+    not divides(parts, :x, at, kerf) and not divides(parts, :y, at, kerf)
+  }
+}
+
+pub spec fn is_knot_among(knot: [Outline], parts: [Outline], kerf: Int) -> Bool {
+  is_knot(knot, kerf) and every part in knot { parts.has(part) }
+}
+
+// Returns the first place along the axis where a blade can start and divide the parts.
+pub fn first_gap(parts: [Outline], axis: Axis, kerf: Length) -> Position? {
+  claim match result {
+    some(at) => divides(parts, axis, at, kerf)
+    none => every at: Int { not divides(parts, axis, at, kerf) }
+  }
+
+  sorted = parts.sorted_by(part => part.rect.span(axis).start)
+  first = try sorted.first()
+  var reach = first.rect.span(axis).end
+  for done, part in sorted {
+    invariant every i in 0..done { sorted[i].rect.span(axis).end <= reach }
+    invariant first.rect.span(axis).end <= reach
+    invariant every at: Int {
+      if divides(parts, axis, at, kerf) { reach <= at }
+    }
+
+    span = part.rect.span(axis)
+    if reach + kerf <= span.start { return reach }
+    reach = max(reach, span.end)
+  }
+
+  none
+}
+
+// Returns some knot among the parts, or none if they can all be cut apart.
+pub fn find(parts: [Outline], kerf: Length) -> Knot? {
+  claim if result is some(knot) { is_knot_among(knot, parts, kerf) }
+
+  var groups: List<List<Outline>> = [parts]
+  while groups.pop() is some(group) {
+    invariant every waiting in groups {
+      every part in waiting { parts.has(part) }
+    }
+
+    if group.size < 2 { continue }
+    (axis, at) = if first_gap(group, :y, kerf) is some(y) {
+      (Axis.y, y)
+    } else {
+      (Axis.x, first_gap(group, :x, kerf) else return group)
+    }
+
+    groups.push(group.filter(part => part.rect.span(axis).end <= at))
+    groups.push(group.filter(part => part.rect.span(axis).end > at))
+  }
+
+  none
+}
+
+// Narrows a knot down until every part that's left is needed to block the saw.
+fn tighten(knot: [Outline], kerf: Length) -> Knot {
+  proved require is_knot(knot, kerf)
+
+  claim is_knot_among(result, knot, kerf)
+
+  // Two parts that are too close are the plainest thing to report, and the quickest to find.
+  for at, first in knot {
+    if knot[..at].first_where(other => not other.rect.clears(first.rect, kerf)) is some(second) {
+      return [second, first]
+    }
+  }
+
+  var tight: Knot = knot
+  for suspect in knot {
+    invariant is_knot_among(tight, knot, kerf)
+
+    if not tight.has(suspect) { continue }
+    if find(tight.filter(part => part != suspect), kerf) is some(smaller) { tight = smaller }
+  }
+
+  tight
+}
+
+// Starting from one knot, returns enough tight ones that the other parts could be cut.
+pub fn find_all(known: [Outline], parts: [Outline], kerf: Length) -> List<Knot> {
+  proved require is_knot_among(known, parts, kerf)
+
+  claim result.size > 0 and every knot in result { is_knot_among(knot, parts, kerf) }
+
+  var knots = List<Knot>(), rest: List<Outline> = parts, loose: Knot = known
+  loop {
+    invariant is_knot_among(loose, parts, kerf)
+    invariant every part in rest { parts.has(part) }
+    invariant every knot in knots { is_knot_among(knot, parts, kerf) }
+
+    knot = tighten(loose, kerf)
+    rest.retain(part => not knot.has(part))
+    knots.push(knot)
+    loose = find(rest, kerf) else return knots
+  }
+}
