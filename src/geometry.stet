@@ -6,6 +6,10 @@ pub type Position = Int where 0 <= it <= max_length
 
 pub type Axis = x | y
 
+pub fn Axis.other(self) -> Axis {
+  if self is :x { :y } else { :x }
+}
+
 pub data Span { start: Position, end: Position } where start < end
 
 pub data Rect { x: Span, y: Span }

@@ -1,0 +1,181 @@
+// Searches for an order of cuts that frees every part, and accounts for the wood that's left.
+import ./bench { Bench, Cut, Edge, Outline, Piece, area, area_of_parts }
+import ./geometry { Axis, Rect }
+import ./knots { Knot, is_knot, is_knot_among }
+import ./measure { Length }
+
+pub data Saw {
+  // The width of the blade's cut.
+  kerf: Length,
+  // A leftover is worth keeping if both of its sides are at least this long.
+  min_leftover: Length,
+}
+
+// Which cut to make first when there's a choice. A rip runs along the grain.
+pub table Order   | title: Str              | axes: [Axis; 2] {
+  leftovers_first | "large leftovers first" | [:y, :x]
+  rips_first      | "rips first"            | [:y, :x]
+  crosscuts_first | "crosscuts first"       | [:x, :y]
+}
+
+pub type Plan = cuts(Bench) | blocked(List<Knot>)
+
+pub fn plan(sheet: Rect, parts: [Outline], saw: Saw, order: Order) -> Plan {
+  proved require every part in parts { sheet.holds(part.rect) }
+
+  // The cuts are for this sheet, blade and parts, so all of Bench's claims are about them.
+  claim if result is :cuts(done) {
+    done.sheet == sheet and done.kerf == saw.kerf and done.parts == parts
+  }
+
+  // **Every part ends up as a piece of exactly its own size.**
+  claim if result is :cuts(done) {
+    every part in parts {
+      any piece in done.pieces { piece.rect == part.rect and piece.parts == [part] }
+    }
+  }
+
+  // **The parts, the pieces with no part in them and the sawdust add up exactly to the sheet.**
+  claim if result is :cuts(done) {
+    area_of_parts(parts)
+        + done.pieces.sum(piece => if piece.parts.is_empty() { area(piece.rect) } else { 0 })
+        + done.steps.sum(step => area(step.blade))
+      == area(sheet)
+  }
+
+  // **A layout is refused only for parts that no straight cut can divide.**
+  claim if result is :blocked(found) {
+    found.size > 0 and every knot in found { is_knot_among(knot, parts, saw.kerf) }
+  }
+
+  var bench = Bench.new(sheet, saw.kerf, parts)
+
+  // Going on with the newest piece keeps cuts with the same fence setting together.
+  while bench.pieces.find_last_where(piece => not is_finished(piece)) is some(at) {
+    invariant bench.sheet == sheet and bench.kerf == saw.kerf and bench.parts == parts
+
+    piece = bench.pieces[at]
+    cut = next_cut(piece, saw, order)
+      else return :blocked(knots.find_all(piece.parts, parts, saw.kerf))
+
+    // So the test that `Bench.cut` makes of its argument can't fail.
+    prove piece.allows(cut, saw.kerf)
+
+    // allow(slow-guard): checking the cut costs no more than making it.
+    bench.cut(at, cut)
+  }
+
+  :cuts(bench)
+}
+
+fn is_finished(piece: Piece) -> Bool {
+  piece.parts.is_empty() or (piece.parts.size == 1 and piece.parts[0].rect == piece.rect)
+}
+
+fn next_cut(piece: Piece, saw: Saw, order: Order) -> Cut? {
+  proved require not is_finished(piece)
+  proved require every part in piece.parts { piece.rect.holds(part.rect) }
+
+  claim match result {
+    some(cut) => piece.allows(cut, saw.kerf)
+    none => is_knot(piece.parts, saw.kerf)
+  }
+
+  if order is :leftovers_first and largest_leftover(piece, saw) is some(cut) { return cut }
+  cut_on(piece, order.axes[0], saw.kerf) else cut_on(piece, order.axes[1], saw.kerf)
+}
+
+// Returns a cut that divides the parts along the axis, or else one that trims them.
+fn cut_on(piece: Piece, axis: Axis, kerf: Length) -> Cut? {
+  (near, far) = if axis is :y { (Edge.top, Edge.bottom) } else { (Edge.left, Edge.right) }
+  if knots.first_gap(piece.parts, axis, kerf) is some(at) {
+    return Cut { edge: near, fence: at - piece.rect.span(axis).start }
+  }
+
+  trim(piece, near) else trim(piece, far)
+}
+
+// Returns the cut that takes off the bare wood opposite this edge, if there is any. The parts stay
+// on the fence's side of the blade, where their size doesn't depend on the blade's true width.
+fn trim(piece: Piece, edge: Edge) -> Cut? {
+  farthest = try piece.parts.max_by(part => reach(piece.rect, edge, part.rect))
+  fence = reach(piece.rect, edge, farthest.rect)
+  if fence < piece.rect.span(edge.axis).size() { Cut { edge, fence } } else { none }
+}
+
+// The distance from a piece's edge to the far side of a part.
+fn reach(piece: Rect, edge: Edge, part: Rect) -> Int {
+  (outer, inner) = (piece.span(edge.axis), part.span(edge.axis))
+  if edge.is_at_start { inner.end - outer.start } else { outer.end - inner.start }
+}
+
+// Returns the trimming cut that frees the largest leftover that's worth keeping.
+fn largest_leftover(piece: Piece, saw: Saw) -> Cut? {
+  var best: Cut? = none, best_area = 0
+  for edge in Edge.all {
+    cut = trim(piece, edge) else continue
+    depth = piece.rect.span(edge.axis).size() - cut.fence - saw.kerf
+    breadth = piece.rect.span(edge.axis.other()).size()
+    if saw.is_worth_keeping(depth, breadth) and depth * breadth > best_area {
+      (best, best_area) = (cut, depth * breadth)
+    }
+  }
+
+  best
+}
+
+fn Saw.is_worth_keeping(self, length: Int, width: Int) -> Bool {
+  min(length, width) >= @min_leftover
+}
+
+// What a piece is good for.
+pub type Fate = to_cut | part(Outline) | leftover | scrap
+
+pub fn fate(piece: Piece, saw: Saw) -> Fate {
+  if not is_finished(piece) { return :to_cut }
+  if piece.parts.first() is some(part) { return :part(part) }
+  if saw.is_worth_keeping(piece.rect.x.size(), piece.rect.y.size()) { :leftover } else { :scrap }
+}
+
+// Where a sheet's area has gone.
+pub data Tally { to_cut: Int = 0, parts: Int = 0, leftovers: Int = 0, scrap: Int = 0, sawdust: Int }
+
+pub fn tally(bench: Bench, saw: Saw) -> Tally {
+  // **The totals that are shown add up exactly to the sheet.**
+  claim result.to_cut + result.parts + result.leftovers + result.scrap + result.sawdust
+    == area(bench.sheet)
+  claim result.sawdust == bench.steps.sum(step => area(step.blade))
+
+  var total = Tally { sawdust: bench.steps.sum(step => step.blade.area()) }
+  for at, piece in bench.pieces {
+    invariant total.sawdust == bench.steps.sum(step => area(step.blade))
+    invariant total.to_cut + total.parts + total.leftovers + total.scrap
+      == bench.pieces[..at].sum(piece => area(piece.rect))
+
+    match fate(piece, saw) {
+      :to_cut => total.to_cut += piece.rect.area()
+      :part(_) => total.parts += piece.rect.area()
+      :leftover => total.leftovers += piece.rect.area()
+      :scrap => total.scrap += piece.rect.area()
+    }
+  }
+
+  total
+}
+
+// **A knot really can't be cut.** Any cut that misses the parts of a piece leaves all of a knot on
+// one side of the blade, so no sequence of cuts ever frees them.
+pub proof fn no_cut_undoes_a_knot(piece: Piece, knot: [Outline], cut: Cut, kerf: Length) {
+  require every part in piece.parts { piece.rect.holds(part.rect) }
+  require is_knot_among(knot, piece.parts, kerf) and piece.allows(cut, kerf)
+
+  claim (every part in knot { reach(piece.rect, cut.edge, part.rect) <= cut.fence })
+    or every part in knot { reach(piece.rect, cut.edge, part.rect) > cut.fence + kerf }
+
+  span = piece.rect.span(cut.edge.axis)
+  at = if cut.edge.is_at_start { span.start + cut.fence } else { span.end - cut.fence - kerf }
+  prove not knots.divides(knot, cut.edge.axis, at, kerf)
+  prove every part in knot {
+    part.rect.span(cut.edge.axis).end <= at or at + kerf <= part.rect.span(cut.edge.axis).start
+  }
+}
