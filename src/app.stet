@@ -1,8 +1,11 @@
 // The state of the interface, and what the woodworker can do to it. This module knows nothing about
 // keys or the screen.
 import ./forms { Form }
-import ./measure { Units }
+import ./measure { Units, inch }
+import ./planner { Saw }
 import ./project { Project }
+
+const usual_saw = Saw { kerf: inch / 8, min_leftover: 6 * inch }
 
 pub type App {
   pub readonly project: Project,
@@ -12,7 +15,7 @@ pub type App {
   pub form: Form? = none,
 }
 
-pub fn App.new() -> App { App { project: Project.new() } }
+pub fn App.new() -> App { App { project: Project.new(usual_saw) } }
 
 // Moves the selection through the list of parts, and wraps around at its ends.
 pub fn App.select_by(edit self, offset: Int) {

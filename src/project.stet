@@ -1,5 +1,9 @@
-// A project: the parts to make.
+// A project: the parts to make, the sheets to make them from, and where each part lies.
+import ./bench { Outline }
+import ./geometry { Position, Rect }
 import ./measure { Length }
+import ./planner { Order, Plan, Saw }
+import ./snap { Direction, Stride, Surroundings }
 
 // Which of a part's sides has to run along the grain.
 pub type Grain = length | width | any
@@ -7,12 +11,114 @@ pub type Grain = length | width | any
 // What the woodworker enters for a part.
 pub data Design { name: Text, length: Length, width: Length, grain: Grain }
 
+// Where a part's top left corner is. Its length runs along the grain unless it's turned.
+pub data Spot { sheet: Size, x: Position, y: Position, is_turned: Bool }
+
 // The label is a letter or two to pencil on the part. It never changes.
-pub data Part { label: Text, design: Design }
+pub data Part { label: Text, design: Design, spot: Spot? = none }
 
-pub type Project { pub readonly parts: List<Part> = [] }
+// A piece of plywood. Its length is the side that runs along the grain, even if that's the shorter.
+pub data Board { material: Text, length: Length, width: Length }
 
-pub fn Project.new() -> Project { Project {} }
+pub data Sheet { board: Board, order: Order = :leftovers_first }
+
+pub table Refusal | message: Str {
+  across_grain    | "That would turn the part across its grain."
+  too_big         | "The part doesn't fit on this sheet that way."
+  not_placed      | "That part isn't on a sheet yet."
+}
+
+pub type Project {
+  pub saw: Saw,
+  pub readonly parts: List<Part> = [],
+  pub readonly sheets: List<Sheet> = [],
+}
+  // **A part with a required grain direction is never turned across the grain.**
+  claim every part in @parts {
+    if part.spot is some(spot) { part.design.allows(spot.is_turned) }
+  },
+    "a part is turned across its grain"
+  // No part hangs over the edge of its sheet.
+  claim every part in @parts {
+    if part.spot is some(spot) {
+      spot.sheet < @sheets.size and part.design.fits(spot, @sheets[spot.sheet].board)
+    }
+  },
+    "a part is off its sheet"
+
+fn Design.allows(self, is_turned: Bool) -> Bool {
+  match @grain {
+    :length => not is_turned
+    :width => is_turned
+    :any => true
+  }
+}
+
+// Returns the part's size along the grain, and then across it.
+fn Design.extent(self, is_turned: Bool) -> (Length, Length) {
+  if is_turned { (@width, @length) } else { (@length, @width) }
+}
+
+fn Design.fits(self, spot: Spot, board: Board) -> Bool {
+  (along, across) = @extent(spot.is_turned)
+  spot.x + along <= board.length and spot.y + across <= board.width
+}
+
+fn Design.rect(self, spot: Spot) -> Rect {
+  (along, across) = @extent(spot.is_turned)
+  Rect.at(spot.x, spot.y, along, across)
+}
+
+pub fn Board.rect(self) -> Rect { Rect.at(0, 0, @length, @width) }
+
+pub fn Part.is_on(self, sheet: Size) -> Bool { @spot is some(spot) and spot.sheet == sheet }
+
+pub fn Project.new(saw: Saw) -> Project { Project { saw } }
+
+// The rectangle has the part's size, and the side that has to follow the grain lies along x.
+spec fn is_true_to(rect: Rect, design: Design) -> Bool {
+  (along, across) = (rect.x.size(), rect.y.size())
+  (along == design.length and across == design.width and design.grain is not :width)
+    or (along == design.width and across == design.length and design.grain is not :length)
+}
+
+// Returns the parts on a sheet, as they're drawn and cut.
+pub fn Project.outlines(self, sheet: Size) -> List<Outline> {
+  require sheet < @sheets.size
+
+  // **What's cut has the size and the grain that were entered.**
+  claim every outline in result {
+    outline.part < @parts.size
+      and @parts[outline.part].is_on(sheet)
+      and is_true_to(outline.rect, @parts[outline.part].design)
+      and @sheets[sheet].board.rect().holds(outline.rect)
+  }
+
+  claim every at in 0..@parts.size {
+    if @parts[at].is_on(sheet) {
+      any outline in result { outline.part == at }
+    }
+  }
+
+  var outlines = List<Outline>()
+  for at, part in @parts {
+    if part.spot is some(spot) and spot.sheet == sheet {
+      outlines.push(Outline { part: at, rect: part.design.rect(spot) })
+    }
+  }
+
+  outlines
+}
+
+pub fn Project.plan(self, sheet: Size) -> Plan {
+  require sheet < @sheets.size
+
+  claim if result is :cuts(done) {
+    done.sheet == @sheets[sheet].board.rect() and done.parts == @outlines(sheet)
+  }
+
+  planner.plan(@sheets[sheet].board.rect(), @outlines(sheet), @saw, @sheets[sheet].order)
+}
 
 pub fn Project.add_parts(edit self, design: Design, count: Size) {
   used = Set.of(@parts.map(part => part.label))
@@ -29,4 +135,63 @@ pub fn Project.add_parts(edit self, design: Design, count: Size) {
 fn letters(number: Size) -> Text {
   last = "{Char(u8('A' + number % 26))}"
   if number < 26 { last } else { letters(number / 26 - 1) + last }
+}
+
+pub fn Project.add_sheet(edit self, board: Board) { @sheets.push(Sheet { board }) }
+
+// Puts a part in the first free place on a sheet, turning it if that helps and its grain allows.
+// If there's no room, it goes in the corner on top of the others, and this returns false.
+pub fn Project.place(edit self, part: Size, sheet: Size) -> Bool {
+  design = @parts[part].design
+  corners = [false, true]
+    .map(is_turned => Spot { sheet, x: 0, y: 0, is_turned })
+    .filter(spot => design.allows(spot.is_turned) and design.fits(spot, @sheets[sheet].board))
+  fallback = corners.first() else fail Refusal.too_big
+
+  around = @surroundings(part, sheet)
+  for corner in corners {
+    (along, across) = design.extent(corner.is_turned)
+    room = around.first_room(along, across) else continue
+    @put(part, Spot { ..corner, x: room.x.start, y: room.y.start })
+    return true
+  }
+
+  @put(part, fallback)
+  false
+}
+
+pub fn Project.slide(edit self, part: Size, direction: Direction, stride: Stride) {
+  spot = @parts[part].spot else fail Refusal.not_placed
+  rect = @surroundings(part, spot.sheet).slide(@parts[part].design.rect(spot), direction, stride)
+  @put(part, Spot { ..spot, x: rect.x.start, y: rect.y.start })
+}
+
+// Turns a part about its top left corner, and pushes it back if that takes it over an edge.
+pub fn Project.turn(edit self, part: Size) {
+  spot = @parts[part].spot else fail Refusal.not_placed
+  (design, board) = (@parts[part].design, @sheets[spot.sheet].board)
+  if not design.allows(not spot.is_turned) { fail Refusal.across_grain }
+  (along, across) = design.extent(not spot.is_turned)
+  x = Position.of(min(spot.x, board.length - along)) else fail Refusal.too_big
+  y = Position.of(min(spot.y, board.width - across)) else fail Refusal.too_big
+  @put(part, Spot { sheet: spot.sheet, x, y, is_turned: not spot.is_turned })
+}
+
+// Takes a part off its sheet.
+pub fn Project.lift(edit self, part: Size) { @parts[part].spot = none }
+
+fn Project.put(edit self, part: Size, spot: Spot) {
+  proved require part < @parts.size and spot.sheet < @sheets.size
+  proved require @parts[part].design.allows(spot.is_turned)
+  proved require @parts[part].design.fits(spot, @sheets[spot.sheet].board)
+
+  @parts[part].spot = spot
+}
+
+fn Project.surroundings(self, part: Size, sheet: Size) -> Surroundings {
+  Surroundings {
+    sheet: @sheets[sheet].board.rect(),
+    others: @outlines(sheet).filter(other => other.part != part).map(other => other.rect),
+    kerf: @saw.kerf,
+  }
 }

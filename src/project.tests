@@ -1,13 +1,71 @@
 import ./measure { inch }
 
+const kerf = inch / 8
+
 fn design(length: Int, width: Int, grain: Grain = :any) -> Design {
   Design { name: "shelf", length: length * inch, width: width * inch, grain }
 }
 
+// A project with one sheet of 96 by 48 inches, and these parts waiting to be placed.
+fn project_of(designs: [Design]) -> Project {
+  var project = Project.new(Saw { kerf, min_leftover: 6 * inch })
+  project.add_sheet(Board { material: "birch", length: 96 * inch, width: 48 * inch })
+  for each_design in designs { project.add_parts(each_design, 1) }
+  project
+}
+
+fn Project.rects(self) -> List<Rect> { @outlines(0).map(outline => outline.rect) }
+
 test "each part gets its own label" {
-  var project = Project.new()
+  var project = project_of([])
   project.add_parts(design(30, 10), 2)
   project.add_parts(design(20, 10), 26)
   labels = project.parts.map(part => part.label)
   expect labels[..3].join(" ") == "A B C" and labels[25..].join(" ") == "Z AA AB"
+}
+
+test "parts are placed one blade's width apart" {
+  var project = project_of([design(40, 10), design(40, 10), design(40, 10)])
+  for part in 0..3 { expect project.place(part, 0) }
+  expect project.rects().map(rect => (rect.x.start, rect.y.start))
+    == [(0, 0), (40 * inch + kerf, 0), (0, 10 * inch + kerf)]
+  expect project.plan(0) is :cuts(_)
+}
+
+test "two halves of a sheet don't fit on it, because of the blade" {
+  var project = project_of([design(48, 48), design(48, 48)])
+  expect project.place(0, 0) and not project.place(1, 0)
+  expect project.plan(0) is :blocked(_)
+}
+
+test "a part is turned to fit only if its grain allows" {
+  var project = project_of([design(10, 60, :any), design(10, 60, :length), design(60, 10, :width)])
+  expect project.place(0, 0) and project.rects() == [Rect.at(0, 0, 60 * inch, 10 * inch)]
+  expect project.place(each(1, 2), 0) fails :too_big
+}
+
+test "a part with a grain direction can't be turned" {
+  grain = each(Grain.length, Grain.width)
+  var project = project_of([design(30, 10, grain)])
+  _ = project.place(0, 0)
+  expect project.turn(0) fails :across_grain
+  expect project.rects()[0].x.size() == (if grain is :length { 30 } else { 10 }) * inch
+}
+
+test "a part that's turned at the edge stays on the sheet" {
+  var project = project_of([design(30, 10), design(60, 10)])
+  expect project.turn(0) fails :not_placed
+  _ = project.place(0, 0)
+  project.slide(0, :down, :jump)
+  project.turn(0)
+  expect project.rects() == [Rect.at(0, 18 * inch, 10 * inch, 30 * inch)]
+  _ = project.place(1, 0)
+  expect project.turn(1) fails :too_big
+}
+
+test "a part that's lifted leaves its sheet" {
+  var project = project_of([design(30, 10)])
+  _ = project.place(0, 0)
+  project.lift(0)
+  expect project.rects().is_empty() and project.parts.size == 1
 }
