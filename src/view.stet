@@ -1,29 +1,29 @@
-// What the screen shows, and what each key does.
+// What the screens have in common: the status line, the dialogs and the keys that work everywhere.
 import extra/term_ui as ui
-import extra/tui { Frame, Style }
+import extra/tui { Style }
 import ./app { App }
 import ./forms
-import ./measure
+import ./layout_view
 
 // This runs again after every key or timer, so it changes the state only inside a handler.
 pub fn show(edit app: App) {
-  ui.panel("Parts", height: :fill, () => ui.canvas((edit frame) => draw_parts(edit frame, app)))
-  if ui.is_pressed(:char('a'), help: "add parts") { app.form = forms.add_parts() }
-  if ui.is_pressed(:tab) { app.select_by(1) }
-  if ui.is_pressed(:tab, mods: :shift) { app.select_by(-1) }
-  if ui.is_pressed(:char('q'), help: "quit") { ui.quit() }
-  ui.key_help()
-  form_dialog(edit app)
-}
+  // A notice lasts until the next key, which still goes on to its handler.
+  ui.intercept_keys(_ => {
+    app.notice.clear()
+    false
+  })
 
-fn draw_parts(edit frame: Frame, app: App) {
-  parts = app.project.parts
-  first = max(0, min(app.selected - frame.rows / 2, parts.size - frame.rows))
-  for row, part in parts[first..].first_items(frame.rows) {
-    size = measure.show_size(part.design.length, part.design.width, app.units)
-    style = Style { reverse: first + row == app.selected }
-    frame.put(0, row, "{part.label} {part.design.name} {size}", style)
+  layout_view.show(edit app)
+  if app.notice.is_empty() {
+    ui.label(layout_view.hint, style: ui.theme().muted)
+  } else {
+    ui.text(app.notice, style: Style { color: :yellow, bold: true })
   }
+
+  if ui.is_pressed(:char(']')) or ui.is_pressed(:page_down) { app.turn_page(1) }
+  if ui.is_pressed(:char('[')) or ui.is_pressed(:page_up) { app.turn_page(-1) }
+  if ui.is_pressed(:char('q')) { ui.quit() }
+  form_dialog(edit app)
 }
 
 // Enter goes to the next field, and in the last one it submits the form.

@@ -1,5 +1,7 @@
 // A Session runs the view with no terminal.
 
+const right = "\x1b[C"
+const shift_right = "\x1b[1;2C"
 const escape = "\x1b"
 const shift_tab = "\x1b[Z"
 
@@ -23,7 +25,8 @@ fn after(keys: Str) -> Screen {
 test "parts are entered in a form, and listed" {
   screen = after("ashelf\r30 1/2\r11\r\r2\r")
   expect screen.app.form is none
-  expect screen.text.contains(`A shelf 30 1/2" × 11"`) and screen.text.contains("B shelf")
+  expect screen.text.contains(`A shelf 30 1/2" × 11" · grain along its length · not placed`)
+    and screen.text.contains("B shelf")
 }
 
 test "a wrong answer is explained, and can be corrected" {
@@ -44,4 +47,47 @@ test "Tab goes round the parts" {
   expect after("a\r1\r1\r\r3\r\t").app.selected == 1
   expect after("a\r1\r1\r\r3\r{shift_tab}").app.selected == 2
   expect after("\t").app.selected == 0
+}
+
+const new_sheet = "s\r\r\r"
+const pinwheel = "aarm\r30\r10\ra\r4\r\r\rr\rjjjhh\rrjh"
+const three_shelves = "ashelf\r30\r11\r\r3\r"
+
+test "Enter lays out one part after another" {
+  screen = after("{new_sheet}{three_shelves}\r\r\r")
+  expect screen.text.contains(`sheet 1 at 60 1/4", 0"`) and screen.text.contains("Can be cut, in 4")
+  expect after("{new_sheet}{three_shelves}\r\r\r\r").text.contains("Every part has a place.")
+}
+
+test "a key that can't act says why, until the next key" {
+  expect after(each("\r", "r", right)).text.contains("no parts yet")
+  expect after("{three_shelves}\r").text.contains("no sheets yet")
+  expect after("{new_sheet}{three_shelves}\rr").text.contains("across its grain")
+  expect after("{new_sheet}{three_shelves}\rrj").app.notice.is_empty()
+}
+
+test "an arrow jumps to the next stop, and with Shift it nudges" {
+  expect after("{new_sheet}{three_shelves}\r{each(right, "l")}").text.contains(`at 66", 0"`)
+  expect after("{new_sheet}{three_shelves}\r{each(shift_right, "L")}").text.contains(`at 1/4", 0"`)
+}
+
+test "parts that overlap are named" {
+  expect after("{new_sheet}{three_shelves}\r\rH").text.contains("Can't be cut: A and B overlap.")
+}
+
+test "a pinwheel is shown, and goes away when one of its parts moves" {
+  var screen = after("{new_sheet}{pinwheel}")
+  expect screen.text.contains("Can't be cut: A, B, C and D block every cut")
+  expect screen.text.count(`10" !`) == 4 and screen.text.contains("═")
+  screen.press("l")
+  expect screen.text.contains("Can be cut") and not screen.text.contains("!")
+}
+
+test "a part moves to the sheet that's shown, and never slides out of sight" {
+  var screen = after("{new_sheet}{three_shelves}\r{new_sheet}{right}")
+  expect screen.text.contains("Sheet 1 of 2") and screen.text.contains(`sheet 1 at 0", 0"`)
+  screen.press("]\r")
+  expect screen.text.contains(`sheet 2 at 0", 0"`)
+  screen.press("\x7f")
+  expect screen.text.contains("not placed")
 }
