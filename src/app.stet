@@ -27,6 +27,8 @@ pub type App {
   // The positions of the selected part and of the sheet that's shown. Each is 0 if there are none.
   pub readonly selected: Size = 0,
   pub readonly sheet: Size = 0,
+  // While the cuts are shown, how many of them have been made.
+  pub readonly step: Size? = none,
   pub form: Form? = none,
   // What the last key did, or why it did nothing.
   pub notice: Text = "",
@@ -56,6 +58,28 @@ pub fn App.select_by(edit self, offset: Int) {
 pub fn App.turn_page(edit self, offset: Int) {
   if not @has_sheet() { return @tell(no_sheets) }
   @sheet = (@sheet + offset).floor_mod(@project.sheets.size)
+  if @step is not none { @show_cuts() }
+}
+
+// Goes to the first cut of the sheet that's shown, or to its layout if it can't be cut.
+pub fn App.show_cuts(edit self) {
+  @step = none
+  if not @has_sheet() { return @tell(no_sheets) }
+  :cuts(bench) = @project.plan(@sheet) else return @tell("First move the parts that are marked !")
+  @step = min(1, bench.steps.size)
+}
+
+pub fn App.show_layout(edit self) { @step = none }
+
+// Stops at the uncut sheet, and at the last cut.
+pub fn App.go_to_step(edit self, step: Int) {
+  if @project.plan(@sheet) is :cuts(bench) { @step = step.clamp(0, bench.steps.size) }
+}
+
+pub fn App.change_order(edit self) {
+  sheet = @sheet
+  @change((edit project) => project.change_order(sheet))
+  @show_cuts()
 }
 
 // Puts the selected part on the sheet that's shown. If it's there already, this goes on to the next

@@ -23,8 +23,8 @@ const slide_keys: List<(Direction, Key, Char, Char)> = [
 
 pub const hint = "a add parts · s add sheet · Tab pick · Enter place · arrows slide · q quit"
 
-pub fn show(edit app: App) {
-  plan: Plan? = if app.has_sheet() { app.project.plan(app.sheet) } else { none }
+// `plan` is for the sheet that's shown, if there is one.
+pub fn show(edit app: App, plan: Plan?) {
   blamed = if plan is some(:blocked(knots)) {
     Set.of(knots.flat_map(knot => knot.map(outline => outline.part)))
   } else {
@@ -67,6 +67,7 @@ fn handle_keys(edit app: App) {
   if ui.is_pressed(:char('r')) { app.turn() }
   if ui.is_pressed(:char('a')) { app.ask_for_parts() }
   if ui.is_pressed(:char('s')) { app.ask_for_sheet() }
+  if ui.is_pressed(:char('c')) { app.show_cuts() }
 }
 
 // Each row ends with the number of the part's sheet, or a ! if the part blocks the saw.
@@ -107,7 +108,7 @@ fn sheet_pane(app: App, plan: Plan, blamed: Set<Size>) {
   match plan {
     :cuts(bench) if bench.parts.is_empty() => ui.text("Enter puts the selected part here.")
     :cuts(bench) => ui.text(
-      "Can be cut, in {bench.steps.size.with_noun("cut", "cuts")}.",
+      "Can be cut, in {bench.steps.size.with_noun("cut", "cuts")}. Press c to see how.",
       style: Style { color: :green },
     )
     :blocked(knots) => {

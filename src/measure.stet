@@ -79,6 +79,19 @@ pub fn show_size(length: Size, width: Size, units: Units) -> Text {
   "{show(length, units)} × {show(width, units)}"
 }
 
+// Shows an area exactly, without its unit.
+pub fn show_area(square_ticks: Size, units: Units) -> Text {
+  match units {
+    :inches => mixed_number(square_ticks, inch * inch)
+    :millimeters => decimal(square_ticks, millimeter * millimeter)
+  }
+}
+
+pub table area_unit(units: Units) -> Str {
+  :inches      => "sq in"
+  :millimeters => "sq mm"
+}
+
 fn mixed_number(numerator: Size, denominator: Size) -> Text {
   (whole, rest) = (numerator / denominator, numerator % denominator)
   if rest == 0 { return "{whole}" }

@@ -24,6 +24,9 @@ expect show(inch / 64, :inches) == `1/64"`
 expect show(inch / 8, :millimeters) == "3.175mm"
 expect show(600 * millimeter, :inches) == "600mm"
 
+expect show_area(inch / 8 * (11 * inch + inch / 2), :inches) == "1 7/16"
+expect show_area(inch * inch, :millimeters) == "645.16"
+
 test "what's shown reads back exactly" (length: Length, shown_in: Units, read_in: Units) {
   expect parse(show(length, shown_in), read_in) == length
 }

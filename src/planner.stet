@@ -12,11 +12,13 @@ pub data Saw {
 }
 
 // Which cut to make first when there's a choice. A rip runs along the grain.
-pub table Order   | title: Str              | axes: [Axis; 2] {
-  leftovers_first | "large leftovers first" | [:y, :x]
-  rips_first      | "rips first"            | [:y, :x]
-  crosscuts_first | "crosscuts first"       | [:x, :y]
+pub table Order   | title: Str        | axes: [Axis; 2] {
+  leftovers_first | "leftovers first" | [:y, :x]
+  rips_first      | "rips first"      | [:y, :x]
+  crosscuts_first | "crosscuts first" | [:x, :y]
 }
+
+pub fn Order.next(self) -> Order { Order.all[(Int(self) + 1) % Order.all.size] }
 
 pub type Plan = cuts(Bench) | blocked(List<Knot>)
 
@@ -138,7 +140,13 @@ pub fn fate(piece: Piece, saw: Saw) -> Fate {
 }
 
 // Where a sheet's area has gone.
-pub data Tally { to_cut: Int = 0, parts: Int = 0, leftovers: Int = 0, scrap: Int = 0, sawdust: Int }
+pub data Tally {
+  to_cut: Size = 0,
+  parts: Size = 0,
+  leftovers: Size = 0,
+  scrap: Size = 0,
+  sawdust: Size,
+}
 
 pub fn tally(bench: Bench, saw: Saw) -> Tally {
   // **The totals that are shown add up exactly to the sheet.**

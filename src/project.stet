@@ -139,6 +139,10 @@ fn letters(number: Size) -> Text {
 
 pub fn Project.add_sheet(edit self, board: Board) { @sheets.push(Sheet { board }) }
 
+pub fn Project.change_order(edit self, sheet: Size) {
+  @sheets[sheet].order = @sheets[sheet].order.next()
+}
+
 // Puts a part in the first free place on a sheet, turning it if that helps and its grain allows.
 // If there's no room, it goes in the corner on top of the others, and this returns false.
 pub fn Project.place(edit self, part: Size, sheet: Size) -> Bool {

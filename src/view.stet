@@ -2,8 +2,10 @@
 import extra/term_ui as ui
 import extra/tui { Style }
 import ./app { App }
+import ./cuts_view
 import ./forms
 import ./layout_view
+import ./planner { Plan }
 
 // This runs again after every key or timer, so it changes the state only inside a handler.
 pub fn show(edit app: App) {
@@ -13,15 +15,24 @@ pub fn show(edit app: App) {
     false
   })
 
-  layout_view.show(edit app)
+  plan: Plan? = if app.has_sheet() { app.project.plan(app.sheet) } else { none }
+  if app.step is some(step) and plan is some(:cuts(bench)) {
+    cuts_view.show(edit app, bench, step)
+  } else {
+    layout_view.show(edit app, plan)
+  }
+
   if app.notice.is_empty() {
-    ui.label(layout_view.hint, style: ui.theme().muted)
+    ui.label(
+      if app.step is none { layout_view.hint } else { cuts_view.hint },
+      style: ui.theme().muted,
+    )
   } else {
     ui.text(app.notice, style: Style { color: :yellow, bold: true })
   }
 
-  if ui.is_pressed(:char(']')) or ui.is_pressed(:page_down) { app.turn_page(1) }
-  if ui.is_pressed(:char('[')) or ui.is_pressed(:page_up) { app.turn_page(-1) }
+  if ui.is_pressed(:char(']')) { app.turn_page(1) }
+  if ui.is_pressed(:char('[')) { app.turn_page(-1) }
   if ui.is_pressed(:char('q')) { ui.quit() }
   form_dialog(edit app)
 }

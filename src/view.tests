@@ -2,6 +2,8 @@
 
 const right = "\x1b[C"
 const shift_right = "\x1b[1;2C"
+const end = "\x1b[F"
+const page_down = "\x1b[6~"
 const escape = "\x1b"
 const shift_tab = "\x1b[Z"
 
@@ -90,4 +92,38 @@ test "a part moves to the sheet that's shown, and never slides out of sight" {
   expect screen.text.contains(`sheet 2 at 0", 0"`)
   screen.press("\x7f")
   expect screen.text.contains("not placed")
+}
+
+const laid_out = new_sheet + three_shelves + "\r\r\r"
+
+test "the cuts are shown one at a time, with the pieces that are left" {
+  var screen = after("{laid_out}c")
+  expect screen.text.contains(`Fence at 11". Rip piece 1 (96" × 48")`)
+  expect screen.text.contains(`At the fence: piece 2, 96" × 11", with A B C`)
+  expect screen.text.contains("uncut 1056 + leftovers 3540 + sawdust 12 = 4608 sq in")
+  screen.press(right)
+  expect screen.text.contains(`At the fence: part A shelf, 30" × 11"`)
+  screen.press("jjjj")
+  expect screen.app.step == 4
+  expect screen.text.contains("parts 990 + leftovers 3540 + scrap 61 7/8 + sawdust 16 1/8 = 4608")
+  screen.press("kkkkkk")
+  expect screen.text.contains("uncut 4608 = 4608")
+  screen.press(escape)
+  expect screen.text.contains("Can be cut")
+}
+
+test "t tries another order" {
+  expect after("{laid_out}ctt").text.contains(`Fence at 30". Crosscut piece 1`)
+}
+
+test "a sheet that can't be cut has no cuts to show" {
+  screen = after(each("{new_sheet}{pinwheel}c", "{new_sheet}{pinwheel}{new_sheet}c["))
+  expect screen.app.step is none and screen.text.contains("First move the parts")
+}
+
+test "a long list of pieces scrolls" {
+  var screen = after("{new_sheet}aleg\r3\r3\r\r20\r{"\r".repeat(20)}c{end}")
+  expect not screen.text.contains("part A leg")
+  screen.press(page_down.repeat(3))
+  expect screen.text.contains("part A leg")
 }

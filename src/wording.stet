@@ -1,6 +1,9 @@
-// The words for sheets, parts and knots, which the screen and the printed list share.
+// The words for sheets, parts, knots and cuts, which the screen and the printed list share.
+import ./bench { Bench, Piece, Step }
+import ./geometry { Rect }
 import ./knots { Knot }
 import ./measure { Units }
+import ./planner { Saw }
 import ./project { Board, Grain, Part, Project }
 
 pub fn board(wood: Board, units: Units) -> Text {
@@ -31,4 +34,54 @@ pub fn knot(parts: Knot, project: Project) -> Text {
   } else {
     "{names} overlap."
   }
+}
+
+pub fn rect_size(rect: Rect, units: Units) -> Text {
+  measure.show_size(rect.x.size(), rect.y.size(), units)
+}
+
+pub fn cut_kind(step: Step) -> Str {
+  if step.cut.edge.axis is :y { "Rip" } else { "Crosscut" }
+}
+
+pub fn instruction(step: Step, units: Units) -> Text {
+  piece = "piece {step.piece.number} ({rect_size(step.piece.rect, units)})"
+  fence = measure.show(step.cut.fence, units)
+  "Fence at {fence}. {cut_kind(step)} {piece} with its {step.cut.edge.name} edge to the fence."
+}
+
+// Returns a line for each side of the blade.
+pub fn outcome(step: Step, project: Project, saw: Saw, units: Units) -> List<Text> {
+  beyond = if step.beyond is some(rest) { piece(rest, project, saw, units) } else { "only sawdust" }
+  ["At the fence: {piece(step.fenced, project, saw, units)}", "Beyond: {beyond}"]
+}
+
+pub fn piece(wood: Piece, project: Project, saw: Saw, units: Units) -> Text {
+  size = rect_size(wood.rect, units)
+  match planner.fate(wood, saw) {
+    :to_cut => {
+      labels = wood.parts.map(outline => project.parts[outline.part].label)
+      "piece {wood.number}, {size}, with {labels.join(" ")}"
+    }
+    :part(outline) => {
+      part = project.parts[outline.part]
+      "part {part.label} {part.design.name}, {part_size(part, units)}"
+    }
+    :leftover => "leftover {wood.number}, {size}"
+    :scrap => "scrap, {size}"
+  }
+}
+
+pub fn areas(bench: Bench, saw: Saw, units: Units) -> Text {
+  total = planner.tally(bench, saw)
+  terms = [
+    ("uncut", total.to_cut),
+    ("parts", total.parts),
+    ("leftovers", total.leftovers),
+    ("scrap", total.scrap),
+    ("sawdust", total.sawdust),
+  ]
+    .filter(((_, area)) => area > 0)
+    .map(((name, area)) => "{name} {measure.show_area(area, units)}")
+  "{terms.join(" + ")} = {measure.show_area(bench.sheet.area(), units)} {measure.area_unit(units)}"
 }
