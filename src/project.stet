@@ -20,12 +20,21 @@ pub data Part { label: Text, design: Design, spot: Spot? = none }
 // A piece of plywood. Its length is the side that runs along the grain, even if that's the shorter.
 pub data Board { material: Text, length: Length, width: Length }
 
-pub data Sheet { board: Board, order: Order = :leftovers_first }
+pub data Sheet {
+  board: Board,
+  is_from_rack: Bool = false,
+  order: Order = :leftovers_first,
+  // Once the sheet has been cut, this keeps its plan as it was, whatever blade is fitted later.
+  cut_with: Saw? = none,
+}
 
 pub table Refusal | message: Str {
   across_grain    | "That would turn the part across its grain."
   too_big         | "The part doesn't fit on this sheet that way."
   not_placed      | "That part isn't on a sheet yet."
+  already_cut     | "That sheet has been cut, so it and its parts can't change."
+  blocked         | "First move the parts that are marked !"
+  nothing_to_cut  | "There are no parts on this sheet."
 }
 
 pub type Project {
@@ -45,6 +54,10 @@ pub type Project {
     }
   },
     "a part is off its sheet"
+  // A sheet that has been cut stays in the project, and stays cut.
+  claim every method except [mark_cut] {
+    @sheets.filter(sheet => sheet.is_cut()) == (old @sheets).filter(sheet => sheet.is_cut())
+  }
 
 fn Design.allows(self, is_turned: Bool) -> Bool {
   match @grain {
@@ -70,6 +83,8 @@ fn Design.rect(self, spot: Spot) -> Rect {
 }
 
 pub fn Board.rect(self) -> Rect { Rect.at(0, 0, @length, @width) }
+
+pub fn Sheet.is_cut(self) -> Bool { @cut_with is not none }
 
 pub fn Part.is_on(self, sheet: Size) -> Bool { @spot is some(spot) and spot.sheet == sheet }
 
@@ -110,6 +125,8 @@ pub fn Project.outlines(self, sheet: Size) -> List<Outline> {
   outlines
 }
 
+pub fn Project.saw_for(self, sheet: Size) -> Saw { @sheets[sheet].cut_with else @saw }
+
 pub fn Project.plan(self, sheet: Size) -> Plan {
   require sheet < @sheets.size
 
@@ -117,7 +134,7 @@ pub fn Project.plan(self, sheet: Size) -> Plan {
     done.sheet == @sheets[sheet].board.rect() and done.parts == @outlines(sheet)
   }
 
-  planner.plan(@sheets[sheet].board.rect(), @outlines(sheet), @saw, @sheets[sheet].order)
+  planner.plan(@sheets[sheet].board.rect(), @outlines(sheet), @saw_for(sheet), @sheets[sheet].order)
 }
 
 pub fn Project.add_parts(edit self, design: Design, count: Size) {
@@ -137,9 +154,38 @@ fn letters(number: Size) -> Text {
   if number < 26 { last } else { letters(number / 26 - 1) + last }
 }
 
-pub fn Project.add_sheet(edit self, board: Board) { @sheets.push(Sheet { board }) }
+pub fn Project.add_sheet(edit self, board: Board, is_from_rack: Bool = false) {
+  @sheets.push(Sheet { board, is_from_rack })
+}
+
+// The sheet's parts stay in the project, with no place.
+pub fn Project.remove_sheet(edit self, sheet: Size) -> Sheet {
+  @check_uncut(sheet)
+  @parts = @parts.map(part => Part { ..part, spot: spot_without(part.spot, sheet) })
+  @sheets.remove(sheet)
+}
+
+fn spot_without(place: Spot?, removed_sheet: Size) -> Spot? {
+  spot = try place
+  if spot.sheet == removed_sheet { return none }
+  if spot.sheet < removed_sheet { spot } else { Spot { ..spot, sheet: spot.sheet - 1 } }
+}
+
+pub fn Project.mark_cut(edit self, sheet: Size) {
+  @check_uncut(sheet)
+  @sheets[sheet].cut_with = @saw
+}
+
+fn Project.check_uncut(self, sheet: Size) {
+  if @sheets[sheet].is_cut() { fail Refusal.already_cut }
+}
+
+fn Project.check_movable(self, part: Size) {
+  if @parts[part].spot is some(spot) { @check_uncut(spot.sheet) }
+}
 
 pub fn Project.change_order(edit self, sheet: Size) {
+  @check_uncut(sheet)
   @sheets[sheet].order = @sheets[sheet].order.next()
 }
 
@@ -182,13 +228,18 @@ pub fn Project.turn(edit self, part: Size) {
 }
 
 // Takes a part off its sheet.
-pub fn Project.lift(edit self, part: Size) { @parts[part].spot = none }
+pub fn Project.lift(edit self, part: Size) {
+  @check_movable(part)
+  @parts[part].spot = none
+}
 
 fn Project.put(edit self, part: Size, spot: Spot) {
   proved require part < @parts.size and spot.sheet < @sheets.size
   proved require @parts[part].design.allows(spot.is_turned)
   proved require @parts[part].design.fits(spot, @sheets[spot.sheet].board)
 
+  @check_movable(part)
+  @check_uncut(spot.sheet)
   @parts[part].spot = spot
 }
 

@@ -1,0 +1,71 @@
+// Everything that the woodworker keeps: her projects, and the rack of leftovers that they share.
+// They're one value, so that a leftover always moves between them in a single change.
+import ./bench { Bench }
+import ./measure { Units, inch }
+import ./planner { Saw }
+import ./project { Board, Project, Refusal, Sheet }
+
+const usual_saw = Saw { kerf: inch / 8, min_leftover: 6 * inch }
+
+pub type Shop {
+  pub units: Units = :inches,
+  pub readonly rack: List<Board> = [],
+  // The project that's open.
+  pub project: Project,
+}
+
+pub fn Shop.new() -> Shop { Shop { project: Project.new(usual_saw) } }
+
+// The pieces of a sheet that are worth keeping. Each has the sheet's material and grain.
+fn leftovers(bench: Bench, saw: Saw, material: Str) -> List<Board> {
+  bench.pieces
+    .filter(piece => planner.fate(piece, saw) is :leftover)
+    .map(piece => Board { material, length: piece.rect.x.size(), width: piece.rect.y.size() })
+}
+
+// Records that a sheet has been sawn up, and puts its leftovers on the rack.
+pub fn Shop.finish_sheet(edit self, sheet: Size) {
+  require sheet < @project.sheets.size
+
+  // **A sheet's leftovers are kept once.**
+  claim if (old @project).sheets[sheet].is_cut() { fails }
+  claim if succeeds {
+    @project.sheets[sheet].is_cut() and (old @rack).is_prefix_of(@rack)
+  }
+
+  claim if fails { @rack == old @rack }
+
+  :cuts(bench) = @project.plan(sheet) else fail Refusal.blocked
+  if bench.parts.is_empty() { fail Refusal.nothing_to_cut }
+  @project.mark_cut(sheet)
+  @rack.append(leftovers(bench, @project.saw_for(sheet), @project.sheets[sheet].board.material))
+}
+
+// Takes a leftover off the rack, and makes it the project's last sheet.
+pub fn Shop.use_leftover(edit self, at: Size) {
+  require at < @rack.size
+
+  // **A leftover that's in use is no longer on the rack.**
+  claim @rack == (old @rack).without(at)
+  claim @project.sheets
+    == (old @project).sheets + [Sheet { board: (old @rack)[at], is_from_rack: true }]
+
+  @project.add_sheet(@rack.remove(at), is_from_rack: true)
+}
+
+pub fn Shop.discard_leftover(edit self, at: Size) { @rack.remove(at) }
+
+// Takes a sheet out of the project. If it came from the rack, it goes back there.
+pub fn Shop.remove_sheet(edit self, sheet: Size) {
+  require sheet < @project.sheets.size
+
+  // **A leftover goes back on the rack only if it hasn't been cut.**
+  spec removed = (old @project).sheets[sheet]
+  claim fails == removed.is_cut()
+  claim if succeeds { @project.sheets == (old @project).sheets.without(sheet) }
+  claim @rack
+    == if succeeds and removed.is_from_rack { old @rack + [removed.board] } else { old @rack }
+
+  unused = @project.remove_sheet(sheet)
+  if unused.is_from_rack { @rack.push(unused.board) }
+}

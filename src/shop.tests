@@ -1,0 +1,72 @@
+import ./project { Design }
+
+const kerf = inch / 8
+const long_leftover = Board { material: "birch", length: 96 * inch, width: 37 * inch - kerf }
+const short_leftover = Board { material: "birch", length: 6 * inch, width: 11 * inch }
+
+// A shop with one shelf laid out on a full sheet. It leaves a strip that's just long enough to
+// keep.
+fn laid_out() -> Shop {
+  var shop = Shop.new()
+  shop.project.add_sheet(Board { material: "birch", length: 96 * inch, width: 48 * inch })
+  shelf = Design { name: "shelf", length: 90 * inch - kerf, width: 11 * inch, grain: :any }
+  shop.project.add_parts(shelf, 2)
+  _ = shop.project.place(0, 0)
+  shop
+}
+
+fn finished() -> Shop {
+  var shop = laid_out()
+  shop.finish_sheet(0)
+  shop
+}
+
+test "a sheet's leftovers go on the rack once, with their material and grain" {
+  var shop = finished()
+  expect shop.finish_sheet(0) fails :already_cut
+  expect shop.rack == [long_leftover, short_leftover]
+}
+
+test "a sheet that's empty or blocked can't be finished" {
+  var shop = laid_out()
+  _ = shop.project.place(1, 0)
+  shop.project.slide(1, :up, :nudge(1))
+  expect shop.finish_sheet(0) fails :blocked
+  for part in 0..2 { shop.project.lift(part) }
+  expect shop.finish_sheet(0) fails :nothing_to_cut
+  expect shop.rack.is_empty()
+}
+
+test "a sheet that has been cut can't be changed" {
+  var shop = finished()
+  shop.use_leftover(0)
+  before = copy shop
+  expect shop.project.place(0, 1) fails :already_cut
+  expect shop.project.place(1, 0) fails :already_cut
+  expect shop.project.slide(0, :down, :jump) fails :already_cut
+  expect shop.project.lift(0) fails :already_cut
+  expect shop.project.change_order(0) fails :already_cut
+  expect shop.remove_sheet(0) fails :already_cut
+  expect shop == before
+
+  shop.project.saw = Saw { kerf: inch, min_leftover: inch }
+  expect shop.project.plan(0) == before.project.plan(0)
+}
+
+test "a leftover that's taken and not cut goes back on the rack" {
+  var shop = finished()
+  shop.use_leftover(0)
+  _ = shop.project.place(1, 1)
+  expect shop.rack == [short_leftover]
+  shop.remove_sheet(1)
+  expect shop.rack == [short_leftover, long_leftover] and shop.project.parts[1].spot is none
+}
+
+test "removing a new sheet leaves the rack alone, and later sheets keep their parts" {
+  var shop = laid_out()
+  shop.project.add_sheet(long_leftover)
+  _ = shop.project.place(1, 1)
+  shop.remove_sheet(0)
+  expect shop.rack.is_empty()
+  expect shop.project.parts[0].spot is none and shop.project.parts[1].is_on(0)
+}
