@@ -2,11 +2,9 @@
 // keys or the screen.
 import ./forms { Form }
 import ./measure { Length, Units, inch, millimeter }
-import ./planner { Saw }
 import ./project { Board, Part, Project, Refusal }
+import ./shop { Shop }
 import ./snap { Direction }
-
-const usual_saw = Saw { kerf: inch / 8, min_leftover: 6 * inch }
 
 table usual_board(units: Units) -> Board {
   :inches      => Board { material: "plywood", length: 96 * inch, width: 48 * inch }
@@ -21,43 +19,53 @@ table nudge_step(units: Units) -> Length {
 const no_parts = "There are no parts yet. Press a to add some."
 const no_sheets = "There are no sheets yet. Press s to add one."
 
+// A list's case holds the position that's selected in it.
+pub type Dialog = form(Form) | rack(Size)
+
 pub type App {
-  pub readonly project: Project,
-  pub readonly units: Units = :inches,
+  pub readonly shop: Shop,
   // The positions of the selected part and of the sheet that's shown. Each is 0 if there are none.
   pub readonly selected: Size = 0,
   pub readonly sheet: Size = 0,
   // While the cuts are shown, how many of them have been made.
   pub readonly step: Size? = none,
-  pub form: Form? = none,
+  pub dialog: Dialog? = none,
   // What the last key did, or why it did nothing.
   pub notice: Text = "",
 }
 
-pub fn App.new() -> App { App { project: Project.new(usual_saw) } }
+pub fn App.new(shop: Shop) -> App { App { shop } }
 
-pub fn App.selected_part(self) -> Part? { @project.parts.get(@selected) }
+pub fn App.selected_part(self) -> Part? { @shop.project.parts.get(@selected) }
 
-pub fn App.has_sheet(self) -> Bool { not @project.sheets.is_empty() }
+pub fn App.has_sheet(self) -> Bool { not @shop.project.sheets.is_empty() }
 
 fn App.tell(edit self, message: Str) { @notice = message }
 
-// Every change to the project goes through here. One that's refused changes nothing.
-fn App.change(edit self, action: fn(edit Project) fails Refusal) {
-  var changed = copy @project
+// Every change to the shop goes through here. One that's refused changes nothing, and leaves a
+// notice that says why.
+fn App.change(edit self, action: fn(edit Shop) fails Refusal) {
+  @notice.clear()
+  var changed = copy @shop
   action(edit changed) catch refusal { return @tell(refusal.message) }
-  @project = changed
+  @show_shop(changed)
+}
+
+fn App.show_shop(edit self, take shop: Shop) {
+  @shop = shop
+  @selected = min(@selected, max(@shop.project.parts.size - 1, 0))
+  @sheet = min(@sheet, max(@shop.project.sheets.size - 1, 0))
 }
 
 // Moves the selection through the list of parts, and wraps around at its ends.
 pub fn App.select_by(edit self, offset: Int) {
-  if @project.parts.is_empty() { return @tell(no_parts) }
-  @selected = (@selected + offset).floor_mod(@project.parts.size)
+  if @shop.project.parts.is_empty() { return @tell(no_parts) }
+  @selected = (@selected + offset).floor_mod(@shop.project.parts.size)
 }
 
 pub fn App.turn_page(edit self, offset: Int) {
   if not @has_sheet() { return @tell(no_sheets) }
-  @sheet = (@sheet + offset).floor_mod(@project.sheets.size)
+  @sheet = (@sheet + offset).floor_mod(@shop.project.sheets.size)
   if @step is not none { @show_cuts() }
 }
 
@@ -65,7 +73,7 @@ pub fn App.turn_page(edit self, offset: Int) {
 pub fn App.show_cuts(edit self) {
   @step = none
   if not @has_sheet() { return @tell(no_sheets) }
-  :cuts(bench) = @project.plan(@sheet) else return @tell("First move the parts that are marked !")
+  :cuts(bench) = @shop.project.plan(@sheet) else return @tell(Refusal.blocked.message)
   @step = min(1, bench.steps.size)
 }
 
@@ -73,12 +81,12 @@ pub fn App.show_layout(edit self) { @step = none }
 
 // Stops at the uncut sheet, and at the last cut.
 pub fn App.go_to_step(edit self, step: Int) {
-  if @project.plan(@sheet) is :cuts(bench) { @step = step.clamp(0, bench.steps.size) }
+  if @shop.project.plan(@sheet) is :cuts(bench) { @step = step.clamp(0, bench.steps.size) }
 }
 
 pub fn App.change_order(edit self) {
   sheet = @sheet
-  @change((edit project) => project.change_order(sheet))
+  @change((edit shop) => shop.project.change_order(sheet))
   @show_cuts()
 }
 
@@ -93,24 +101,24 @@ pub fn App.place(edit self) {
 
   (part, sheet) = (@selected, @sheet)
   var found_room = true
-  @change((edit project) => found_room = project.place(part, sheet))
+  @change((edit shop) => found_room = shop.project.place(part, sheet))
   if not found_room {
     @tell("No room. Slide parts aside, or press s and Enter for another sheet.")
   }
 }
 
 fn App.next_unplaced(self) -> Size? {
-  count = @project.parts.size
+  count = @shop.project.parts.size
   for offset in 1..count {
     part = (@selected + offset) % count
-    if @project.parts[part].spot is none { return part }
+    if @shop.project.parts[part].spot is none { return part }
   }
 
   none
 }
 
 pub fn App.slide(edit self, direction: Direction, is_nudge: Bool) {
-  stride: snap.Stride = if is_nudge { :nudge(nudge_step(@units)) } else { :jump }
+  stride: snap.Stride = if is_nudge { :nudge(nudge_step(@shop.units)) } else { :jump }
   @change_in_sight((edit project, part) => project.slide(part, direction, stride))
 }
 
@@ -128,28 +136,53 @@ fn App.change_in_sight(edit self, action: fn(edit Project, Size) fails Refusal) 
   }
 
   part = @selected
-  @change((edit project) => action(edit project, part))
+  @change((edit shop) => action(edit shop.project, part))
 }
 
-pub fn App.ask_for_parts(edit self) { @form = forms.add_parts() }
+pub fn App.finish_sheet(edit self) {
+  (sheet, had) = (@sheet, @shop.rack.size)
+  @change((edit shop) => shop.finish_sheet(sheet))
+  if @notice.is_empty() {
+    kept = (@shop.rack.size - had).with_noun("leftover", "leftovers")
+    @tell("The sheet is marked as cut, and {kept} went on the rack.")
+  }
+}
+
+pub fn App.remove_sheet(edit self) {
+  if not @has_sheet() { return @tell(no_sheets) }
+  sheet = @sheet
+  @change((edit shop) => shop.remove_sheet(sheet))
+}
+
+pub fn App.use_leftover(edit self, at: Size) {
+  @change((edit shop) => shop.use_leftover(at))
+  @sheet = @shop.project.sheets.size - 1
+}
+
+pub fn App.discard_leftover(edit self, at: Size) {
+  @change((edit shop) => shop.discard_leftover(at))
+}
+
+pub fn App.ask_for_parts(edit self) { @dialog = :form(forms.add_parts()) }
 
 pub fn App.ask_for_sheet(edit self) {
-  usual = @project.sheets.last()?.board else usual_board(@units)
-  @form = forms.add_sheet(usual, @units)
+  usual = @shop.project.sheets.last_where(sheet => not sheet.is_from_rack)?.board
+    else usual_board(@shop.units)
+  @dialog = :form(forms.add_sheet(usual, @shop.units))
 }
 
 // Acts on a form, or fails with the answer that's wrong.
 pub fn App.submit(edit self, form: Form) {
   match form.purpose {
     :add_parts => {
-      (design, count) = (form.design(@units), form.quantity())
-      @change((edit project) => project.add_parts(design, count))
-      @selected = @project.parts.size - count
+      (design, count) = (form.design(@shop.units), form.quantity())
+      @change((edit shop) => shop.project.add_parts(design, count))
+      @selected = @shop.project.parts.size - count
     }
     :add_sheet => {
-      board = form.board(@units)
-      @change((edit project) => project.add_sheet(board))
-      @sheet = @project.sheets.size - 1
+      board = form.board(@shop.units)
+      @change((edit shop) => shop.project.add_sheet(board))
+      @sheet = @shop.project.sheets.size - 1
     }
   }
 }

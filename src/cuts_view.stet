@@ -12,23 +12,23 @@ const uncut_wood = Style { color: :numbered(16), background: :numbered(180) }
 const finished_part = Style { color: :numbered(16), background: :numbered(114) }
 const leftover = Style { color: :numbered(16), background: :numbered(153) }
 
-pub const hint = "arrows step · t another order · Esc back"
+pub const hint = "arrows step · t another order · d done, keep leftovers · Esc back"
 
 // Shows the bench after `step` of its cuts.
 pub fn show(edit app: App, finished: Bench, step: Size) {
   bench = finished.after(step)
   ui.row(height: :fill, () => {
     ui.column(width: :weighted(3), () => {
-      order = app.project.sheets[app.sheet].order
+      order = app.shop.project.sheets[app.sheet].order
       ui.panel("Cuts: {order.title}", height: :fill, () => cut_list(app, finished, step))
       ui.panel("Pieces left", height: :fill, () => piece_list(app, bench))
     })
 
-    title = wording.sheet_title(app.project, app.sheet, app.units)
+    title = wording.sheet_title(app.shop.project, app.sheet, app.shop.units)
     ui.panel(title, width: :weighted(5), height: :fill, () => bench_pane(app, bench))
   })
 
-  ui.text(wording.areas(bench, app.project.saw, app.units))
+  ui.text(wording.areas(bench, app.shop.project.saw_for(app.sheet), app.shop.units))
   handle_keys(edit app, step, finished.steps.size)
 }
 
@@ -44,6 +44,7 @@ fn handle_keys(edit app: App, step: Size, last: Size) {
   if ui.is_pressed(:home) { app.go_to_step(0) }
   if ui.is_pressed(:end) { app.go_to_step(last) }
   if ui.is_pressed(:char('t')) { app.change_order() }
+  if ui.is_pressed(:char('d')) { app.finish_sheet() }
   if ui.is_pressed(:escape) or ui.is_pressed(:char('c')) { app.show_layout() }
 }
 
@@ -53,7 +54,7 @@ fn cut_list(app: App, finished: Bench, current: Size) {
     for row, step in finished.steps[first..].first_items(frame.rows) {
       number = first + row + 1
       action = "{number}".pad_start(2) + " {wording.cut_kind(step)} {step.piece.number}"
-      fence = measure.show(step.cut.fence, app.units)
+      fence = measure.show(step.cut.fence, app.shop.units)
       line = action.pad_end(max(0, frame.columns - fence.size - 1)) + " {fence}"
       frame.put(0, row, line, Style { reverse: number == current, dim: number < current })
     }
@@ -64,7 +65,14 @@ fn cut_list(app: App, finished: Bench, current: Size) {
 fn piece_list(app: App, bench: Bench) {
   pieces = bench.pieces.reversed()
   ui.scroll_list("pieces", pieces.size, takes_focus: false, at => {
-    ui.label(wording.piece(pieces[at], app.project, app.project.saw, app.units))
+    ui.label(
+      wording.piece(
+        pieces[at],
+        app.shop.project,
+        app.shop.project.saw_for(app.sheet),
+        app.shop.units,
+      )
+    )
   })
 }
 
@@ -77,26 +85,33 @@ fn bench_pane(app: App, bench: Bench) {
   // The height is fixed so that the picture stays the same size from step to step.
   ui.column(height: :fixed(6), () => {
     step = bench.steps.last() else return ui.text("No cuts have been made.")
-    ui.text(wording.instruction(step, app.units), style: Style { bold: true })
-    for line in wording.outcome(step, app.project, app.project.saw, app.units) { ui.text(line) }
+    ui.text(wording.instruction(step, app.shop.units), style: Style { bold: true })
+    for line in wording.outcome(
+      step,
+      app.shop.project,
+      app.shop.project.saw_for(app.sheet),
+      app.shop.units,
+    ) {
+      ui.text(line)
+    }
   })
 }
 
 fn shape(app: App, piece: Piece) -> Shape {
-  (rect, size) = (piece.rect, wording.rect_size(piece.rect, app.units))
+  (rect, size) = (piece.rect, wording.rect_size(piece.rect, app.shop.units))
   label = "{piece.number}"
-  match planner.fate(piece, app.project.saw) {
+  match planner.fate(piece, app.shop.project.saw_for(app.sheet)) {
     :to_cut => {
-      labels = piece.parts.map(outline => app.project.parts[outline.part].label)
+      labels = piece.parts.map(outline => app.shop.project.parts[outline.part].label)
       Shape { rect, label, name: "({labels.join(" ")})", size, fill_style: uncut_wood }
     }
     :part(outline) => {
-      part = app.project.parts[outline.part]
+      part = app.shop.project.parts[outline.part]
       Shape {
         rect,
         label: part.label,
         name: part.design.name,
-        size: wording.part_size(part, app.units),
+        size: wording.part_size(part, app.shop.units),
         fill_style: finished_part,
       }
     }

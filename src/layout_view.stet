@@ -34,7 +34,7 @@ pub fn show(edit app: App, plan: Plan?) {
   ui.row(height: :fill, () => {
     ui.panel("Parts", width: :weighted(3), () => part_list(app, blamed))
     title = if app.has_sheet() {
-      wording.sheet_title(app.project, app.sheet, app.units)
+      wording.sheet_title(app.shop.project, app.sheet, app.shop.units)
     } else {
       ""
     }
@@ -68,12 +68,14 @@ fn handle_keys(edit app: App) {
   if ui.is_pressed(:char('a')) { app.ask_for_parts() }
   if ui.is_pressed(:char('s')) { app.ask_for_sheet() }
   if ui.is_pressed(:char('c')) { app.show_cuts() }
+  if ui.is_pressed(:char('w')) { app.dialog = :rack(0) }
+  if ui.is_pressed(:char('X')) { app.remove_sheet() }
 }
 
 // Each row ends with the number of the part's sheet, or a ! if the part blocks the saw.
 fn part_list(app: App, blamed: Set<Size>) {
   ui.canvas((edit frame) => {
-    parts = app.project.parts
+    parts = app.shop.project.parts
     first = max(0, min(app.selected - frame.rows / 2, parts.size - frame.rows))
     for row, part in parts[first..].first_items(frame.rows) {
       is_blamed = blamed.has(first + row)
@@ -90,7 +92,7 @@ fn part_list(app: App, blamed: Set<Size>) {
         reverse: first + row == app.selected,
       }
 
-      ending = " {wording.part_size(part, app.units)} {place}"
+      ending = " {wording.part_size(part, app.shop.units)} {place}"
       room = max(frame.columns - tui.display_width(ending), part.label.size + 2)
       frame.put(0, row, " ".repeat(frame.columns), style)
       frame.put(0, row, tui.truncate("{part.label} {part.design.name}", room), style)
@@ -106,13 +108,14 @@ fn sheet_pane(app: App, plan: Plan, blamed: Set<Size>) {
   })
 
   match plan {
+    :cuts(_) if app.shop.project.sheets[app.sheet].is_cut() => ui.text("This sheet has been cut.")
     :cuts(bench) if bench.parts.is_empty() => ui.text("Enter puts the selected part here.")
     :cuts(bench) => ui.text(
       "Can be cut, in {bench.steps.size.with_noun("cut", "cuts")}. Press c to see how.",
       style: Style { color: :green },
     )
     :blocked(knots) => {
-      var reasons = knots.first_items(3).map(knot => wording.knot(knot, app.project))
+      var reasons = knots.first_items(3).map(knot => wording.knot(knot, app.shop.project))
       if knots.size > 3 { reasons.push("And {knots.size - 3} more.") }
       ui.text("Can't be cut: {reasons.join(" ")}", style: Style { color: :red, bold: true })
     }
@@ -120,16 +123,16 @@ fn sheet_pane(app: App, plan: Plan, blamed: Set<Size>) {
 }
 
 fn sheet_diagram(app: App, blamed: Set<Size>) -> Diagram {
-  in_drawing_order = app.project.outlines(app.sheet)
+  in_drawing_order = app.shop.project.outlines(app.sheet)
     .sorted_by(outline => (outline.part == app.selected, blamed.has(outline.part)))
   shapes = in_drawing_order.map(outline => {
-    part = app.project.parts[outline.part]
+    part = app.shop.project.parts[outline.part]
     (is_selected, is_blamed) = (outline.part == app.selected, blamed.has(outline.part))
     Shape {
       rect: outline.rect,
       label: part.label,
       name: part.design.name,
-      size: wording.part_size(part, app.units),
+      size: wording.part_size(part, app.shop.units),
       border: if is_selected { :heavy } else if is_blamed { :double } else { :thin },
       border_style: Style { color: if is_selected { :cyan } else { :red }, bold: true },
       fill_style: if is_blamed {
@@ -142,17 +145,21 @@ fn sheet_diagram(app: App, blamed: Set<Size>) -> Diagram {
     }
   })
 
-  Diagram { sheet: app.project.sheets[app.sheet].board.rect(), kerf: app.project.saw.kerf, shapes }
+  Diagram {
+    sheet: app.shop.project.sheets[app.sheet].board.rect(),
+    kerf: app.shop.project.saw_for(app.sheet).kerf,
+    shapes,
+  }
 }
 
 fn describe(part: Part, app: App) -> Text {
   place = if part.spot is some(spot) {
-    (x, y) = (measure.show(spot.x, app.units), measure.show(spot.y, app.units))
+    (x, y) = (measure.show(spot.x, app.shop.units), measure.show(spot.y, app.shop.units))
     "sheet {spot.sheet + 1} at {x}, {y}"
   } else {
     "not placed"
   }
 
-  size = wording.part_size(part, app.units)
+  size = wording.part_size(part, app.shop.units)
   "{part.label} {part.design.name} {size} · {wording.grain(part.design.grain)} · {place}"
 }

@@ -7,6 +7,7 @@ import screen_io { ScreenIo }
 import terminal
 import extra/term_ui as ui
 import ./app { App }
+import ./shop { Shop }
 import ./view
 
 // Lays out parts on sheets of plywood.
@@ -30,7 +31,7 @@ fn run_on_screen(edit app: App) -> ui.Ending {
 
 fn main() -> u8 {
   _ = cli.read<Options>("plywood") catch e { return cli.report(e) }
-  var app = App.new()
+  var app = App.new(Shop.new())
   ending = run_on_screen(edit app) catch e {
     return io.report(1, "plywood: can't use the terminal: {e}")
   }

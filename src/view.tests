@@ -1,4 +1,5 @@
 // A Session runs the view with no terminal.
+import ./shop { Shop }
 
 const right = "\x1b[C"
 const shift_right = "\x1b[1;2C"
@@ -10,7 +11,9 @@ const shift_tab = "\x1b[Z"
 // The program on a screen of 80 by 24.
 type Screen { app: App, session: ui.Session, text: Text = "" }
 
-fn Screen.new() -> Screen { Screen { app: App.new(), session: ui.Session.new((80, 24)) } }
+fn Screen.new() -> Screen {
+  Screen { app: App.new(Shop.new()), session: ui.Session.new((80, 24)) }
+}
 
 fn Screen.press(edit self, keys: Str) {
   @session.send_keys(keys, uses_alt: false)
@@ -26,23 +29,23 @@ fn after(keys: Str) -> Screen {
 
 test "parts are entered in a form, and listed" {
   screen = after("ashelf\r30 1/2\r11\r\r2\r")
-  expect screen.app.form is none
+  expect screen.app.dialog is none
   expect screen.text.contains(`A shelf 30 1/2" × 11" · grain along its length · not placed`)
     and screen.text.contains("B shelf")
 }
 
 test "a wrong answer is explained, and can be corrected" {
   var screen = after("ashelf\r30x\r11\r\r\r")
-  expect screen.text.contains("Length: write it like") and screen.app.project.parts.is_empty()
+  expect screen.text.contains("Length: write it like") and screen.app.shop.project.parts.is_empty()
   screen.press("\x7f\r\r\r\r")
-  expect screen.app.project.parts.size == 1
+  expect screen.app.shop.project.parts.size == 1
   expect after("a\r1\r1\rx\r\r").text.contains("type l, w or a")
   expect after("a\r1\r1\r\r{each("0", "1000", "two")}\r").text.contains("from 1 to 999")
 }
 
 test "Esc closes a form without adding anything" {
   screen = after("ashelf\r30\r11{escape}")
-  expect screen.app.form is none and screen.app.project.parts.is_empty()
+  expect screen.app.dialog is none and screen.app.shop.project.parts.is_empty()
 }
 
 test "Tab goes round the parts" {
@@ -126,4 +129,22 @@ test "a long list of pieces scrolls" {
   expect not screen.text.contains("part A leg")
   screen.press(page_down.repeat(3))
   expect screen.text.contains("part A leg")
+}
+
+test "d keeps the leftovers once, and w takes one off the rack" {
+  var screen = after("{laid_out}cd")
+  expect screen.text.contains("1 leftover went on the rack") and screen.text.contains("(cut)")
+  screen.press("d")
+  expect screen.text.contains("has been cut") and screen.app.shop.rack.size == 1
+  screen.press("cw")
+  expect screen.text.contains(`plywood 96" × 36 7/8"`)
+  screen.press("\r")
+  expect screen.text.contains(`Sheet 2 of 2: plywood 96" × 36 7/8"`)
+  expect screen.app.shop.rack.is_empty()
+  screen.press("X")
+  expect screen.text.contains("Sheet 1 of 1") and screen.app.shop.rack.size == 1
+}
+
+test "a leftover can be thrown away" {
+  expect after("{laid_out}cdcwxx\r").text.contains("The rack is empty")
 }

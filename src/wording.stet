@@ -11,7 +11,9 @@ pub fn board(wood: Board, units: Units) -> Text {
 }
 
 pub fn sheet_title(project: Project, sheet: Size, units: Units) -> Text {
-  "Sheet {sheet + 1} of {project.sheets.size}: {board(project.sheets[sheet].board, units)}"
+  shown = project.sheets[sheet]
+  state = if shown.is_cut() { " (cut)" } else { "" }
+  "Sheet {sheet + 1} of {project.sheets.size}{state}: {board(shown.board, units)}"
 }
 
 pub fn part_size(part: Part, units: Units) -> Text {

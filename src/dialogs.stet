@@ -1,0 +1,82 @@
+// The boxes that open on top of a screen.
+import extra/term_ui as ui
+import ./app { App }
+import ./forms { Form }
+import ./wording
+
+pub fn show(edit app: App) {
+  match copy app.dialog {
+    some(:form(form)) => form_dialog(edit app, form)
+    some(:rack(selected)) => rack_dialog(edit app, selected)
+    none => {}
+  }
+}
+
+// Ends a dialog with a line about its keys.
+fn footer(edit app: App, keys: Str) {
+  ui.label("{keys}Esc close", style: ui.theme().muted)
+  if ui.is_pressed(:escape) { app.dialog = none }
+}
+
+// Enter goes to the next field, and in the last one it submits the form.
+fn form_dialog(edit app: App, take form: Form) {
+  ui.dialog("form", copy form.title, width: :fixed(60), () => {
+    var is_submitted = false
+    for at in 0..form.fields.size {
+      if not field_row(edit form.fields[at]) { continue }
+      if form.fields.get(at + 1) is some(next) {
+        ui.focus(next.topic.name)
+      } else {
+        is_submitted = true
+      }
+    }
+
+    ui.text(form.mistake, style: ui.theme().error)
+    app.dialog = :form(form)
+    if is_submitted { submit(edit app, form) }
+    footer(edit app, "Enter next or finish · Tab move · ")
+  })
+}
+
+fn submit(edit app: App, form: Form) {
+  app.submit(form) catch bad {
+    app.dialog = :form(Form { ..form, mistake: "{bad.topic.label}: {bad.reason}" })
+    return ui.focus(bad.topic.name)
+  }
+
+  app.dialog = none
+}
+
+// Returns true when Enter is pressed in the field.
+fn field_row(edit field: forms.Field) -> Bool {
+  var is_entered = false
+  ui.row(gap: 1, () => {
+    ui.label(field.topic.label, align: :right, width: :fixed(30))
+    is_entered = ui.text_input(field.topic.name, edit field.typed, placeholder: field.default)
+  })
+
+  is_entered
+}
+
+fn rack_dialog(edit app: App, was_selected: Size) {
+  ui.dialog("rack", "Leftovers (along the grain × across it)", width: :fixed(60), () => {
+    rack = app.shop.rack
+    if rack.is_empty() {
+      ui.text("The rack is empty. When you've cut a sheet, press c and then d to keep what's left.")
+      return footer(edit app, "")
+    }
+
+    selected = ui.list("leftovers", rack.size, was_selected, height: :at_most(12), at => {
+      ui.label(wording.board(rack[at], app.shop.units))
+    })
+
+    app.dialog = :rack(selected)
+    if ui.is_pressed(:char('x')) { app.discard_leftover(selected) }
+    if ui.is_pressed(:enter) {
+      app.use_leftover(selected)
+      app.dialog = none
+    }
+
+    footer(edit app, "Enter use as a sheet · x throw away · ")
+  })
+}
