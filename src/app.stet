@@ -16,11 +16,16 @@ table nudge_step(units: Units) -> Length {
   :millimeters => 5 * millimeter
 }
 
+const max_undo = 200
+
 const no_parts = "There are no parts yet. Press a to add some."
 const no_sheets = "There are no sheets yet. Press s to add one."
 
 // A list's case holds the position that's selected in it.
-pub type Dialog = form(Form) | rack(Size)
+pub type Dialog = form(Form) | rack(Size) | help
+
+// What undo goes back to.
+data Snapshot { shop: Shop, selected: Size, sheet: Size }
 
 pub type App {
   pub readonly shop: Shop,
@@ -32,6 +37,7 @@ pub type App {
   pub dialog: Dialog? = none,
   // What the last key did, or why it did nothing.
   pub notice: Text = "",
+  history: List<Frozen<Snapshot>> = [],
 }
 
 pub fn App.new(shop: Shop) -> App { App { shop } }
@@ -48,13 +54,23 @@ fn App.change(edit self, action: fn(edit Shop) fails Refusal) {
   @notice.clear()
   var changed = copy @shop
   action(edit changed) catch refusal { return @tell(refusal.message) }
-  @show_shop(changed)
-}
-
-fn App.show_shop(edit self, take shop: Shop) {
-  @shop = shop
+  if changed == @shop { return }
+  if @history.size == max_undo { @history.remove(0) }
+  @history.push(Frozen.of(Snapshot { shop: @shop, selected: @selected, sheet: @sheet }))
+  @shop = changed
   @selected = min(@selected, max(@shop.project.parts.size - 1, 0))
   @sheet = min(@sheet, max(@shop.project.sheets.size - 1, 0))
+}
+
+pub fn App.undo(edit self) {
+  earlier = @history.pop() else return @tell("There's nothing to undo.")
+  (@shop, @selected, @sheet) = (earlier.shop, earlier.selected, earlier.sheet)
+  if @step is not none { @show_cuts() }
+}
+
+pub fn App.switch_units(edit self) {
+  @change((edit shop) => shop.units = if shop.units is :inches { :millimeters } else { :inches })
+  @tell("Numbers are now in {@shop.units.name}.")
 }
 
 // Moves the selection through the list of parts, and wraps around at its ends.
@@ -126,13 +142,17 @@ pub fn App.turn(edit self) { @change_in_sight((edit project, part) => project.tu
 
 pub fn App.lift(edit self) { @change_in_sight((edit project, part) => project.lift(part)) }
 
+pub fn App.remove_part(edit self) {
+  @change_in_sight((edit project, part) => project.remove_part(part))
+}
+
 // Changes the selected part. If it's on another sheet, this only goes there, so that nothing moves
 // unseen.
 fn App.change_in_sight(edit self, action: fn(edit Project, Size) fails Refusal) {
   current = @selected_part() else return @tell(no_parts)
   if current.spot is some(spot) and spot.sheet != @sheet {
     @sheet = spot.sheet
-    return
+    return @tell("{current.label} is on this sheet. Press the key again to go ahead.")
   }
 
   part = @selected
@@ -171,6 +191,15 @@ pub fn App.ask_for_sheet(edit self) {
   @dialog = :form(forms.add_sheet(usual, @shop.units))
 }
 
+pub fn App.ask_to_edit_part(edit self) {
+  current = @selected_part() else return @tell(no_parts)
+  @dialog = :form(forms.edit_part(@selected, current.design, @shop.units))
+}
+
+pub fn App.ask_for_saw(edit self) {
+  @dialog = :form(forms.set_saw(@shop.project.saw, @shop.units))
+}
+
 // Acts on a form, or fails with the answer that's wrong.
 pub fn App.submit(edit self, form: Form) {
   match form.purpose {
@@ -178,6 +207,15 @@ pub fn App.submit(edit self, form: Form) {
       (design, count) = (form.design(@shop.units), form.quantity())
       @change((edit shop) => shop.project.add_parts(design, count))
       @selected = @shop.project.parts.size - count
+    }
+    :edit_part(part) => {
+      (design, spot) = (form.design(@shop.units), @shop.project.parts[part].spot)
+      @change((edit shop) => shop.project.redesign(part, design))
+      if @shop.project.parts[part].spot != spot { @tell("That took the part off its sheet.") }
+    }
+    :set_saw => {
+      saw = form.saw(@shop.units)
+      @change((edit shop) => shop.project.saw = saw)
     }
     :add_sheet => {
       board = form.board(@shop.units)

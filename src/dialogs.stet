@@ -4,10 +4,28 @@ import ./app { App }
 import ./forms { Form }
 import ./wording
 
+const help = """
+  Tab, Shift-Tab   pick a part          a  add parts
+  Enter            place it here, or    e  change the part
+                   place the next one   x  delete the part
+  arrows, hjkl     slide until it snaps s  add a new sheet
+  with Shift       nudge                w  use a leftover
+  r                turn it              X  remove the sheet
+  Backspace        take it off          b  set the blade
+
+  [ ]              other sheets         m  inches or millimeters
+  c                show the cuts        u  undo
+                                        q  quit
+  """
+
 pub fn show(edit app: App) {
   match copy app.dialog {
     some(:form(form)) => form_dialog(edit app, form)
     some(:rack(selected)) => rack_dialog(edit app, selected)
+    some(:help) => ui.dialog("help", "Keys", width: :fixed(70), () => {
+      for line in help.lines() { ui.label(line) }
+      footer(edit app, "")
+    })
     none => {}
   }
 }

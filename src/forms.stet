@@ -1,6 +1,7 @@
 // The forms that the woodworker fills in, and how their answers are read.
 import unicode
 import ./measure { Length, Units }
+import ./planner { Saw }
 import ./project { Board, Design, Grain }
 
 // A slip of the finger shouldn't add a million parts. The form can be filled in again for more.
@@ -15,12 +16,14 @@ pub table Topic | label: Str {
   material      | "Material"
   along_grain   | "Length, along the grain"
   across_grain  | "Width, across the grain"
+  kerf          | "Width of the blade's cut"
+  min_leftover  | "Keep leftovers of at least"
 }
 
 // A field that's left blank stands for its default.
 pub data Field { topic: Topic, default: Text = "", typed: Text = "" }
 
-pub type Purpose = add_parts | add_sheet
+pub type Purpose = add_parts | edit_part(Size) | add_sheet | set_saw
 
 pub data Form { purpose: Purpose, title: Text, fields: List<Field>, mistake: Text = "" }
 
@@ -48,6 +51,30 @@ pub fn add_sheet(usual: Board, units: Units) -> Form {
       Field { topic: :material, default: usual.material },
       Field { topic: :along_grain, default: measure.show(usual.length, units) },
       Field { topic: :across_grain, default: measure.show(usual.width, units) },
+    ],
+  }
+}
+
+pub fn edit_part(part: Size, design: Design, units: Units) -> Form {
+  Form {
+    purpose: :edit_part(part),
+    title: "Change the part",
+    fields: [
+      Field { topic: :part_name, default: design.name },
+      Field { topic: :length, default: measure.show(design.length, units) },
+      Field { topic: :width, default: measure.show(design.width, units) },
+      Field { topic: :grain, default: design.grain.name },
+    ],
+  }
+}
+
+pub fn set_saw(saw: Saw, units: Units) -> Form {
+  Form {
+    purpose: :set_saw,
+    title: "Blade and leftovers",
+    fields: [
+      Field { topic: :kerf, default: measure.show(saw.kerf, units) },
+      Field { topic: :min_leftover, default: measure.show(saw.min_leftover, units) },
     ],
   }
 }
@@ -82,4 +109,8 @@ pub fn Form.board(self, units: Units) -> Board {
     length: @length(:along_grain, units),
     width: @length(:across_grain, units),
   }
+}
+
+pub fn Form.saw(self, units: Units) -> Saw {
+  Saw { kerf: @length(:kerf, units), min_leftover: @length(:min_leftover, units) }
 }

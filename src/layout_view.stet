@@ -21,7 +21,7 @@ const slide_keys: List<(Direction, Key, Char, Char)> = [
   (:right, :right, 'l', 'L'),
 ]
 
-pub const hint = "a add parts · s add sheet · Tab pick · Enter place · arrows slide · q quit"
+pub const hint = "a add parts · s add sheet · Enter place · arrows slide · c cuts · ? all keys"
 
 // `plan` is for the sheet that's shown, if there is one.
 pub fn show(edit app: App, plan: Plan?) {
@@ -66,6 +66,9 @@ fn handle_keys(edit app: App) {
   if ui.is_pressed(:backspace) { app.lift() }
   if ui.is_pressed(:char('r')) { app.turn() }
   if ui.is_pressed(:char('a')) { app.ask_for_parts() }
+  if ui.is_pressed(:char('e')) { app.ask_to_edit_part() }
+  if ui.is_pressed(:char('x')) or ui.is_pressed(:delete) { app.remove_part() }
+  if ui.is_pressed(:char('b')) { app.ask_for_saw() }
   if ui.is_pressed(:char('s')) { app.ask_for_sheet() }
   if ui.is_pressed(:char('c')) { app.show_cuts() }
   if ui.is_pressed(:char('w')) { app.dialog = :rack(0) }
@@ -104,7 +107,8 @@ fn part_list(app: App, blamed: Set<Size>) {
 fn sheet_pane(app: App, plan: Plan, blamed: Set<Size>) {
   ui.canvas((edit frame) => {
     rows = sheet_diagram(app, blamed).draw(edit frame)
-    frame.put(0, rows, "↔ grain", ui.theme().muted)
+    kerf = measure.show(app.shop.project.saw_for(app.sheet).kerf, app.shop.units)
+    frame.put(0, rows, "↔ grain · blade {kerf}", ui.theme().muted)
   })
 
   match plan {

@@ -148,6 +148,24 @@ pub fn Project.add_parts(edit self, design: Design, count: Size) {
   }
 }
 
+// The part keeps its place only if its new size and grain still suit it.
+pub fn Project.redesign(edit self, part: Size, design: Design) {
+  @check_movable(part)
+  var changed = Part { label: @parts[part].label, design }
+  if @parts[part].spot is some(spot)
+      and design.allows(spot.is_turned)
+      and design.fits(spot, @sheets[spot.sheet].board) {
+    changed.spot = spot
+  }
+
+  @parts[part] = changed
+}
+
+pub fn Project.remove_part(edit self, part: Size) {
+  @check_movable(part)
+  @parts.remove(part)
+}
+
 // Counts A to Z, and then AA, AB and so on.
 fn letters(number: Size) -> Text {
   last = "{Char(u8('A' + number % 26))}"

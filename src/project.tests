@@ -69,3 +69,19 @@ test "a part that's lifted leaves its sheet" {
   project.lift(0)
   expect project.rects().is_empty() and project.parts.size == 1
 }
+
+test "a part that's changed stays in place only if it still may" {
+  var project = project_of([design(30, 10)])
+  _ = project.place(0, 0)
+  project.redesign(0, design(96, 12, :length))
+  expect project.rects() == [Rect.at(0, 0, 96 * inch, 12 * inch)]
+  project.redesign(0, each(design(97, 12), design(30, 12, :width)))
+  expect project.rects().is_empty()
+}
+
+test "removing a part doesn't change the others' labels" {
+  var project = project_of([design(1, 1), design(2, 2), design(3, 3)])
+  project.remove_part(1)
+  project.add_parts(design(4, 4), 2)
+  expect project.parts.map(part => part.label).join(" ") == "A C B D"
+}

@@ -45,6 +45,8 @@ test "a sheet that has been cut can't be changed" {
   expect shop.project.place(1, 0) fails :already_cut
   expect shop.project.slide(0, :down, :jump) fails :already_cut
   expect shop.project.lift(0) fails :already_cut
+  expect shop.project.remove_part(0) fails :already_cut
+  expect shop.project.redesign(0, before.project.parts[1].design) fails :already_cut
   expect shop.project.change_order(0) fails :already_cut
   expect shop.remove_sheet(0) fails :already_cut
   expect shop == before

@@ -33,6 +33,9 @@ pub fn show(edit app: App) {
 
   if ui.is_pressed(:char(']')) { app.turn_page(1) }
   if ui.is_pressed(:char('[')) { app.turn_page(-1) }
+  if ui.is_pressed(:char('u')) { app.undo() }
+  if ui.is_pressed(:char('m')) { app.switch_units() }
+  if ui.is_pressed(:char('?')) { app.dialog = :help }
   if ui.is_pressed(:char('q')) { ui.quit() }
   dialogs.show(edit app)
 }

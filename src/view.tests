@@ -148,3 +148,33 @@ test "d keeps the leftovers once, and w takes one off the rack" {
 test "a leftover can be thrown away" {
   expect after("{laid_out}cdcwxx\r").text.contains("The rack is empty")
 }
+
+test "e changes a part, and a blank answer keeps what it had" {
+  expect after("{laid_out}e\r29\r\r\r").text
+    .contains(`C shelf 29" × 11" · grain along its length · sheet 1`)
+  expect after("{laid_out}e\r\r\rw\r").text.contains("took the part off its sheet")
+}
+
+test "x deletes a part, and the selection stays on the list" {
+  expect after("{laid_out}x").app.selected == 1
+  expect after("{laid_out}xxxx").text.contains("no parts yet")
+}
+
+test "a wider blade no longer fits between the parts" {
+  expect after("{laid_out}b1/4\r\r").text.contains("A and B are closer than the blade")
+}
+
+test "m switches to millimeters" {
+  expect after("{laid_out}mc").text.contains("Fence at 279.4mm")
+  expect after("m{new_sheet}").text.contains("plywood 2440mm × 1220mm")
+}
+
+test "u undoes each change in turn" {
+  expect after("{laid_out}cdu").app.shop == after(laid_out).app.shop
+  var screen = after("{laid_out}cuuuuu")
+  expect screen.app.shop == Shop.new() and screen.app.step is none
+  screen.press("u")
+  expect screen.text.contains("nothing to undo")
+}
+
+test "? lists the keys" { expect after("?").text.contains("inches or millimeters") }
