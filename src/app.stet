@@ -22,7 +22,7 @@ const no_parts = "There are no parts yet. Press a to add some."
 const no_sheets = "There are no sheets yet. Press s to add one."
 
 // A list's case holds the position that's selected in it.
-pub type Dialog = form(Form) | rack(Size) | help
+pub type Dialog = form(Form) | rack(Size) | projects(Size) | help
 
 // What undo goes back to.
 data Snapshot { shop: Shop, selected: Size, sheet: Size }
@@ -183,6 +183,17 @@ pub fn App.discard_leftover(edit self, at: Size) {
   @change((edit shop) => shop.discard_leftover(at))
 }
 
+pub fn App.open_project(edit self, at: Size) {
+  @change((edit shop) => shop.open_project(at))
+  (@selected, @sheet) = (0, 0)
+}
+
+pub fn App.delete_project(edit self, at: Size) {
+  name = copy @shop.shelved[at].name
+  @change((edit shop) => shop.delete_project(at))
+  @tell("Deleted {name}. To get it back, press Esc and then u.")
+}
+
 pub fn App.ask_for_parts(edit self) { @dialog = :form(forms.add_parts()) }
 
 pub fn App.ask_for_sheet(edit self) {
@@ -213,6 +224,8 @@ pub fn App.submit(edit self, form: Form) {
       @change((edit shop) => shop.project.redesign(part, design))
       if @shop.project.parts[part].spot != spot { @tell("That took the part off its sheet.") }
     }
+    :start_project => @change((edit shop) => shop.start_project(form.answer(:project_name)))
+    :rename_project => @change((edit shop) => shop.project.name = form.answer(:project_name))
     :set_saw => {
       saw = form.saw(@shop.units)
       @change((edit shop) => shop.project.saw = saw)

@@ -15,13 +15,14 @@ const help = """
 
   [ ]              other sheets         m  inches or millimeters
   c                show the cuts        u  undo
-                                        q  quit
+  o                projects             q  quit
   """
 
 pub fn show(edit app: App) {
   match copy app.dialog {
     some(:form(form)) => form_dialog(edit app, form)
     some(:rack(selected)) => rack_dialog(edit app, selected)
+    some(:projects(selected)) => projects_dialog(edit app, selected)
     some(:help) => ui.dialog("help", "Keys", width: :fixed(70), () => {
       for line in help.lines() { ui.label(line) }
       footer(edit app, "")
@@ -96,5 +97,33 @@ fn rack_dialog(edit app: App, was_selected: Size) {
     }
 
     footer(edit app, "Enter use as a sheet · x throw away · ")
+  })
+}
+
+// The open project comes first, and then the shelved ones.
+fn projects_dialog(edit app: App, was_selected: Size) {
+  ui.dialog("projects", "Projects", width: :fixed(60), () => {
+    names = ["{app.shop.project.name} (open)"] + app.shop.shelved.map(project => project.name)
+    selected =
+      ui.list("names", names.size, was_selected, height: :at_most(12), at => ui.label(names[at]))
+    app.dialog = :projects(selected)
+
+    shelved = Size.of(selected - 1)
+    if ui.is_pressed(:enter) {
+      if shelved is some(at) { app.open_project(at) }
+      app.dialog = none
+    }
+
+    if ui.is_pressed(:char('n')) { app.dialog = :form(forms.start_project()) }
+    if shelved is some(at) {
+      if ui.is_pressed(:char('x')) { app.delete_project(at) }
+      footer(edit app, "Enter open · n new · x delete · ")
+    } else {
+      if ui.is_pressed(:char('e')) {
+        app.dialog = :form(forms.rename_project(app.shop.project.name))
+      }
+
+      footer(edit app, "n new · e rename · ")
+    }
   })
 }

@@ -18,12 +18,19 @@ pub table Topic | label: Str {
   across_grain  | "Width, across the grain"
   kerf          | "Width of the blade's cut"
   min_leftover  | "Keep leftovers of at least"
+  project_name  | "Project"
 }
 
 // A field that's left blank stands for its default.
 pub data Field { topic: Topic, default: Text = "", typed: Text = "" }
 
-pub type Purpose = add_parts | edit_part(Size) | add_sheet | set_saw
+pub type Purpose =
+  | add_parts
+  | edit_part(Size)
+  | add_sheet
+  | set_saw
+  | start_project
+  | rename_project
 
 pub data Form { purpose: Purpose, title: Text, fields: List<Field>, mistake: Text = "" }
 
@@ -76,6 +83,22 @@ pub fn set_saw(saw: Saw, units: Units) -> Form {
       Field { topic: :kerf, default: measure.show(saw.kerf, units) },
       Field { topic: :min_leftover, default: measure.show(saw.min_leftover, units) },
     ],
+  }
+}
+
+pub fn start_project() -> Form {
+  Form {
+    purpose: :start_project,
+    title: "Start a project",
+    fields: [Field { topic: :project_name, default: "New project" }],
+  }
+}
+
+pub fn rename_project(name: Str) -> Form {
+  Form {
+    purpose: :rename_project,
+    title: "Rename the project",
+    fields: [Field { topic: :project_name, default: name }],
   }
 }
 

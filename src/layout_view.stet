@@ -32,7 +32,7 @@ pub fn show(edit app: App, plan: Plan?) {
   }
 
   ui.row(height: :fill, () => {
-    ui.panel("Parts", width: :weighted(3), () => part_list(app, blamed))
+    ui.panel(app.shop.project.name, width: :weighted(3), () => part_list(app, blamed))
     title = if app.has_sheet() {
       wording.sheet_title(app.shop.project, app.sheet, app.shop.units)
     } else {
@@ -72,6 +72,7 @@ fn handle_keys(edit app: App) {
   if ui.is_pressed(:char('s')) { app.ask_for_sheet() }
   if ui.is_pressed(:char('c')) { app.show_cuts() }
   if ui.is_pressed(:char('w')) { app.dialog = :rack(0) }
+  if ui.is_pressed(:char('o')) { app.dialog = :projects(0) }
   if ui.is_pressed(:char('X')) { app.remove_sheet() }
 }
 

@@ -38,6 +38,7 @@ pub table Refusal | message: Str {
 }
 
 pub type Project {
+  pub name: Text,
   pub saw: Saw,
   pub readonly parts: List<Part> = [],
   pub readonly sheets: List<Sheet> = [],
@@ -88,7 +89,7 @@ pub fn Sheet.is_cut(self) -> Bool { @cut_with is not none }
 
 pub fn Part.is_on(self, sheet: Size) -> Bool { @spot is some(spot) and spot.sheet == sheet }
 
-pub fn Project.new(saw: Saw) -> Project { Project { saw } }
+pub fn Project.new(name: Str, saw: Saw) -> Project { Project { name, saw } }
 
 // The rectangle has the part's size, and the side that has to follow the grain lies along x.
 spec fn is_true_to(rect: Rect, design: Design) -> Bool {

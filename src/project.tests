@@ -8,7 +8,7 @@ fn design(length: Int, width: Int, grain: Grain = :any) -> Design {
 
 // A project with one sheet of 96 by 48 inches, and these parts waiting to be placed.
 fn project_of(designs: [Design]) -> Project {
-  var project = Project.new(Saw { kerf, min_leftover: 6 * inch })
+  var project = Project.new("bookcase", Saw { kerf, min_leftover: 6 * inch })
   project.add_sheet(Board { material: "birch", length: 96 * inch, width: 48 * inch })
   for each_design in designs { project.add_parts(each_design, 1) }
   project

@@ -12,9 +12,30 @@ pub type Shop {
   pub readonly rack: List<Board> = [],
   // The project that's open.
   pub project: Project,
+  // The others, with the one that was open most recently first.
+  pub readonly shelved: List<Project> = [],
 }
 
-pub fn Shop.new() -> Shop { Shop { project: Project.new(usual_saw) } }
+pub fn Shop.new() -> Shop { Shop { project: Project.new("My project", usual_saw) } }
+
+// The new project starts with the saw as it's set now.
+pub fn Shop.start_project(edit self, name: Str) {
+  fresh = Project.new(name, @project.saw)
+  @shelved.insert(0, replace(edit @project, fresh))
+}
+
+pub fn Shop.open_project(edit self, at: Size) {
+  chosen = @shelved.remove(at)
+  @shelved.insert(0, replace(edit @project, chosen))
+}
+
+// Leftovers that the project took and didn't cut go back on the rack.
+pub fn Shop.delete_project(edit self, at: Size) {
+  deleted = @shelved.remove(at)
+  for sheet in deleted.sheets {
+    if sheet.is_from_rack and not sheet.is_cut() { @rack.push(sheet.board) }
+  }
+}
 
 // The pieces of a sheet that are worth keeping. Each has the sheet's material and grain.
 fn leftovers(bench: Bench, saw: Saw, material: Str) -> List<Board> {

@@ -72,3 +72,19 @@ test "removing a new sheet leaves the rack alone, and later sheets keep their pa
   expect shop.rack.is_empty()
   expect shop.project.parts[0].spot is none and shop.project.parts[1].is_on(0)
 }
+
+test "the next project can use a leftover, and gives back only what it didn't cut" {
+  var shop = finished()
+  shop.start_project("stool")
+  shop.use_leftover(0)
+  shop.use_leftover(0)
+  shop.project.add_parts(Design { name: "leg", length: 6 * inch, width: 11 * inch, grain: :any }, 1)
+  _ = shop.project.place(0, 1)
+  shop.finish_sheet(1)
+  expect shop.rack.is_empty()
+
+  shop.open_project(0)
+  expect shop.project == finished().project
+  shop.delete_project(0)
+  expect shop.shelved.is_empty() and shop.rack == [long_leftover]
+}

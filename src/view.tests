@@ -5,6 +5,7 @@ const right = "\x1b[C"
 const shift_right = "\x1b[1;2C"
 const end = "\x1b[F"
 const page_down = "\x1b[6~"
+const down = "\x1b[B"
 const escape = "\x1b"
 const shift_tab = "\x1b[Z"
 
@@ -178,3 +179,67 @@ test "u undoes each change in turn" {
 }
 
 test "? lists the keys" { expect after("?").text.contains("inches or millimeters") }
+
+test "a second project finds the first one's leftovers" {
+  var screen = after("oeBookcase\r{laid_out}cdconStool\rw\r")
+  expect screen.text.contains("Stool") and screen.text.contains(`1 of 1: plywood 96" × 36 7/8"`)
+  screen.press("o{down}\r")
+  expect screen.text.contains("Bookcase") and screen.text.contains("A shelf")
+  screen.press("o{down}x")
+  expect screen.text.contains("Deleted Stool") and screen.app.shop.rack.size == 1
+  screen.press("x")
+  expect screen.text.contains("Bookcase (open)")
+}
+
+// Single keys seldom get through a form, so the generated test types these.
+const phrases: List<Text> = [
+  new_sheet,
+  three_shelves,
+  "a\r20\r9\ra\r2\r",
+  "a\r9\r20\rw\r\r",
+  "\r",
+  "\r",
+  "\r\r",
+  "\t",
+  "h",
+  "j",
+  "k",
+  "l",
+  "H",
+  "J",
+  "r",
+  "\x7f",
+  "e\r50\r\ra\r",
+  "x",
+  "X",
+  "[",
+  "]",
+  "c",
+  "cdc",
+  "cdc",
+  "t",
+  "d",
+  "w\r",
+  "w\r",
+  "wx",
+  "b1/4\r\r",
+  "m",
+  "u",
+  "on\r",
+  "o{down}\r",
+  "o{down}x",
+  "?",
+  escape,
+  escape,
+]
+
+test "no keys break the screen or lose the selection" (choices: List<u8>, columns: u8, rows: u8) {
+  var screen = after(laid_out)
+  screen.session.resize((Int(columns % 100), Int(rows % 40)))
+  for choice in choices.first_items(60) {
+    screen.press(phrases[choice % phrases.size])
+    shop = screen.app.shop
+    expect screen.app.selected < max(shop.project.parts.size, 1)
+    expect screen.app.sheet < max(shop.project.sheets.size, 1)
+  }
+}
