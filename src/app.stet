@@ -37,6 +37,7 @@ pub type App {
   pub dialog: Dialog? = none,
   // What the last key did, or why it did nothing.
   pub notice: Text = "",
+  pub save_problem: Text = "",
   history: List<Frozen<Snapshot>> = [],
 }
 

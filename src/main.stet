@@ -1,26 +1,88 @@
-// plywood
+// plywood [--shop FOLDER]
 //
 // Lays out parts on sheets of plywood, and finds an order of edge-to-edge saw cuts.
 import cli
 import io
+import json
 import screen_io { ScreenIo }
+import settings
 import terminal
 import extra/term_ui as ui
 import ./app { App }
 import ./shop { Shop }
+import ./storage
 import ./view
 
-// Lays out parts on sheets of plywood.
-data Options is cli.Cli {}
+// Lays out parts on sheets of plywood, and finds an order of edge-to-edge saw cuts.
+data Options {
+  shop: cli.File?,  // the folder for projects and leftovers, in place of ~/plywood-shop
+}
+
+Options is cli.Cli { shop as "--shop FOLDER" }
 
 // How long the program has to finish after a signal such as SIGTERM.
 const time_to_stop = 5s
 
+const save_delay = 200ms
+
+type Failure { message: LogLine }
+
+// `saved` is the shop that the folder holds.
+type State { app: App, saved: Shop }
+
+fn shop_folder(options: Options) -> Path {
+  if options.shop is some(named) { return named.path() }
+  home = settings.path("HOME/plywood-shop") catch e { fail Failure { message: "{e}" } }
+  home else fail Failure { message: "HOME isn't set, so name a folder with --shop" }
+}
+
+fn load(folder: Path) -> Shop {
+  storage.load(folder) catch e { fail Failure { message: "can't read shop.json: {e}" } }
+}
+
+fn save_changes(folder: Path, edit state: State) {
+  if state.app.shop == state.saved { return }
+  storage.save(folder, state.app.shop)
+  state.saved = state.app.shop
+}
+
+// Work goes on after a failure, and the save is tried again.
+fn autosave(folder: Path, edit state: State) {
+  if state.app.shop == state.saved {
+    state.app.save_problem.clear()
+  } else if ui.every("save", save_delay) {
+    save_changes(folder, edit state) catch e { state.app.save_problem = "Not saved: {e}" }
+  }
+}
+
+fn run_on_screen(folder: Path) -> ui.Ending {
+  _lock = storage.claim_folder(folder) catch e {
+    if e.reason is :busy {
+      fail Failure { message: "this shop is open in another window" }
+    }
+
+    fail Failure { message: "can't open the shop: {e}" }
+  }
+
+  saved = load(folder)
+  var state = State { app: App.new(saved), saved }
+  shown = show(folder, edit state) catch e {
+    finish_saving(folder, edit state)
+    fail Failure { message: "can't use the terminal: {e}" }
+  }
+
+  finish_saving(folder, edit state)
+  shown
+}
+
 // Takes over the terminal, runs the view until it ends, and then puts the terminal back.
-fn run_on_screen(edit app: App) -> ui.Ending {
+fn show(folder: Path, edit state: State) -> ui.Ending {
+  // With the mouse off, a fence setting can be selected and copied.
+  options = ui.Options { uses_mouse: false, uses_alt: false }
   (ending, received) = terminal.full_screen(time_to_stop, screen => with ScreenIo = screen.io() {
-    ui.run(edit app, (edit draft, edit provider) => with ui.View = edit provider {
-      view.show(edit draft)
+    ui.run(edit state, options, (edit draft, edit provider) => with ui.View = edit provider {
+      autosave(folder, edit draft)
+      view.show(edit draft.app)
     })
   })
 
@@ -29,14 +91,19 @@ fn run_on_screen(edit app: App) -> ui.Ending {
   ending
 }
 
+fn finish_saving(folder: Path, edit state: State) {
+  save_changes(folder, edit state) catch e {
+    Console.print(json.encode(state.app.shop))
+    fail Failure { message: "can't save, so the text for shop.json is printed above: {e}" }
+  }
+}
+
 fn main() -> u8 {
-  _ = cli.read<Options>("plywood") catch e { return cli.report(e) }
-  var app = App.new(Shop.new())
-  ending = run_on_screen(edit app) catch e {
-    return io.report(1, "plywood: can't use the terminal: {e}")
+  options = cli.read<Options>("plywood") catch e { return cli.report(e) }
+  ending = run_on_screen(shop_folder(options)) catch failure {
+    return io.report(1, "plywood: {failure.message}")
   }
 
-  // Save the user's work however it ended, but act on what they chose only after a quit.
   match ending {
     :quit => 0
     :interrupted => 130  // as a shell reports Ctrl-C

@@ -1,37 +1,106 @@
-// These tests run the real main on a fake terminal. Time is simulated, so waiting takes no time.
-import sockets { FakeSignals }
-import system { FakeEnv, FakeLog, FakeStdin, FakeStdout }
-import unix { FakeTerminal }
-
-with Env = FakeEnv.new(),
-  Log = FakeLog.new(),
-  Signals = FakeSignals.new(),
-  Stdin = FakeStdin { input: [], stays_open: true },
-  Stdout, Console = FakeStdout.new(),
-  Terminal = FakeTerminal.new()
-
-test "q quits, and the terminal is put back" {
-  // If the q were lost, the program would rightly keep running.
-  run_as_written()
-  Stdin.after(2s, "q")
-  expect main() == 0 and Terminal.mode is :normal
-  expect Stdout.out.contains("My project")
+// These tests run the real main on a simulated machine, where waiting takes no time.
+import extra/tui
+import server/scenarios {
+  HostProcess, becomes_true, main_host, read_file, run_command, start_command, write_file,
 }
 
-test "Ctrl-C isn't a success" {
-  run_as_written()
-  Stdin.after(1s, "\x03")
-  expect main() == 130
+const one_shelf = "s\r\r\rashelf\r30\r11\r\r\r\r"
+
+fn screen(program: HostProcess) -> Text {
+  var pane = tui.Pane.new(80, 24, 0)
+  _ = pane.push(program.terminal_output().bytes)
+  pane.frame(0).text()
 }
 
-test "the terminal is put back after SIGTERM" {
-  run_as_written()  // If the signal were lost, the program would rightly keep running.
-  Signals.after(1s, :term)
-  _ = main()
-  expect Terminal.mode is :normal and Signals.exit_signal == :term
+// Types the keys, and waits for the screen to show the text.
+fn press(program: HostProcess, keys: Str, expected: Str) {
+  program.type_text(keys)
+  expect becomes_true(2s, () => screen(program).contains(expected))
 }
 
-test "it says so if there's no terminal" {
-  Terminal.attached = false
-  expect main() == 1 and Log.lines.any(line => line.contains("can't use the terminal"))
+fn open_shop() -> HostProcess {
+  program = start_command("--shop shop", has_terminal: true)
+  press(program, "", "My project")
+  program
+}
+
+test "the work is there next time, however the program was stopped" with scenarios {
+  scenarios.run(main, autostart: false, () => {
+    first = open_shop()
+    press(first, "{one_shelf}cd", "2 leftovers went on the rack")
+    match each("q", "Ctrl-C", "SIGTERM", "SIGHUP", "power cut") {
+      "q" => {
+        first.type_text("q")
+        expect first.wait_for_exit(2s) == 0
+      }
+      "Ctrl-C" => {
+        first.type_text("\x03")
+        expect first.wait_for_exit(2s) == 130
+      }
+      "SIGTERM" => first.signal(:term)
+      "SIGHUP" => first.signal(:hup)
+      else => {
+        _ = first.wait_for_exit(1s)
+        main_host().power_loss()
+      }
+    }
+
+    expect first.wait_for_exit(2s) is not none
+    press(open_shop(), "w", `plywood 96" × 36 7/8"`)
+  })
+}
+
+test "a second copy can't open the same shop" with scenarios {
+  scenarios.run(main, autostart: false, () => {
+    first = open_shop()
+    second = start_command("--shop shop", has_terminal: true)
+    press(first, one_shelf, "Can be cut")
+    expect second.wait_for_exit(2s) == 1 and screen(second).contains("open in another window")
+  })
+}
+
+test "the shop is in the home folder unless one is named" with scenarios {
+  scenarios.run(main, autostart: false, settings: ["HOME=/home/ann"], () => {
+    program = start_command("", has_terminal: true)
+    press(program, "", "My project")
+    program.type_text("{one_shelf}q")
+    expect program.wait_for_exit(2s) == 0
+    expect read_file("/home/ann/plywood-shop/shop.json") is some(saved) and saved.contains("shelf")
+  })
+}
+
+test "a damaged file is left alone" with scenarios {
+  scenarios.run(main, autostart: false, () => {
+    write_file("shop/shop.json", "shopping list")
+    result = run_command("--shop shop", has_terminal: true)
+    expect result.exit_code == 1 and result.stderr.contains("can't read shop.json")
+    expect read_file("shop/shop.json") == "shopping list"
+  })
+}
+
+test "a full disk is reported until there's room" with scenarios {
+  scenarios.run(main, autostart: false, () => {
+    program = open_shop()
+    main_host().edit_disk((edit disk) => disk.free_bytes = 0)
+    press(program, one_shelf, "Not saved")
+    main_host().edit_disk((edit disk) => disk.free_bytes = 1 << 20)
+    expect becomes_true(2s, () => not screen(program).contains("Not saved"))
+    expect read_file("shop/shop.json") is some(saved) and saved.contains("shelf")
+  })
+}
+
+test "work that can't be saved is printed at the end" with scenarios {
+  scenarios.run(main, autostart: false, () => {
+    program = open_shop()
+    main_host().edit_disk((edit disk) => disk.free_bytes = 0)
+    program.type_text("{one_shelf}q")
+    expect program.wait_for_exit(2s) == 1 and program.stdout().contains(`"name":"shelf"`)
+  })
+}
+
+test "it says so if there's no terminal" with scenarios {
+  scenarios.run(main, autostart: false, () => {
+    result = run_command("--shop shop")
+    expect result.exit_code == 1 and result.stderr.contains("can't use the terminal")
+  })
 }

@@ -1,4 +1,5 @@
 // A project: the parts to make, the sheets to make them from, and where each part lies.
+import json { Json }
 import ./bench { Outline }
 import ./geometry { Position, Rect }
 import ./measure { Length }
@@ -59,6 +60,8 @@ pub type Project {
   claim every method except [mark_cut] {
     @sheets.filter(sheet => sheet.is_cut()) == (old @sheets).filter(sheet => sheet.is_cut())
   }
+
+pub Project is Json
 
 fn Design.allows(self, is_turned: Bool) -> Bool {
   match @grain {

@@ -1,5 +1,6 @@
 // Everything that the woodworker keeps: her projects, and the rack of leftovers that they share.
 // They're one value, so that a leftover always moves between them in a single change.
+import json { Json }
 import ./bench { Bench }
 import ./measure { Units, inch }
 import ./planner { Saw }
@@ -15,6 +16,8 @@ pub type Shop {
   // The others, with the one that was open most recently first.
   pub readonly shelved: List<Project> = [],
 }
+
+pub Shop is Json { is_saved = true }
 
 pub fn Shop.new() -> Shop { Shop { project: Project.new("My project", usual_saw) } }
 

@@ -22,6 +22,7 @@ pub fn show(edit app: App) {
     layout_view.show(edit app, plan)
   }
 
+  if not app.save_problem.is_empty() { ui.text(app.save_problem, style: ui.theme().error) }
   if app.notice.is_empty() {
     ui.label(
       if app.step is none { layout_view.hint } else { cuts_view.hint },

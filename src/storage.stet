@@ -1,0 +1,23 @@
+// Keeps the shop in one file, so that a project and the rack are always saved together.
+import io
+import json
+import ./shop { Shop }
+
+// A folder with no file in it is a new shop. A file that can't be read is a failure, because saving
+// a new shop over it would erase the old one.
+pub fn load(folder: Path) -> Shop {
+  saved = io.read("{folder}/shop.json") catch io.Error { reason: :missing, .. } {
+    return Shop.new()
+  }
+
+  json.decode_saved<Shop>(saved)
+}
+
+pub fn save(folder: Path, shop: Shop) { io.save("{folder}/shop.json", json.encode(shop)) }
+
+// Keeps other copies of the program out for as long as the result is held. Two of them could each
+// use the same leftover, and would save over each other's work.
+pub fn claim_folder(folder: Path) -> io.Lock {
+  io.make_folders(folder)
+  io.lock("{folder}/", wait: 0s)
+}

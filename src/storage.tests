@@ -1,0 +1,49 @@
+import system { FakeDisk }
+import ./measure { inch }
+import ./project { Board, Design }
+
+with Fs, Disk, FileInfo, FileControl = FakeDisk.new()
+
+fn laid_out() -> Shop {
+  var shop = Shop.new()
+  shop.project.add_sheet(Board { material: "birch", length: 96 * inch, width: 48 * inch })
+  shop.project.add_parts(Design { name: "top", length: 30 * inch, width: inch, grain: :length }, 1)
+  _ = shop.project.place(0, 0)
+  shop
+}
+
+test "a shop reads back as it was saved" (shop: Shop) {
+  io.make_folders("shop")
+  save("shop", shop)
+  expect load("shop") == shop
+}
+
+test "a file that breaks a rule is refused" {
+  (good, bad) = each(
+    (`"is_turned":false`, `"is_turned":true`),
+    (`"sheet":0`, `"sheet":1`),
+    (`"x":0`, `"x":` + "{67 * inch}"),
+    (`"kerf":1016`, `"kerf":0`),
+    (`"rack"`, `"rock"`),
+  )
+  text = json.encode(laid_out())
+  expect text.contains(good)
+  io.make_folders("shop")
+  io.save("shop/shop.json", text.replace(good, bad))
+  expect load("shop") fails json.Error { .. }
+}
+
+test "after a power cut, a sheet is either uncut or has its leftovers on the rack" {
+  before = laid_out()
+  var after = copy before
+  after.finish_sheet(0)
+  io.make_folders("shop")
+  save("shop", before)
+
+  Disk.power_loss_after = each(0..10)
+  var is_saved = true
+  save("shop", after) catch _ { is_saved = false }
+  Disk.restart(each(0..10))
+  found = load("shop")
+  expect found == after or (found == before and not is_saved)
+}
