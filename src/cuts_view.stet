@@ -2,17 +2,12 @@
 import extra/term_ui as ui
 import extra/tui { Style }
 import ./app { App }
-import ./bench { Bench, Piece }
-import ./diagram { Diagram, Shape }
+import ./bench { Bench }
 import ./measure
-import ./planner
+import ./pieces_picture
 import ./wording
 
-const uncut_wood = Style { color: :numbered(16), background: :numbered(180) }
-const finished_part = Style { color: :numbered(16), background: :numbered(114) }
-const leftover = Style { color: :numbered(16), background: :numbered(153) }
-
-pub const hint = "arrows step · t another order · d done, keep leftovers · Esc back"
+pub const hint = "arrows step · t another order · p print · d done, keep leftovers · Esc back"
 
 // Shows the bench after `step` of its cuts.
 pub fn show(edit app: App, finished: Bench, step: Size) {
@@ -77,45 +72,14 @@ fn piece_list(app: App, bench: Bench) {
 }
 
 fn bench_pane(app: App, bench: Bench) {
-  // A sliver can share its cells with a neighbor, so whatever has a label is drawn last.
-  shapes = bench.pieces.map(piece => shape(app, piece)).sorted_by(drawn => drawn.label.size > 0)
-  picture = Diagram { sheet: bench.sheet, kerf: bench.kerf, shapes, step: bench.steps.last() }
+  saw = app.shop.project.saw_for(app.sheet)
+  picture = pieces_picture.of(bench, app.shop.project, saw, app.shop.units)
   ui.canvas((edit frame) => { _ = picture.draw(edit frame) })
 
   // The height is fixed so that the picture stays the same size from step to step.
   ui.column(height: :fixed(6), () => {
     step = bench.steps.last() else return ui.text("No cuts have been made.")
     ui.text(wording.instruction(step, app.shop.units), style: Style { bold: true })
-    for line in wording.outcome(
-      step,
-      app.shop.project,
-      app.shop.project.saw_for(app.sheet),
-      app.shop.units,
-    ) {
-      ui.text(line)
-    }
+    for line in wording.outcome(step, app.shop.project, saw, app.shop.units) { ui.text(line) }
   })
-}
-
-fn shape(app: App, piece: Piece) -> Shape {
-  (rect, size) = (piece.rect, wording.rect_size(piece.rect, app.shop.units))
-  label = "{piece.number}"
-  match planner.fate(piece, app.shop.project.saw_for(app.sheet)) {
-    :to_cut => {
-      labels = piece.parts.map(outline => app.shop.project.parts[outline.part].label)
-      Shape { rect, label, name: "({labels.join(" ")})", size, fill_style: uncut_wood }
-    }
-    :part(outline) => {
-      part = app.shop.project.parts[outline.part]
-      Shape {
-        rect,
-        label: part.label,
-        name: part.design.name,
-        size: wording.part_size(part, app.shop.units),
-        fill_style: finished_part,
-      }
-    }
-    :leftover => Shape { rect, label, name: "leftover", size, fill_style: leftover }
-    :scrap => Shape { rect, label: "", fill: "░", fill_style: Style { dim: true } }
-  }
 }

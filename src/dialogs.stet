@@ -15,7 +15,8 @@ const help = """
 
   [ ]              other sheets         m  inches or millimeters
   c                show the cuts        u  undo
-  o                projects             q  quit
+  p                print the cuts       q  quit
+  o                projects
   """
 
 pub fn show(edit app: App) {

@@ -1,4 +1,4 @@
-// plywood [--shop FOLDER]
+// plywood [--shop FOLDER] [--print]
 //
 // Lays out parts on sheets of plywood, and finds an order of edge-to-edge saw cuts.
 import cli
@@ -9,6 +9,7 @@ import settings
 import terminal
 import extra/term_ui as ui
 import ./app { App }
+import ./cut_list
 import ./shop { Shop }
 import ./storage
 import ./view
@@ -16,6 +17,7 @@ import ./view
 // Lays out parts on sheets of plywood, and finds an order of edge-to-edge saw cuts.
 data Options {
   shop: cli.File?,  // the folder for projects and leftovers, in place of ~/plywood-shop
+  print: Bool,      // print the open project's cuts, and exit
 }
 
 Options is cli.Cli { shop as "--shop FOLDER" }
@@ -55,6 +57,23 @@ fn autosave(folder: Path, edit state: State) {
   }
 }
 
+fn save_cut_list(folder: Path, edit app: App) {
+  text = cut_list.of(app.shop.project, app.shop.units)
+  path = storage.save_cut_list(folder, app.shop.project.name, text) catch e {
+    app.notice = "Can't write the cut list: {e}"
+    return
+  }
+
+  app.notice = "The cut list is ready to print: {path.display()}"
+}
+
+fn print_cut_list(folder: Path) {
+  shop = load(folder)
+  io.write_stdout(cut_list.of(shop.project, shop.units)) catch e {
+    fail Failure { message: "can't print: {e}" }
+  }
+}
+
 fn run_on_screen(folder: Path) -> ui.Ending {
   _lock = storage.claim_folder(folder) catch e {
     if e.reason is :busy {
@@ -83,6 +102,7 @@ fn show(folder: Path, edit state: State) -> ui.Ending {
     ui.run(edit state, options, (edit draft, edit provider) => with ui.View = edit provider {
       autosave(folder, edit draft)
       view.show(edit draft.app)
+      if ui.is_pressed(:char('p')) { save_cut_list(folder, edit draft.app) }
     })
   })
 
@@ -98,14 +118,20 @@ fn finish_saving(folder: Path, edit state: State) {
   }
 }
 
-fn main() -> u8 {
-  options = cli.read<Options>("plywood") catch e { return cli.report(e) }
-  ending = run_on_screen(shop_folder(options)) catch failure {
-    return io.report(1, "plywood: {failure.message}")
+fn run(options: Options) -> u8 {
+  folder = shop_folder(options)
+  if options.print {
+    print_cut_list(folder)
+    return 0
   }
 
-  match ending {
+  match run_on_screen(folder) {
     :quit => 0
     :interrupted => 130  // as a shell reports Ctrl-C
   }
+}
+
+fn main() -> u8 {
+  options = cli.read<Options>("plywood") catch e { return cli.report(e) }
+  run(options) catch failure { io.report(1, "plywood: {failure.message}") }
 }

@@ -104,3 +104,16 @@ test "it says so if there's no terminal" with scenarios {
     expect result.exit_code == 1 and result.stderr.contains("can't use the terminal")
   })
 }
+
+test "p writes the same cut list that --print prints" with scenarios {
+  scenarios.run(main, autostart: false, () => {
+    program = open_shop()
+    press(program, "{one_shelf}oe3/4 top\rp", "ready to print: shop/3-4 top cuts.txt")
+    program.type_text("q")
+    expect program.wait_for_exit(2s) == 0
+
+    printed = run_command("--shop shop --print")
+    expect printed.exit_code == 0 and printed.stdout.contains(`Fence at 30"`)
+    expect read_file("shop/3-4 top cuts.txt") == printed.stdout
+  })
+}

@@ -21,3 +21,11 @@ pub fn claim_folder(folder: Path) -> io.Lock {
   io.make_folders(folder)
   io.lock("{folder}/", wait: 0s)
 }
+
+// Writes a project's cut list beside the shop, and returns where it is.
+pub fn save_cut_list(folder: Path, project_name: Str, text: Str) -> Path {
+  name = project_name.first_bytes(100).replace("/", "-").replace("\\", "-")
+  path: Path = "{folder}/{name} cuts.txt"
+  io.save(path, text)
+  path
+}

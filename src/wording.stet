@@ -49,7 +49,7 @@ pub fn cut_kind(step: Step) -> Str {
 pub fn instruction(step: Step, units: Units) -> Text {
   piece = "piece {step.piece.number} ({rect_size(step.piece.rect, units)})"
   fence = measure.show(step.cut.fence, units)
-  "Fence at {fence}. {cut_kind(step)} {piece} with its {step.cut.edge.name} edge to the fence."
+  "Fence at {fence}. {cut_kind(step)} {piece}, {step.cut.edge.name} edge to the fence."
 }
 
 // Returns a line for each side of the blade.

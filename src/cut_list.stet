@@ -1,0 +1,68 @@
+// The page to take to the saw: each sheet's picture, its steps and their fence settings.
+import printf
+import extra/tui { Frame }
+import ./bench { Bench }
+import ./diagram { Diagram }
+import ./measure { Units }
+import ./pieces_picture
+import ./planner { Saw }
+import ./project { Project }
+import ./wording
+
+const picture_size = (73, 25)
+
+pub fn of(project: Project, units: Units) -> Text {
+  var lines: List<Text> = [project.name]
+  if project.parts.is_empty() { lines.extend(["", "There are no parts."]) }
+  for sheet in 0..project.sheets.size {
+    lines.extend(["", wording.sheet_title(project, sheet, units)])
+    lines.append(sheet_lines(project, sheet, units))
+  }
+
+  unplaced = project.parts.filter(part => part.spot is none)
+  if not unplaced.is_empty() { lines.extend(["", "Not on any sheet:"]) }
+  for part in unplaced {
+    lines.push("  {part.label} {part.design.name}, {wording.part_size(part, units)}")
+  }
+
+  lines.map(line => printf.replace_control_chars(line) + "\n").join("")
+}
+
+fn sheet_lines(project: Project, sheet: Size, units: Units) -> List<Text> {
+  match project.plan(sheet) {
+    :blocked(knots) => knots.map(knot => "Can't be cut: {wording.knot(knot, project)}")
+    :cuts(bench) if bench.parts.is_empty() => ["There are no parts on it."]
+    :cuts(bench) => {
+      saw = project.saw_for(sheet)
+      ["Blade {measure.show(saw.kerf, units)}. The grain runs from left to right."]
+        + picture_lines(pieces_picture.of(bench, project, saw, units))
+        + step_lines(bench, project, saw, units)
+        + ["", wording.areas(bench, saw, units)]
+    }
+  }
+}
+
+fn picture_lines(picture: Diagram) -> List<Text> {
+  var frame = Frame.new(picture_size)
+  rows = Diagram { ..picture, step: none }.draw(edit frame)
+  frame.text().lines()[..rows].map(line => copy line)
+}
+
+fn step_lines(bench: Bench, project: Project, saw: Saw, units: Units) -> List<Text> {
+  var lines = List<Text>(), waiting = List<Size>()
+  for done, step in bench.steps {
+    lines.extend(["", "{done + 1}.".pad_end(3) + " " + wording.instruction(step, units)])
+    for line in wording.outcome(step, project, saw, units) { lines.push("    {line}") }
+
+    waiting.retain(number => number != step.piece.number)
+    for piece in step.results() {
+      if planner.fate(piece, saw) is :to_cut { waiting.push(piece.number) }
+    }
+
+    if not waiting.is_empty() {
+      lines.push("    Pieces still to cut: {waiting.map(number => "{number}").join(", ")}")
+    }
+  }
+
+  lines
+}

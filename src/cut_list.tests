@@ -1,0 +1,59 @@
+import ./measure { inch }
+import ./project { Board, Design }
+
+fn stool() -> Project {
+  var project = Project.new("Stool", Saw { kerf: inch / 8, min_leftover: 6 * inch })
+  project.add_sheet(Board { material: "birch", length: 48 * inch, width: 8 * inch })
+  project.add_parts(Design { name: "leg", length: 16 * inch, width: 7 * inch, grain: :length }, 3)
+  for part in 0..2 { _ = project.place(part, 0) }
+  project
+}
+
+test "the list has the picture, every step, the areas and the parts that were left out" {
+  expect of(stool(), :inches) == """
+    Stool
+
+    Sheet 1 of 1: birch 48" × 8"
+    Blade 1/8". The grain runs from left to right.
+    ┌───────────────────────┬───────────────────────┬───────────────────────┐
+    │                       │                       │                       │
+    │         A leg         │         B leg         │      3 leftover       │
+    │       16" × 7"        │       16" × 7"        │     15 3/4" × 8"      │
+    │                       │                       │                       │
+    ├───────────────────────┴───────────────────────┤                       │
+    └───────────────────────────────────────────────┴───────────────────────┘
+
+    1.  Fence at 32 1/8". Crosscut piece 1 (48" × 8"), left edge to the fence.
+        At the fence: piece 2, 32 1/8" × 8", with A B
+        Beyond: leftover 3, 15 3/4" × 8"
+        Pieces still to cut: 2
+
+    2.  Fence at 7". Rip piece 2 (32 1/8" × 8"), top edge to the fence.
+        At the fence: piece 4, 32 1/8" × 7", with A B
+        Beyond: scrap, 32 1/8" × 7/8"
+        Pieces still to cut: 4
+
+    3.  Fence at 16". Crosscut piece 4 (32 1/8" × 7"), left edge to the fence.
+        At the fence: part A leg, 16" × 7"
+        Beyond: part B leg, 16" × 7"
+
+    parts 224 + leftovers 126 + scrap 28 7/64 + sawdust 5 57/64 = 384 sq in
+
+    Not on any sheet:
+      C leg, 16" × 7"
+
+    """
+}
+
+test "a sheet that can't be cut has no steps" {
+  var project = stool()
+  _ = project.place(2, 0)
+  text = of(project, :inches)
+  expect text.contains("Can't be cut: A and C overlap.") and not text.contains("Fence")
+}
+
+test "a name can't send commands to a terminal or a printer" {
+  var project = stool()
+  project.name = "\x1b[2J"
+  expect not of(project, :inches).contains("\x1b")
+}
