@@ -91,12 +91,31 @@ fn tighten(knot: [Outline], kerf: Length) -> Knot {
     }
   }
 
-  var tight: Knot = knot
-  for suspect in knot {
+  // Leaving out many parts at once is only for speed. The last round tries each by itself.
+  var tight: Knot = knot, batch = knot.size
+  while batch > 1 {
     invariant is_knot_among(tight, knot, kerf)
 
-    if not tight.has(suspect) { continue }
-    if find(tight.filter(part => part != suspect), kerf) is some(smaller) { tight = smaller }
+    batch = batch.ceil_div(2)
+    tight = without_bystanders(tight, batch, kerf)
+  }
+
+  tight
+}
+
+// Leaves out each batch of parts in turn, if what remains still holds a knot.
+fn without_bystanders(knot: [Outline], batch: Size, kerf: Length) -> Knot {
+  require batch > 0
+  proved require is_knot(knot, kerf)
+
+  claim is_knot_among(result, knot, kerf)
+
+  var tight: Knot = knot
+  for suspects in knot.chunks(batch) {
+    invariant is_knot_among(tight, knot, kerf)
+
+    others = tight.filter(part => not suspects.has(part))
+    if others.size < tight.size and find(others, kerf) is some(smaller) { tight = smaller }
   }
 
   tight

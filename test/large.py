@@ -1,0 +1,116 @@
+#!/usr/bin/env python3
+"""Runs the built program, $PROGRAM, on sheets that hold as many parts as one form can add."""
+import fcntl
+import json
+import os
+import pty
+import struct
+import subprocess
+import termios
+import time
+
+INCH = 8128
+KERF = INCH // 8
+COUNT = 999
+
+
+def save_shop(name, rects):
+    """Saves a shop with one sheet, and a part for each (x, y, length, width)."""
+    parts = [
+        {
+            "label": f"P{number}",
+            "design": {"name": "tile", "length": length, "width": width, "grain": "length"},
+            "spot": {"sheet": 0, "x": x, "y": y, "is_turned": False},
+        }
+        for number, (x, y, length, width) in enumerate(rects)
+    ]
+    board = {"material": "birch", "length": 300 * INCH, "width": 300 * INCH}
+    saw = {"kerf": KERF, "min_leftover": 6 * INCH}
+    project = {"name": name, "saw": saw, "parts": parts, "sheets": [{"board": board}]}
+    os.makedirs(name, exist_ok=True)
+    with open(f"{name}/shop.json", "w") as file:
+        json.dump({"project": project}, file)
+
+
+def printed(name):
+    command = [os.environ["PROGRAM"], "--shop", name, "--print"]
+    return subprocess.run(command, check=True, capture_output=True, encoding="utf-8").stdout
+
+
+def type_keys(name, keys):
+    keyboard, terminal = pty.openpty()
+    fcntl.ioctl(terminal, termios.TIOCSWINSZ, struct.pack("4H", 50, 160, 0, 0))
+    command = [os.environ["PROGRAM"], "--shop", name]
+    program = subprocess.Popen(command, stdin=terminal, stdout=terminal)
+    os.close(terminal)
+    screen = b""
+    while name.encode() not in screen:
+        screen += os.read(keyboard, 65536)
+
+    start = time.monotonic()
+    os.write(keyboard, keys + b"q")
+    try:
+        while os.read(keyboard, 65536):
+            pass
+    except OSError:
+        pass  # On Linux, this is how a read says that the program has closed the terminal.
+
+    assert program.wait() == 0
+    print(f"{name}: {(time.monotonic() - start) * 1000 / len(keys):.0f} ms a key")
+
+
+def grid(count, step=2 * INCH):
+    return [(n % 32 * step, n // 32 * step, step - KERF, step - KERF) for n in range(count)]
+
+
+def staircase():
+    """Each cut frees only one part, so the search goes as deep as it can."""
+    step, end = INCH // 2, 260 * INCH
+    for n in range(COUNT):
+        at = n // 2 * step
+        if n % 2 == 0:
+            yield (at, at, end - at, step - KERF)
+        else:
+            yield (at, at + step, step - KERF, end - at - step)
+
+
+def pinwheel(at, side, wall):
+    """Four parts that chase each other round a square hole."""
+    long, short = side + wall - KERF, wall - KERF
+    return [
+        (at, at, long, short),
+        (at + side + wall, at, short, long),
+        (at + wall, at + side + wall, long, short),
+        (at, at + wall, short, long),
+    ]
+
+
+def nested_pinwheels():
+    wall = INCH // 2
+    return [r for n in range(COUNT // 4) for r in pinwheel(n * wall, (500 - 2 * n) * wall, wall)]
+
+
+def walled_grid():
+    """A pinwheel of four long parts, with all of the others inside it."""
+    wall = 2 * INCH
+    walls = pinwheel(0, 66 * INCH, wall)
+    return [(x + wall, y + wall, length, width) for x, y, length, width in grid(COUNT - 4)] + walls
+
+
+for name, rects in [("grid", grid(COUNT)), ("staircase", list(staircase()))]:
+    save_shop(name, rects)
+    assert printed(name).count(": part P") == COUNT
+    type_keys(name, b"\t\x7f\rucjj\x1b[Fkd")
+    assert "(cut)" in printed(name)
+
+save_shop("walled", walled_grid())
+assert "P995, P996, P997 and P998 block every cut" in printed("walled")
+type_keys("walled", b"\t\t\t\t")
+
+save_shop("nested", nested_pinwheels())
+assert printed("nested").count("block every cut") == COUNT // 4
+type_keys("nested", b"\t")
+
+save_shop("heap", [(0, 0, INCH, INCH)] * COUNT)
+assert printed("heap").count("overlap") == COUNT // 2
+type_keys("heap", b"ljlj")
