@@ -120,7 +120,7 @@ pub fn App.place(edit self) {
   var found_room = true
   @change((edit shop) => found_room = shop.project.place(part, sheet))
   if not found_room {
-    @tell("No room. Slide parts aside, or press s and Enter for another sheet.")
+    @tell("No room. Slide parts aside, or add a sheet with s and move it there with Enter.")
   }
 }
 

@@ -1,4 +1,7 @@
 // These tests run the real main on a simulated machine, where waiting takes no time.
+import sockets { FakeSignals }
+import system { FakeDisk, FakeEnv, FakeStdin, FakeStdout }
+import unix { FakeTerminal }
 import extra/tui
 import server/scenarios {
   HostProcess, becomes_true, main_host, read_file, run_command, start_command, write_file,
@@ -116,4 +119,19 @@ test "p writes the same cut list that --print prints" with scenarios {
     expect printed.exit_code == 0 and printed.stdout.contains(`Fence at 30"`)
     expect read_file("shop/3-4 top cuts.txt") == printed.stdout
   })
+}
+
+test "the terminal is put back after q or SIGTERM"
+    with Env = FakeEnv { vars: Map(), arguments: ["--shop", "shop"] },
+      Fs, Disk, FileInfo, FileControl = FakeDisk.new(),
+      Signals = FakeSignals.new(),
+      Stdin = FakeStdin { input: [], stays_open: true },
+      Stdout, Console = FakeStdout.new(),
+      Terminal = FakeTerminal.new() {
+  run_as_written()  // If the key or the signal were lost, the program would rightly keep running.
+  is_signaled = each(false, true)
+  if is_signaled { Signals.after(1s, :term) } else { Stdin.after(1s, "q") }
+  _ = main()
+  expect Stdout.out.contains("My project") and Terminal.mode is :normal
+  expect (Signals.exit_signal == :term) == is_signaled
 }

@@ -37,6 +37,10 @@ pub fn plan(sheet: Rect, parts: [Outline], saw: Saw, order: Order) -> Plan {
     }
   }
 
+  claim if result is :cuts(done) {
+    every piece in done.pieces { is_finished(piece) }
+  }
+
   // **The parts, the pieces with no part in them and the sawdust add up exactly to the sheet.**
   claim if result is :cuts(done) {
     area_of_parts(parts)
@@ -152,11 +156,20 @@ pub fn tally(bench: Bench, saw: Saw) -> Tally {
   // **The totals that are shown add up exactly to the sheet.**
   claim result.to_cut + result.parts + result.leftovers + result.scrap + result.sawdust
     == area(bench.sheet)
+  claim if every piece in bench.pieces { is_finished(piece) } {
+    result.to_cut == 0 and result.parts == area_of_parts(bench.parts)
+  }
+
   claim result.sawdust == bench.steps.sum(step => area(step.blade))
 
   var total = Tally { sawdust: bench.steps.sum(step => step.blade.area()) }
   for at, piece in bench.pieces {
     invariant total.sawdust == bench.steps.sum(step => area(step.blade))
+    invariant if every piece in bench.pieces { is_finished(piece) } {
+      total.to_cut == 0
+        and total.parts == bench.pieces[..at].sum(piece => area_of_parts(piece.parts))
+    }
+
     invariant total.to_cut + total.parts + total.leftovers + total.scrap
       == bench.pieces[..at].sum(piece => area(piece.rect))
 

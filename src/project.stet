@@ -2,6 +2,7 @@
 import json { Json }
 import ./bench { Outline }
 import ./geometry { Position, Rect }
+import ./knots { is_knot_among }
 import ./measure { Length }
 import ./planner { Order, Plan, Saw }
 import ./snap { Direction, Stride, Surroundings }
@@ -135,7 +136,14 @@ pub fn Project.plan(self, sheet: Size) -> Plan {
   require sheet < @sheets.size
 
   claim if result is :cuts(done) {
-    done.sheet == @sheets[sheet].board.rect() and done.parts == @outlines(sheet)
+    done.sheet == @sheets[sheet].board.rect()
+      and done.parts == @outlines(sheet)
+      and done.kerf == (@sheets[sheet].cut_with else @saw).kerf
+  }
+
+  claim if result is :blocked(knots) {
+    knots.size > 0
+      and every knot in knots { is_knot_among(knot, @outlines(sheet), @saw_for(sheet).kerf) }
   }
 
   planner.plan(@sheets[sheet].board.rect(), @outlines(sheet), @saw_for(sheet), @sheets[sheet].order)
