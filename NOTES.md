@@ -2,8 +2,10 @@
 
 ## Open questions
 - SPEC.md doesn't say how far the saw's fence reaches, so no setting is refused for being too wide.
+  The order "rips first" avoids most wide ones.
 - It doesn't say what makes a leftover useful. Here both of its sides have to reach a size that the
-  woodworker sets, which starts at 6 inches.
+  woodworker sets, which starts at 6 inches. Smaller pieces are listed as scrap.
+- It doesn't mention trimming factory edges, so a part may lie right on one.
 
 ## Rules that must always hold
 1. Every listed cut crosses its whole piece without touching a part.
@@ -13,3 +15,30 @@
 5. I'm only told that a layout can't be cut if it really can't, and the parts shown are the cause.
 6. A leftover is kept once and used once.
 7. My saved work is never lost or half written.
+
+## Other rules
+- Nothing is rounded. A length is a whole number of 320ths of a millimeter, up to 100 meters, which
+  covers 64ths of an inch and tenths of a millimeter. One such as 0.1 inch is refused.
+- A length that isn't a whole number of 64ths is shown in millimeters, even when the units are inches.
+- The grain runs from left to right, along a sheet's length. A leftover keeps that direction even if
+  it's wider than it's long. A new part's grain runs along its length unless you say otherwise.
+- A sheet's material is only a label, which its leftovers keep. Any part may go on any sheet.
+- One form adds up to 999 copies of a part. A part's letter never changes, but a deleted part's is
+  used again.
+- Parts may overlap while they're arranged. One that's placed with no room lands in the top left
+  corner. Placing doesn't look for a layout that can be cut.
+- An arrow goes to the next stop that's free, or to the nearest if none is. The stops are the sheet's
+  edges, a blade's width from another part, and in line with one. A nudge is 1/4 inch or 5 mm.
+- A key that would move or delete a part on another sheet only shows that sheet. Enter brings the part
+  to the sheet that's shown.
+- Changing a part takes it off its sheet if it no longer fits there or its grain forbids it.
+- The blade starts at 1/8 inch. Changing it moves no parts, so they may end up too close.
+- A cut may shave off less than a blade's width. Only the wood that it removes counts as sawdust.
+- Each cut has parts on the fence's side. The search doesn't promise the fewest cuts.
+- A sheet that's marked as cut can't change, nor can its parts, and it keeps the blade it was cut with.
+- Deleting a project returns the leftovers that it took and didn't cut.
+- Undo goes back 200 changes, and not past the start of the run.
+- Changes are saved within about 200 ms. If saving still fails at the end, the file's text is printed.
+- Only one copy of the program can have a shop open, though `--print` always works. A damaged
+  shop.json is refused and left alone.
+- `p` writes "PROJECT cuts.txt", and replaces an earlier list of that name.
