@@ -39,6 +39,6 @@
 - Deleting a project returns the leftovers that it took and didn't cut.
 - Undo goes back 200 changes, and not past the start of the run.
 - Changes are saved within about 200 ms. If saving still fails at the end, the file's text is printed.
-- Only one copy of the program can have a shop open, though `--print` always works. A damaged
+- Only one copy of the program can have a shop open, though `--print` still works. A damaged
   shop.json is refused and left alone.
 - `p` writes "PROJECT cuts.txt", and replaces an earlier list of that name.

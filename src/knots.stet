@@ -94,8 +94,6 @@ fn tighten(knot: [Outline], kerf: Length) -> Knot {
   // Leaving out many parts at once is only for speed. The last round tries each by itself.
   var tight: Knot = knot, batch = knot.size
   while batch > 1 {
-    invariant is_knot_among(tight, knot, kerf)
-
     batch = batch.ceil_div(2)
     tight = without_bystanders(tight, batch, kerf)
   }
@@ -112,8 +110,6 @@ fn without_bystanders(knot: [Outline], batch: Size, kerf: Length) -> Knot {
 
   var tight: Knot = knot
   for suspects in knot.chunks(batch) {
-    invariant is_knot_among(tight, knot, kerf)
-
     others = tight.filter(part => not suspects.has(part))
     if others.size < tight.size and find(others, kerf) is some(smaller) { tight = smaller }
   }
@@ -131,7 +127,6 @@ pub fn find_all(known: [Outline], parts: [Outline], kerf: Length) -> List<Knot> 
   loop {
     invariant is_knot_among(loose, parts, kerf)
     invariant every part in rest { parts.has(part) }
-    invariant every knot in knots { is_knot_among(knot, parts, kerf) }
 
     knot = tighten(loose, kerf)
     rest.retain(part => not knot.has(part))

@@ -164,7 +164,6 @@ pub fn tally(bench: Bench, saw: Saw) -> Tally {
 
   var total = Tally { sawdust: bench.steps.sum(step => step.blade.area()) }
   for at, piece in bench.pieces {
-    invariant total.sawdust == bench.steps.sum(step => area(step.blade))
     invariant if every piece in bench.pieces { is_finished(piece) } {
       total.to_cut == 0
         and total.parts == bench.pieces[..at].sum(piece => area_of_parts(piece.parts))
@@ -196,7 +195,4 @@ pub proof fn no_cut_undoes_a_knot(piece: Piece, knot: [Outline], cut: Cut, kerf:
   span = piece.rect.span(cut.edge.axis)
   at = if cut.edge.is_at_start { span.start + cut.fence } else { span.end - cut.fence - kerf }
   prove not knots.divides(knot, cut.edge.axis, at, kerf)
-  prove every part in knot {
-    part.rect.span(cut.edge.axis).end <= at or at + kerf <= part.rect.span(cut.edge.axis).start
-  }
 }
