@@ -29,8 +29,11 @@ const save_delay = 200ms
 
 type Failure { message: LogLine }
 
-// `saved` is the shop that the folder holds.
-type State { app: App, saved: Shop }
+// `saved` is the shop that the folder holds. It's none after a save that failed, since that may
+// have replaced the file or not.
+type State { app: App, saved: Shop? }
+
+fn State.is_saved(self) -> Bool { @saved is some(saved) and saved == @app.shop }
 
 fn shop_folder(options: Options) -> Path {
   if options.shop is some(named) { return named.path() }
@@ -43,14 +46,24 @@ fn load(folder: Path) -> Shop {
 }
 
 fn save_changes(folder: Path, edit state: State) {
-  if state.app.shop == state.saved { return }
+  // **Work counts as saved only if the latest save wrote it, and succeeded.**
+  claim if succeeds {
+    state.saved == state.app.shop
+      and ((old state).saved == state.app.shop
+        or any storage.save(_, written) returned _ { written == state.app.shop })
+  }
+
+  claim if fails { state.saved is none }
+
+  if state.is_saved() { return }
+  state.saved = none
   storage.save(folder, state.app.shop)
   state.saved = state.app.shop
 }
 
 // Work goes on after a failure, and the save is tried again.
 fn autosave(folder: Path, edit state: State) {
-  if state.app.shop == state.saved {
+  if state.is_saved() {
     state.app.save_problem.clear()
   } else if ui.every("save", save_delay) {
     save_changes(folder, edit state) catch e { state.app.save_problem = "Not saved: {e}" }

@@ -4,7 +4,7 @@ import system { FakeDisk, FakeEnv, FakeStdin, FakeStdout }
 import unix { FakeTerminal }
 import extra/tui
 import server/scenarios {
-  HostProcess, becomes_true, main_host, read_file, run_command, start_command, write_file,
+  HostProcess, becomes_true, main_host, read_file, run_command, start_command, wait, write_file,
 }
 
 const one_shelf = "s\r\r\rashelf\r30\r11\r\r\r\r"
@@ -89,6 +89,24 @@ test "a full disk is reported until there's room" with scenarios {
     main_host().edit_disk((edit disk) => disk.free_bytes = 1 << 20)
     expect becomes_true(2s, () => not screen(program).contains("Not saved"))
     expect read_file("shop/shop.json") is some(saved) and saved.contains("shelf")
+  })
+}
+
+// A save can fail after it has replaced the file, as when the folder can't be synced.
+test "an undo is saved, even if the change that it undoes seemed not to be" with scenarios {
+  scenarios.run(main, autostart: false, () => {
+    program = open_shop()
+    press(program, one_shelf, "Can be cut")
+    wait(1s)
+    with_shelf = read_file("shop/shop.json")
+
+    good_syncs = each(0, 1)
+    main_host().edit_disk((edit disk) => disk.syncs_before_failure = good_syncs)
+    press(program, "x", "Not saved")
+    press(program, "u", "A shelf")
+    main_host().edit_disk((edit disk) => disk.syncs_before_failure = none)
+    program.type_text("q")
+    expect program.wait_for_exit(2s) == 0 and read_file("shop/shop.json") == with_shelf
   })
 }
 
