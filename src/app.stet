@@ -3,7 +3,7 @@
 import ./forms { Form }
 import ./measure { Length, Units, inch, millimeter }
 import ./project { Board, Part, Project, Refusal }
-import ./shop { Shop }
+import ./shop { Shop, in_stock }
 import ./snap { Direction }
 
 table usual_board(units: Units) -> Board {
@@ -40,6 +40,16 @@ pub type App {
   pub save_problem: Text = "",
   history: List<Frozen<Snapshot>> = [],
 }
+  // These cover every command. `change` and `change_in_sight` only do what a command passes them.
+  //
+  // **A project that isn't open stays as it was, until it's deleted.**
+  claim every method except [change, change_in_sight, undo, delete_project] {
+    every project in (old @shop).shelved { @shop.shelved.has(project) or @shop.project == project }
+  }
+  // **Only cutting a sheet makes leftovers, and only cutting or discarding one loses it.**
+  claim every method except [change, change_in_sight, undo, finish_sheet, discard_leftover] {
+    every board: Board { in_stock(@shop, board) == in_stock(old @shop, board) }
+  }
 
 pub fn App.new(shop: Shop) -> App { App { shop } }
 
@@ -190,6 +200,8 @@ pub fn App.open_project(edit self, at: Size) {
 }
 
 pub fn App.delete_project(edit self, at: Size) {
+  claim @shop.project == (old @shop).project and @shop.shelved == (old @shop).shelved.without(at)
+
   name = copy @shop.shelved[at].name
   @change((edit shop) => shop.delete_project(at))
   @tell("Deleted {name}. To get it back, press Esc and then u.")

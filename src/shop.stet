@@ -17,23 +17,55 @@ pub type Shop {
   pub readonly shelved: List<Project> = [],
 }
 
+// How many leftovers like this one she has, on the rack or waiting to be cut in any project.
+pub spec fn in_stock(shop: Shop, board: Board) -> Int {
+  shop.rack.count_of(board)
+    + held_by(shop.project, board)
+    + shop.shelved.sum(project => held_by(project, board))
+}
+
+spec fn held_by(project: Project, board: Board) -> Int {
+  project.sheets.count(sheet => is_whole_leftover(sheet) and sheet.board == board)
+}
+
+spec fn is_whole_leftover(sheet: Sheet) -> Bool { sheet.is_from_rack and sheet.cut_with is none }
+
 pub Shop is Json { is_saved = true }
 
 pub fn Shop.new() -> Shop { Shop { project: Project.new("My project", usual_saw) } }
 
 // The new project starts with the saw as it's set now.
 pub fn Shop.start_project(edit self, name: Str) {
+  claim @shelved == [old @project] + old @shelved
+  claim @project.parts.is_empty() and @project.sheets.is_empty()
+  claim @project.name == name and @project.saw == (old @project).saw
+  claim @rack == old @rack
+
   fresh = Project.new(name, @project.saw)
   @shelved.insert(0, replace(edit @project, fresh))
 }
 
 pub fn Shop.open_project(edit self, at: Size) {
+  require at < @shelved.size
+
+  claim @project == (old @shelved)[at]
+  claim @shelved == [old @project] + (old @shelved).without(at)
+  claim @rack == old @rack
+
   chosen = @shelved.remove(at)
   @shelved.insert(0, replace(edit @project, chosen))
 }
 
 // Leftovers that the project took and didn't cut go back on the rack.
 pub fn Shop.delete_project(edit self, at: Size) {
+  require at < @shelved.size
+
+  claim @project == old @project and @shelved == (old @shelved).without(at)
+  claim @rack
+    == old @rack + (old @shelved)[at].sheets
+      .filter(sheet => is_whole_leftover(sheet))
+      .map(sheet => sheet.board)
+
   deleted = @shelved.remove(at)
   for sheet in deleted.sheets {
     if sheet.is_from_rack and not sheet.is_cut() { @rack.push(sheet.board) }
@@ -77,7 +109,13 @@ pub fn Shop.use_leftover(edit self, at: Size) {
   @project.add_sheet(@rack.remove(at), is_from_rack: true)
 }
 
-pub fn Shop.discard_leftover(edit self, at: Size) { @rack.remove(at) }
+pub fn Shop.discard_leftover(edit self, at: Size) {
+  require at < @rack.size
+
+  claim self == Shop { ..old self, rack: (old @rack).without(at) }
+
+  @rack.remove(at)
+}
 
 // Takes a sheet out of the project. If it came from the rack, it goes back there.
 pub fn Shop.remove_sheet(edit self, sheet: Size) {

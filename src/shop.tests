@@ -88,3 +88,25 @@ test "the next project can use a leftover, and gives back only what it didn't cu
   shop.delete_project(0)
   expect shop.shelved.is_empty() and shop.rack == [long_leftover]
 }
+
+fn Shop.names(self) -> Text {
+  ([@project] + @shelved).map(project => project.name).join(", ")
+}
+
+test "opening or deleting a project leaves the others as they were" {
+  var shop = finished()
+  for name in ["stool", "desk", "bed"] { shop.start_project(name) }
+  shop.open_project(1)
+  expect shop.names() == "stool, bed, desk, My project"
+  shop.delete_project(1)
+  expect shop.names() == "stool, bed, My project"
+  shop.open_project(1)
+  expect shop.names() == "My project, stool, bed" and shop.project == finished().project
+}
+
+test "deleting a project doesn't turn its new sheets into leftovers" {
+  var shop = laid_out()
+  shop.start_project("stool")
+  shop.delete_project(0)
+  expect shop.rack.is_empty()
+}
