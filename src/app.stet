@@ -171,6 +171,9 @@ fn App.change_in_sight(edit self, action: fn(edit Project, Size) fails Refusal) 
 }
 
 pub fn App.finish_sheet(edit self) {
+  claim @shop == old @shop
+    or (not (old @shop).project.sheets[@sheet].is_cut() and @shop.project.sheets[@sheet].is_cut())
+
   (sheet, had) = (@sheet, @shop.rack.size)
   @change((edit shop) => shop.finish_sheet(sheet))
   if @notice.is_empty() {
@@ -191,6 +194,8 @@ pub fn App.use_leftover(edit self, at: Size) {
 }
 
 pub fn App.discard_leftover(edit self, at: Size) {
+  claim @shop.rack == (old @shop).rack.without(at) and @shop.project == (old @shop).project
+
   @change((edit shop) => shop.discard_leftover(at))
 }
 

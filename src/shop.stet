@@ -1,7 +1,7 @@
 // Everything that the woodworker keeps: her projects, and the rack of leftovers that they share.
 // They're one value, so that a leftover always moves between them in a single change.
 import json { Json }
-import ./bench { Bench }
+import ./bench { Bench, Piece }
 import ./measure { Units, inch }
 import ./planner { Saw }
 import ./project { Board, Project, Refusal, Sheet }
@@ -79,17 +79,38 @@ fn leftovers(bench: Bench, saw: Saw, material: Str) -> List<Board> {
     .map(piece => Board { material, length: piece.rect.x.size(), width: piece.rect.y.size() })
 }
 
+spec fn is_useful(piece: Piece, saw: Saw) -> Bool {
+  piece.parts.size == 0
+    and piece.rect.x.end - piece.rect.x.start >= saw.min_leftover
+    and piece.rect.y.end - piece.rect.y.start >= saw.min_leftover
+}
+
 // Records that a sheet has been sawn up, and puts its leftovers on the rack.
 pub fn Shop.finish_sheet(edit self, sheet: Size) {
   require sheet < @project.sheets.size
 
   // **A sheet's leftovers are kept once.**
-  claim if (old @project).sheets[sheet].is_cut() { fails }
-  claim if succeeds {
-    @project.sheets[sheet].is_cut() and (old @rack).is_prefix_of(@rack)
+  spec was = old @project
+  claim succeeds
+    == (not was.sheets[sheet].is_cut() and was.plan(sheet) is :cuts(bench) and bench.parts.size > 0)
+  claim if fails { self == old self }
+
+  // **Just the useful ones go on the rack, each at its true size and with its grain.**
+  claim if succeeds and was.plan(sheet) is :cuts(bench) {
+    @rack
+      == old @rack + bench.pieces.filter(piece => is_useful(piece, was.saw)).map(piece => Board {
+        material: was.sheets[sheet].board.material,
+        length: piece.rect.x.size(),
+        width: piece.rect.y.size(),
+      })
   }
 
-  claim if fails { @rack == old @rack }
+  claim if succeeds {
+    @project.sheets
+        == was.sheets.with_item_at(sheet, Sheet { ..was.sheets[sheet], cut_with: was.saw })
+      and @project.parts == was.parts
+      and @shelved == old @shelved
+  }
 
   :cuts(bench) = @project.plan(sheet) else fail Refusal.blocked
   if bench.parts.is_empty() { fail Refusal.nothing_to_cut }
