@@ -61,6 +61,32 @@ pub type Project {
   claim every method except [mark_cut] {
     @sheets.filter(sheet => sheet.is_cut()) == (old @sheets).filter(sheet => sheet.is_cut())
   }
+  // **Nor do its parts, its saw or its order of cuts change.** Removing a sheet renumbers the
+  // others, so that has a claim of its own.
+  claim every method except [remove_sheet] {
+    every at, sheet in old @sheets {
+      if sheet.is_cut() {
+        @sheets.get(at) == sheet
+          and @parts.filter(part => part.is_on(at)) == (old @parts).filter(part => part.is_on(at))
+      }
+    }
+  }
+  // **A part keeps the label, the size and the grain that were entered, however it's moved.**
+  claim every method except [redesign, remove_part] {
+    every at, part in old @parts {
+      at < @parts.size and @parts[at].label == part.label and @parts[at].design == part.design
+    }
+  }
+  // The steps name parts by their labels, so no two get the same one.
+  claim every method {
+    if labels_differ(old @parts) { labels_differ(@parts) }
+  }
+
+spec fn labels_differ(parts: [Part]) -> Bool {
+  every i in 0..parts.size {
+    every j in 0..i { parts[i].label != parts[j].label }
+  }
+}
 
 pub Project is Json
 
@@ -150,18 +176,32 @@ pub fn Project.plan(self, sheet: Size) -> Plan {
 }
 
 pub fn Project.add_parts(edit self, design: Design, count: Size) {
-  used = Set.of(@parts.map(part => part.label))
+  claim @parts.size == (old @parts).size + count and (old @parts).is_prefix_of(@parts)
+  claim every part in @parts[(old @parts).size..] { part.design == design and part.spot is none }
+
+  var used = Set.of(@parts.map(part => part.label))
   wanted = @parts.size + count
   var number = 0
   while @parts.size < wanted {
     label = letters(number)
     if not used.has(label) { @parts.push(Part { label, design }) }
+    used.add(label)
     number += 1
   }
 }
 
 // The part keeps its place only if its new size and grain still suit it.
 pub fn Project.redesign(edit self, part: Size, design: Design) {
+  claim if succeeds {
+    @parts == (old @parts).with_item_at(part, Part {
+      label: (old @parts)[part].label,
+      design,
+      spot: @parts[part].spot,
+    })
+  }
+
+  claim if fails { @parts == old @parts }
+
   @check_movable(part)
   var changed = Part { label: @parts[part].label, design }
   if @parts[part].spot is some(spot)
@@ -174,6 +214,8 @@ pub fn Project.redesign(edit self, part: Size, design: Design) {
 }
 
 pub fn Project.remove_part(edit self, part: Size) {
+  claim @parts == if succeeds { (old @parts).without(part) } else { old @parts }
+
   @check_movable(part)
   @parts.remove(part)
 }
@@ -190,6 +232,21 @@ pub fn Project.add_sheet(edit self, board: Board, is_from_rack: Bool = false) {
 
 // The sheet's parts stay in the project, with no place.
 pub fn Project.remove_sheet(edit self, sheet: Size) -> Sheet {
+  // The parts on other sheets stay where they are.
+  claim if succeeds {
+    @sheets == (old @sheets).without(sheet)
+      and @parts.size == (old @parts).size
+      and every at, part in old @parts {
+        @parts[at].spot == match part.spot {
+          some(spot) if spot.sheet < sheet => spot
+          some(spot) if spot.sheet > sheet => Spot { ..spot, sheet: spot.sheet - 1 }
+          else => none
+        }
+      }
+  }
+
+  claim if fails { self == old self }
+
   @check_uncut(sheet)
   @parts = @parts.map(part => Part { ..part, spot: spot_without(part.spot, sheet) })
   @sheets.remove(sheet)
