@@ -50,6 +50,7 @@ pub type Bench {
   }
   // Each step's pieces are the ones that its fence setting really makes.
   claim every step in @steps { follows_fence(step, @kerf) }
+  claim every step in @steps { shares_out_parts(step) }
   // **The pieces and the sawdust add up exactly to the sheet.**
   claim @pieces.sum(piece => area(piece.rect)) + @steps.sum(step => area(step.blade))
     == area(@sheet)
@@ -59,6 +60,36 @@ pub type Bench {
   }
   claim @pieces.sum(piece => area_of_parts(piece.parts)) == area_of_parts(@parts)
   claim every piece in @pieces { lists_its_parts(piece, @parts) }
+  // **Each step cuts a piece that the steps before it left,** and the pieces are what they all
+  // leave.
+  claim every at, step in @steps { left_by(@steps[..at], @sheet, @parts).has(step.piece) }
+  claim @pieces == left_by(@steps, @sheet, @parts)
+  // **A number names one piece, and is never used again.** They count up from the whole sheet's.
+  claim every at, step in @steps { is_numbered_from(step, highest_number(@steps[..at]) + 1) }
+  claim numbers_rise(@pieces)
+  claim @pieces.last() is some(newest) and newest.number == highest_number(@steps)
+
+// The pieces that are left by following the steps, which name them by number.
+pub spec fn left_by(steps: [Step], sheet: Rect, parts: List<Outline>) -> [Piece] {
+  step = steps.last() else return [Piece { number: 1, rect: sheet, parts }]
+  left_by(steps[..steps.size - 1], sheet, parts).filter(piece => piece.number != step.piece.number)
+    + step.results()
+}
+
+spec fn numbers_rise(pieces: [Piece]) -> Bool {
+  every i in 0..pieces.size {
+    every j in 0..i { pieces[j].number < pieces[i].number }
+  }
+}
+
+spec fn is_numbered_from(step: Step, number: Int) -> Bool {
+  step.fenced.number == number and if step.beyond is some(beyond) { beyond.number == number + 1 }
+}
+
+spec fn highest_number(steps: [Step]) -> Int {
+  step = steps.last() else return 1
+  (step.beyond else step.fenced).number
+}
 
 pub spec fn area(rect: Rect) -> Int { (rect.x.end - rect.x.start) * (rect.y.end - rect.y.start) }
 
@@ -84,6 +115,15 @@ spec fn follows_fence(step: Step, kerf: Int) -> Bool {
       some(beyond) => is_band(beyond.rect, piece, edge, fence + kerf, size)
       none => size <= fence + kerf
     }
+}
+
+// Each part goes with the piece that it lies in.
+spec fn shares_out_parts(step: Step) -> Bool {
+  (parts, near) = (step.piece.parts, step.fenced.rect)
+  step.fenced.parts == parts.filter(part => near.holds(part.rect)) and match step.beyond {
+    some(beyond) => beyond.parts == parts.filter(part => not near.holds(part.rect))
+    none => step.fenced.parts == parts
+  }
 }
 
 // `band` is all of `piece` that's between `near` and `far` from that edge.
@@ -144,13 +184,7 @@ fn saw(piece: Piece, cut: Cut, kerf: Length, number: Size) -> Step {
 
   claim result.piece == piece and result.cut == cut and follows_fence(result, kerf)
   claim every part in piece.parts { not share_wood(result.blade, part.rect) }
-  claim result.fenced.parts == piece.parts.filter(part => result.fenced.rect.holds(part.rect))
-  claim match result.beyond {
-    some(beyond) =>
-      beyond.parts == piece.parts.filter(part => not result.fenced.rect.holds(part.rect))
-    none => result.fenced.parts == piece.parts
-  }
-
+  claim shares_out_parts(result)
   claim if result.beyond is some(beyond) {
     area_of_parts(result.fenced.parts) + area_of_parts(beyond.parts) == area_of_parts(piece.parts)
   }
@@ -182,8 +216,11 @@ pub fn Bench.cut(edit self, at: Size, cut: Cut) {
     and step.cut == cut
     and @pieces == (old @pieces).without(at) + step.results()
 
+  proof number_picks_one(@pieces, at)
+
   // The newest piece is always last, and has the highest number.
   step = saw(@pieces[at], cut, @kerf, @pieces[@pieces.size - 1].number + 1)
+  proof results_list_their_parts(step, @kerf, @parts)
   @pieces.remove(at)
   @pieces.append(step.results())
   @steps.push(step)
@@ -193,14 +230,52 @@ pub fn Bench.cut(edit self, at: Size, cut: Cut) {
 pub fn Bench.after(self, count: Size) -> Bench {
   require count <= @steps.size
 
+  // **The pieces that are shown after a cut are the ones that the steps so far leave.**
+  claim result.sheet == @sheet and result.kerf == @kerf and result.parts == @parts
+  claim result.steps == @steps[..count]
+
   var earlier = Bench.new(@sheet, @kerf, @parts)
-  for step in @steps[..count] {
+  for done, step in @steps[..count] {
+    invariant earlier.sheet == @sheet and earlier.kerf == @kerf and earlier.parts == @parts
+    invariant earlier.steps == @steps[..done]
+
     at = earlier.pieces.find_last_where(piece => piece.number == step.piece.number)
       else panic("each step cuts a piece that the steps before it left")
 
+    prove earlier.pieces[at] == step.piece
+
     // allow(slow-guard): checking the cut costs no more than making it.
     earlier.cut(at, step.cut)
+    proof same_cut_same_step(earlier.steps[done], step, @kerf)
   }
 
   earlier
+}
+
+proof fn results_list_their_parts(step: Step, kerf: Int, all: [Outline]) {
+  require kerf > 0 and follows_fence(step, kerf) and shares_out_parts(step)
+  require lists_its_parts(step.piece, all)
+  require every part in step.piece.parts { not share_wood(step.blade, part.rect) }
+
+  claim lists_its_parts(step.fenced, all)
+  claim if step.beyond is some(beyond) { lists_its_parts(beyond, all) }
+}
+
+proof fn number_picks_one(pieces: [Piece], at: Int) {
+  require numbers_rise(pieces) and 0 <= at < pieces.size
+
+  claim pieces.filter(piece => piece.number != pieces[at].number) == pieces.without(at)
+
+  number = pieces[at].number
+  filter_all(pieces[..at], piece => piece.number != number)
+  filter_all(pieces[at + 1..], piece => piece.number != number)
+  prove pieces == pieces[..at] + [pieces[at]] + pieces[at + 1..]
+}
+
+proof fn same_cut_same_step(a: Step, b: Step, kerf: Int) {
+  require a.piece == b.piece and a.cut == b.cut
+  require follows_fence(a, kerf) and shares_out_parts(a) and is_numbered_from(a, b.fenced.number)
+  require follows_fence(b, kerf) and shares_out_parts(b) and is_numbered_from(b, b.fenced.number)
+
+  claim a == b
 }

@@ -71,11 +71,20 @@ pub fn plan(sheet: Rect, parts: [Outline], saw: Saw, order: Order) -> Plan {
     bench.cut(at, cut)
   }
 
+  proof finished_pieces_add_up(bench.pieces)
   :cuts(bench)
 }
 
 fn is_finished(piece: Piece) -> Bool {
   piece.parts.is_empty() or (piece.parts.size == 1 and piece.parts[0].rect == piece.rect)
+}
+
+proof fn finished_pieces_add_up(pieces: [Piece]) {
+  require every piece in pieces { is_finished(piece) }
+
+  claim pieces.sum(piece => area(piece.rect))
+    == pieces.sum(piece => area_of_parts(piece.parts))
+      + pieces.sum(piece => if piece.parts.is_empty() { area(piece.rect) } else { 0 })
 }
 
 fn next_cut(piece: Piece, saw: Saw, order: Order) -> Cut? {
