@@ -60,6 +60,7 @@ pub type Bench {
   }
   claim @pieces.sum(piece => area_of_parts(piece.parts)) == area_of_parts(@parts)
   claim every piece in @pieces { lists_its_parts(piece, @parts) }
+  claim are_distinct(@parts) and every piece in @pieces { are_distinct(piece.parts) }
   // **Each step cuts a piece that the steps before it left,** and the pieces are what they all
   // leave.
   claim every at, step in @steps { left_by(@steps[..at], @sheet, @parts).has(step.piece) }
@@ -94,6 +95,12 @@ spec fn highest_number(steps: [Step]) -> Int {
 pub spec fn area(rect: Rect) -> Int { (rect.x.end - rect.x.start) * (rect.y.end - rect.y.start) }
 
 pub spec fn area_of_parts(parts: [Outline]) -> Int { parts.sum(part => area(part.rect)) }
+
+pub spec fn are_distinct(parts: [Outline]) -> Bool {
+  every i in 0..parts.size {
+    every j in 0..i { parts[j].part != parts[i].part }
+  }
+}
 
 pub spec fn share_wood(a: Rect, b: Rect) -> Bool {
   max(a.x.start, b.x.start) < min(a.x.end, b.x.end)
@@ -146,6 +153,7 @@ spec fn lists_its_parts(piece: Piece, all: [Outline]) -> Bool {
 
 pub fn Bench.new(sheet: Rect, kerf: Length, parts: [Outline]) -> Bench {
   require parts.all(part => sheet.holds(part.rect))
+  proved require are_distinct(parts)
 
   claim result.sheet == sheet and result.kerf == kerf and result.parts == parts
 
@@ -254,11 +262,13 @@ pub fn Bench.after(self, count: Size) -> Bench {
 
 proof fn results_list_their_parts(step: Step, kerf: Int, all: [Outline]) {
   require kerf > 0 and follows_fence(step, kerf) and shares_out_parts(step)
-  require lists_its_parts(step.piece, all)
+  require lists_its_parts(step.piece, all) and are_distinct(step.piece.parts)
   require every part in step.piece.parts { not share_wood(step.blade, part.rect) }
 
-  claim lists_its_parts(step.fenced, all)
-  claim if step.beyond is some(beyond) { lists_its_parts(beyond, all) }
+  claim lists_its_parts(step.fenced, all) and are_distinct(step.fenced.parts)
+  claim if step.beyond is some(beyond) {
+    lists_its_parts(beyond, all) and are_distinct(beyond.parts)
+  }
 }
 
 proof fn number_picks_one(pieces: [Piece], at: Int) {

@@ -4,7 +4,7 @@
 //
 // Taking parts away never spoils a cut, so any cut that divides a group is as good as any other,
 // and nothing here has to backtrack.
-import ./bench { Outline }
+import ./bench { Outline, are_distinct }
 import ./geometry { Axis, Position }
 import ./measure { Length }
 
@@ -19,8 +19,9 @@ pub spec fn divides(parts: [Outline], axis: Axis, at: Int, kerf: Int) -> Bool {
     and any part in parts { at + kerf <= part.rect.span(axis).start }
 }
 
+// The parts have to be distinct, or any part and itself would count as a knot.
 pub spec fn is_knot(parts: [Outline], kerf: Int) -> Bool {
-  parts.size >= 2 and every at: Int {
+  parts.size >= 2 and are_distinct(parts) and every at: Int {
     not divides(parts, :x, at, kerf) and not divides(parts, :y, at, kerf)
   }
 }
@@ -56,12 +57,14 @@ pub fn first_gap(parts: [Outline], axis: Axis, kerf: Length) -> Position? {
 
 // Returns some knot among the parts, or none if they can all be cut apart.
 pub fn find(parts: [Outline], kerf: Length) -> Knot? {
+  proved require are_distinct(parts)
+
   claim if result is some(knot) { is_knot_among(knot, parts, kerf) }
 
   var groups: List<List<Outline>> = [parts]
   while groups.pop() is some(group) {
     invariant every waiting in groups {
-      every part in waiting { parts.has(part) }
+      are_distinct(waiting) and every part in waiting { parts.has(part) }
     }
 
     if group.size < 2 { continue }
@@ -119,14 +122,14 @@ fn without_bystanders(knot: [Outline], batch: Size, kerf: Length) -> Knot {
 
 // Starting from one knot, returns enough tight ones that the other parts could be cut.
 pub fn find_all(known: [Outline], parts: [Outline], kerf: Length) -> List<Knot> {
-  proved require is_knot_among(known, parts, kerf)
+  proved require are_distinct(parts) and is_knot_among(known, parts, kerf)
 
   claim result.size > 0 and every knot in result { is_knot_among(knot, parts, kerf) }
 
   var knots = List<Knot>(), rest: List<Outline> = parts, loose: Knot = known
   loop {
     invariant is_knot_among(loose, parts, kerf)
-    invariant every part in rest { parts.has(part) }
+    invariant are_distinct(rest) and every part in rest { parts.has(part) }
 
     knot = tighten(loose, kerf)
     rest.retain(part => not knot.has(part))

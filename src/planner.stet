@@ -1,5 +1,5 @@
 // Searches for an order of cuts that frees every part, and accounts for the wood that's left.
-import ./bench { Bench, Cut, Edge, Outline, Piece, area, area_of_parts }
+import ./bench { Bench, Cut, Edge, Outline, Piece, are_distinct, area, area_of_parts }
 import ./geometry { Axis, Rect }
 import ./knots { Knot, is_knot, is_knot_among }
 import ./measure { Length }
@@ -23,6 +23,7 @@ pub fn Order.next(self) -> Order { Order.all[(Int(self) + 1) % Order.all.size] }
 pub type Plan = cuts(Bench) | blocked(List<Knot>)
 
 pub fn plan(sheet: Rect, parts: [Outline], saw: Saw, order: Order) -> Plan {
+  proved require are_distinct(parts)
   proved require every part in parts { sheet.holds(part.rect) }
 
   // The cuts are for this sheet, blade and parts, so all of Bench's claims are about them.
@@ -88,7 +89,7 @@ proof fn finished_pieces_add_up(pieces: [Piece]) {
 }
 
 fn next_cut(piece: Piece, saw: Saw, order: Order) -> Cut? {
-  proved require not is_finished(piece)
+  proved require not is_finished(piece) and are_distinct(piece.parts)
   proved require every part in piece.parts { piece.rect.holds(part.rect) }
 
   claim match result {

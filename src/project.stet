@@ -1,6 +1,6 @@
 // A project: the parts to make, the sheets to make them from, and where each part lies.
 import json { Json }
-import ./bench { Outline }
+import ./bench { Outline, are_distinct }
 import ./geometry { Position, Rect }
 import ./knots { is_knot_among }
 import ./measure { Length }
@@ -145,6 +145,8 @@ pub fn Project.outlines(self, sheet: Size) -> List<Outline> {
       any outline in result { outline.part == at }
     }
   }
+
+  claim are_distinct(result)
 
   var outlines = List<Outline>()
   for at, part in @parts {
