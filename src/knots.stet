@@ -30,6 +30,40 @@ pub spec fn is_knot_among(knot: [Outline], parts: [Outline], kerf: Int) -> Bool 
   is_knot(knot, kerf) and every part in knot { parts.has(part) }
 }
 
+// Every group of these parts can be divided, so they can all be cut apart.
+spec fn has_no_knot(parts: [Outline], kerf: Int) -> Bool {
+  every group: List<Outline> { not is_knot_among(group, parts, kerf) }
+}
+
+// Without this part, the others would have no knot.
+spec fn is_needed(part: Outline, parts: [Outline], kerf: Int) -> Bool {
+  every group: List<Outline> {
+    if is_knot_among(group, parts, kerf) { group.has(part) }
+  }
+}
+
+spec fn is_tight(knot: [Outline], kerf: Int) -> Bool {
+  every part in knot { is_needed(part, knot, kerf) }
+}
+
+// Every knot among the parts has a part in one of these, so the other parts could be cut.
+spec fn covers_every_knot(found: [Knot], parts: [Outline], kerf: Int) -> Bool {
+  every group: List<Outline> {
+    if is_knot_among(group, parts, kerf) {
+      any part in group {
+        any knot in found { knot.has(part) }
+      }
+    }
+  }
+}
+
+// Each group really blocks the saw, and needs all of its parts to do so. Nothing else blocks it.
+pub spec fn are_to_blame(found: [Knot], parts: [Outline], kerf: Int) -> Bool {
+  found.size > 0
+    and (every knot in found { is_knot_among(knot, parts, kerf) and is_tight(knot, kerf) })
+    and covers_every_knot(found, parts, kerf)
+}
+
 // Returns the first place along the axis where a blade can start and divide the parts.
 pub fn first_gap(parts: [Outline], axis: Axis, kerf: Length) -> Position? {
   claim match result {
@@ -60,11 +94,18 @@ pub fn find(parts: [Outline], kerf: Length) -> Knot? {
   proved require are_distinct(parts)
 
   claim if result is some(knot) { is_knot_among(knot, parts, kerf) }
+  claim if result is none { has_no_knot(parts, kerf) }
 
   var groups: List<List<Outline>> = [parts]
   while groups.pop() is some(group) {
     invariant every waiting in groups {
       are_distinct(waiting) and every part in waiting { parts.has(part) }
+    }
+
+    invariant every knot: List<Outline> {
+      if is_knot_among(knot, parts, kerf) {
+        any waiting in groups { is_knot_among(knot, waiting, kerf) }
+      }
     }
 
     if group.size < 2 { continue }
@@ -74,6 +115,7 @@ pub fn find(parts: [Outline], kerf: Length) -> Knot? {
       (Axis.x, first_gap(group, :x, kerf) else return group)
     }
 
+    proof knots_stay_whole(group, axis, at, kerf)
     groups.push(group.filter(part => part.rect.span(axis).end <= at))
     groups.push(group.filter(part => part.rect.span(axis).end > at))
   }
@@ -81,11 +123,24 @@ pub fn find(parts: [Outline], kerf: Length) -> Knot? {
   none
 }
 
+proof fn knots_stay_whole(parts: [Outline], axis: Axis, at: Int, kerf: Int) {
+  require kerf > 0 and divides(parts, axis, at, kerf)
+
+  claim every knot: List<Outline> {
+    if is_knot_among(knot, parts, kerf) {
+      is_knot_among(knot, parts.filter(part => part.rect.span(axis).end <= at), kerf)
+        or is_knot_among(knot, parts.filter(part => part.rect.span(axis).end > at), kerf)
+    }
+  } by {
+    prove if is_knot(knot, kerf) { not divides(knot, axis, at, kerf) }
+  }
+}
+
 // Narrows a knot down until every part that's left is needed to block the saw.
 fn tighten(knot: [Outline], kerf: Length) -> Knot {
   proved require is_knot(knot, kerf)
 
-  claim is_knot_among(result, knot, kerf)
+  claim is_knot_among(result, knot, kerf) and is_tight(result, kerf)
 
   // Two parts that are too close are the plainest thing to report, and the quickest to find.
   for at, first in knot {
@@ -97,6 +152,8 @@ fn tighten(knot: [Outline], kerf: Length) -> Knot {
   // Leaving out many parts at once is only for speed. The last round tries each by itself.
   var tight: Knot = knot, batch = knot.size
   while batch > 1 {
+    invariant batch > 1 or is_tight(tight, kerf)
+
     batch = batch.ceil_div(2)
     tight = without_bystanders(tight, batch, kerf)
   }
@@ -110,9 +167,17 @@ fn without_bystanders(knot: [Outline], batch: Size, kerf: Length) -> Knot {
   proved require is_knot(knot, kerf)
 
   claim is_knot_among(result, knot, kerf)
+  claim if batch == 1 { is_tight(result, kerf) }
 
   var tight: Knot = knot
-  for suspects in knot.chunks(batch) {
+  for round in 0..knot.size.ceil_div(batch) {
+    invariant if batch == 1 {
+      every part in knot[..round] {
+        if tight.has(part) { is_needed(part, tight, kerf) }
+      }
+    }
+
+    suspects = knot[round * batch..].first_items(batch)
     others = tight.filter(part => not suspects.has(part))
     if others.size < tight.size and find(others, kerf) is some(smaller) { tight = smaller }
   }
@@ -124,12 +189,15 @@ fn without_bystanders(knot: [Outline], batch: Size, kerf: Length) -> Knot {
 pub fn find_all(known: [Outline], parts: [Outline], kerf: Length) -> List<Knot> {
   proved require are_distinct(parts) and is_knot_among(known, parts, kerf)
 
-  claim result.size > 0 and every knot in result { is_knot_among(knot, parts, kerf) }
+  claim are_to_blame(result, parts, kerf)
 
   var knots = List<Knot>(), rest: List<Outline> = parts, loose: Knot = known
   loop {
     invariant is_knot_among(loose, parts, kerf)
     invariant are_distinct(rest) and every part in rest { parts.has(part) }
+    invariant every part in parts {
+      rest.has(part) or any knot in knots { knot.has(part) }
+    }
 
     knot = tighten(loose, kerf)
     rest.retain(part => not knot.has(part))

@@ -1,7 +1,7 @@
 // Searches for an order of cuts that frees every part, and accounts for the wood that's left.
 import ./bench { Bench, Cut, Edge, Outline, Piece, are_distinct, area, area_of_parts }
 import ./geometry { Axis, Rect }
-import ./knots { Knot, is_knot, is_knot_among }
+import ./knots { Knot, are_to_blame, is_knot, is_knot_among }
 import ./measure { Length }
 
 pub data Saw {
@@ -51,9 +51,7 @@ pub fn plan(sheet: Rect, parts: [Outline], saw: Saw, order: Order) -> Plan {
   }
 
   // **A layout is refused only for parts that no straight cut can divide.**
-  claim if result is :blocked(found) {
-    found.size > 0 and every knot in found { is_knot_among(knot, parts, saw.kerf) }
-  }
+  claim if result is :blocked(found) { are_to_blame(found, parts, saw.kerf) }
 
   var bench = Bench.new(sheet, saw.kerf, parts)
 

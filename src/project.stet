@@ -2,7 +2,7 @@
 import json { Json }
 import ./bench { Outline, are_distinct }
 import ./geometry { Position, Rect }
-import ./knots { is_knot_among }
+import ./knots { are_to_blame }
 import ./measure { Length }
 import ./planner { Order, Plan, Saw }
 import ./snap { Direction, Stride, Surroundings }
@@ -170,8 +170,7 @@ pub fn Project.plan(self, sheet: Size) -> Plan {
   }
 
   claim if result is :blocked(knots) {
-    knots.size > 0
-      and every knot in knots { is_knot_among(knot, @outlines(sheet), @saw_for(sheet).kerf) }
+    are_to_blame(knots, @outlines(sheet), (@sheets[sheet].cut_with else @saw).kerf)
   }
 
   planner.plan(@sheets[sheet].board.rect(), @outlines(sheet), @saw_for(sheet), @sheets[sheet].order)
