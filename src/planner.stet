@@ -74,7 +74,7 @@ pub fn plan(sheet: Rect, parts: [Outline], saw: Saw, order: Order) -> Plan {
   :cuts(bench)
 }
 
-fn is_finished(piece: Piece) -> Bool {
+pub fn is_finished(piece: Piece) -> Bool {
   piece.parts.is_empty() or (piece.parts.size == 1 and piece.parts[0].rect == piece.rect)
 }
 
@@ -145,7 +145,18 @@ fn Saw.is_worth_keeping(self, length: Int, width: Int) -> Bool {
 // What a piece is good for.
 pub type Fate = to_cut | part(Outline) | leftover | scrap
 
+pub spec fn is_useful(piece: Piece, saw: Saw) -> Bool {
+  piece.parts.size == 0
+    and piece.rect.x.end - piece.rect.x.start >= saw.min_leftover
+    and piece.rect.y.end - piece.rect.y.start >= saw.min_leftover
+}
+
 pub fn fate(piece: Piece, saw: Saw) -> Fate {
+  // **A piece is called a part only if it's exactly that part, and scrap only if it has none.**
+  claim if result is :part(part) { piece.parts == [part] and piece.rect == part.rect }
+  claim (result is :leftover | :scrap) == piece.parts.is_empty()
+  claim (result is :leftover) == is_useful(piece, saw)
+
   if not is_finished(piece) { return :to_cut }
   if piece.parts.first() is some(part) { return :part(part) }
   if saw.is_worth_keeping(piece.rect.x.size(), piece.rect.y.size()) { :leftover } else { :scrap }
@@ -168,6 +179,8 @@ pub fn tally(bench: Bench, saw: Saw) -> Tally {
     result.to_cut == 0 and result.parts == area_of_parts(bench.parts)
   }
 
+  claim result.leftovers
+    == bench.pieces.sum(piece => if is_useful(piece, saw) { area(piece.rect) } else { 0 })
   claim result.sawdust == bench.steps.sum(step => area(step.blade))
 
   var total = Tally { sawdust: bench.steps.sum(step => step.blade.area()) }

@@ -1,6 +1,6 @@
 // A project: the parts to make, the sheets to make them from, and where each part lies.
 import json { Json }
-import ./bench { Outline, are_distinct }
+import ./bench { Outline, are_distinct, area, area_of_parts }
 import ./geometry { Position, Rect }
 import ./knots { are_to_blame }
 import ./measure { Length }
@@ -135,13 +135,14 @@ pub fn Project.outlines(self, sheet: Size) -> List<Outline> {
   // **What's cut has the size and the grain that were entered.**
   claim every outline in result {
     outline.part < @parts.size
-      and @parts[outline.part].is_on(sheet)
+      and @parts[outline.part].spot is some(spot)
+      and (spot.sheet, spot.x, spot.y) == (sheet, outline.rect.x.start, outline.rect.y.start)
       and is_true_to(outline.rect, @parts[outline.part].design)
       and @sheets[sheet].board.rect().holds(outline.rect)
   }
 
   claim every at in 0..@parts.size {
-    if @parts[at].is_on(sheet) {
+    if @parts[at].spot is some(spot) and spot.sheet == sheet {
       any outline in result { outline.part == at }
     }
   }
@@ -167,6 +168,29 @@ pub fn Project.plan(self, sheet: Size) -> Plan {
     done.sheet == @sheets[sheet].board.rect()
       and done.parts == @outlines(sheet)
       and done.kerf == (@sheets[sheet].cut_with else @saw).kerf
+  }
+
+  // **The cuts free every part on the sheet, at the size and with the grain that were entered.**
+  claim if result is :cuts(done) {
+    every at, part in @parts {
+      if part.spot is some(spot) and spot.sheet == sheet {
+        any piece in done.pieces {
+          piece.parts is [only] and only.part == at and is_true_to(piece.rect, part.design)
+        }
+      }
+    }
+  }
+
+  // **They start from the whole board, and account for all of it.**
+  spec board = @sheets[sheet].board
+  claim if result is :cuts(done) {
+    done.sheet.x.size() == board.length
+      and done.sheet.y.size() == board.width
+      and (every piece in done.pieces { planner.is_finished(piece) })
+      and area_of_parts(done.parts)
+          + done.pieces.sum(piece => if piece.parts.is_empty() { area(piece.rect) } else { 0 })
+          + done.steps.sum(step => area(step.blade))
+        == board.length * board.width
   }
 
   claim if result is :blocked(knots) {

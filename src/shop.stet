@@ -1,9 +1,9 @@
 // Everything that the woodworker keeps: her projects, and the rack of leftovers that they share.
 // They're one value, so that a leftover always moves between them in a single change.
 import json { Json }
-import ./bench { Bench, Piece }
+import ./bench { Bench }
 import ./measure { Units, inch }
-import ./planner { Saw }
+import ./planner { Saw, is_useful }
 import ./project { Board, Project, Refusal, Sheet }
 
 const usual_saw = Saw { kerf: inch / 8, min_leftover: 6 * inch }
@@ -77,12 +77,6 @@ fn leftovers(bench: Bench, saw: Saw, material: Str) -> List<Board> {
   bench.pieces
     .filter(piece => planner.fate(piece, saw) is :leftover)
     .map(piece => Board { material, length: piece.rect.x.size(), width: piece.rect.y.size() })
-}
-
-spec fn is_useful(piece: Piece, saw: Saw) -> Bool {
-  piece.parts.size == 0
-    and piece.rect.x.end - piece.rect.x.start >= saw.min_leftover
-    and piece.rect.y.end - piece.rect.y.start >= saw.min_leftover
 }
 
 // Records that a sheet has been sawn up, and puts its leftovers on the rack.
