@@ -247,6 +247,9 @@ pub fn Bench.after(self, count: Size) -> Bench {
     invariant earlier.sheet == @sheet and earlier.kerf == @kerf and earlier.parts == @parts
     invariant earlier.steps == @steps[..done]
 
+    // So the search below always finds it.
+    prove earlier.pieces.has(step.piece)
+
     at = earlier.pieces.find_last_where(piece => piece.number == step.piece.number)
       else panic("each step cuts a piece that the steps before it left")
 

@@ -95,6 +95,7 @@ pub fn find(parts: [Outline], kerf: Length) -> Knot? {
 
   claim if result is some(knot) { is_knot_among(knot, parts, kerf) }
   claim if result is none { has_no_knot(parts, kerf) }
+  claim terminates
 
   var groups: List<List<Outline>> = [parts]
   while groups.pop() is some(group) {
@@ -108,6 +109,9 @@ pub fn find(parts: [Outline], kerf: Length) -> Knot? {
       }
     }
 
+    // A group is dropped, or else split into two that aren't empty.
+    decreases groups.sum(waiting => max(2 * waiting.size - 1, 1))
+
     if group.size < 2 { continue }
     (axis, at) = if first_gap(group, :y, kerf) is some(y) {
       (Axis.y, y)
@@ -116,6 +120,7 @@ pub fn find(parts: [Outline], kerf: Length) -> Knot? {
     }
 
     proof knots_stay_whole(group, axis, at, kerf)
+    proof both_sides_shrink(group, axis, at, kerf)
     groups.push(group.filter(part => part.rect.span(axis).end <= at))
     groups.push(group.filter(part => part.rect.span(axis).end > at))
   }
@@ -134,6 +139,14 @@ proof fn knots_stay_whole(parts: [Outline], axis: Axis, at: Int, kerf: Int) {
   } by {
     prove if is_knot(knot, kerf) { not divides(knot, axis, at, kerf) }
   }
+}
+
+proof fn both_sides_shrink(parts: [Outline], axis: Axis, at: Int, kerf: Int) {
+  require kerf > 0 and divides(parts, axis, at, kerf)
+
+  spec near = parts.filter(part => part.rect.span(axis).end <= at)
+  spec far = parts.filter(part => part.rect.span(axis).end > at)
+  claim near.size > 0 and far.size > 0 and near.size + far.size == parts.size
 }
 
 // Narrows a knot down until every part that's left is needed to block the saw.
@@ -190,6 +203,7 @@ pub fn find_all(known: [Outline], parts: [Outline], kerf: Length) -> List<Knot> 
   proved require are_distinct(parts) and is_knot_among(known, parts, kerf)
 
   claim are_to_blame(result, parts, kerf)
+  claim terminates
 
   var knots = List<Knot>(), rest: List<Outline> = parts, loose: Knot = known
   loop {
@@ -199,7 +213,12 @@ pub fn find_all(known: [Outline], parts: [Outline], kerf: Length) -> List<Knot> 
       rest.has(part) or any knot in knots { knot.has(part) }
     }
 
+    invariant every part in loose { rest.has(part) }
+    decreases rest.size
+
     knot = tighten(loose, kerf)
+    prove rest.has(knot[0])
+    prove rest.count(part => not knot.has(part)) < rest.size
     rest.retain(part => not knot.has(part))
     knots.push(knot)
     loose = find(rest, kerf) else return knots

@@ -59,6 +59,9 @@ pub fn plan(sheet: Rect, parts: [Outline], saw: Saw, order: Order) -> Plan {
   while bench.pieces.find_last_where(piece => not is_finished(piece)) is some(at) {
     invariant bench.sheet == sheet and bench.kerf == saw.kerf and bench.parts == parts
 
+    // Each cut turns some wood into sawdust.
+    decreases bench.pieces.sum(piece => area(piece.rect))
+
     piece = bench.pieces[at]
     cut = next_cut(piece, saw, order)
       else return :blocked(knots.find_all(piece.parts, parts, saw.kerf))

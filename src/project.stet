@@ -164,6 +164,7 @@ pub fn Project.saw_for(self, sheet: Size) -> Saw { @sheets[sheet].cut_with else 
 pub fn Project.plan(self, sheet: Size) -> Plan {
   require sheet < @sheets.size
 
+  claim terminates
   claim if result is :cuts(done) {
     done.sheet == @sheets[sheet].board.rect()
       and done.parts == @outlines(sheet)
