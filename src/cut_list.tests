@@ -1,5 +1,7 @@
 import ./measure { inch }
 import ./project { Board, Design }
+import ./projects { scattered_shop }
+import ./woodworker
 
 fn stool() -> Project {
   var project = Project.new("Stool", Saw { kerf: inch / 8, min_leftover: 6 * inch })
@@ -56,4 +58,25 @@ test "a name can't send commands to a terminal or a printer" {
   var project = stool()
   project.name = "\x1b[2J"
   expect not of(project, :inches).contains("\x1b")
+}
+
+test "following the printed words gives every part, and the leftovers for the rack" (seed: u64) {
+  var shop = scattered_shop(seed)
+  parts = copy shop.project.parts
+  outcome = woodworker.follow(of(shop.project, shop.units), parts)
+  expect outcome.labels.sorted() == parts.map(part => part.label).sorted()
+
+  shop.finish_sheet(0)
+  expect outcome.leftovers.sorted()
+    == shop.rack.map(board => (Int(board.length), Int(board.width))).sorted()
+}
+
+test "the scattered shops use every edge, and leave every kind of piece" {
+  lists = List.filled_by(20, seed => of(scattered_shop(u64(seed)).project, :inches)).join("")
+  for words in [
+    "top edge", "bottom edge", "left edge", "right edge", ": leftover", ": scrap", "only sawdust",
+    "mm",
+  ] {
+    expect lists.count(words) >= 5
+  }
 }

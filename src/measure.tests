@@ -1,3 +1,5 @@
+import ./woodworker
+
 test "a length can be written in several ways" {
   text = each("23 1/2", "23-1/2", "23.5", "47/2", `23 1/2"`, " 23.50 in ", "596.9mm")
   expect parse(text, :inches) == 23 * inch + inch / 2
@@ -35,6 +37,14 @@ test "so does every 64th of an inch" {
   for count in 1..=200 {
     length = count * inch / 64
     expect parse(show(length, :inches), :millimeters) == length
+  }
+}
+
+// The whole inches or millimeters are shown apart from the rest, so this has every fraction.
+test "every length within an inch is shown exactly" {
+  (first, units) = (each(1, max_length - inch), each(Units.all))
+  for length in first..=first + inch {
+    expect woodworker.read_length(show(length, units)) == length
   }
 }
 

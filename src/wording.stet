@@ -47,6 +47,17 @@ pub fn cut_kind(step: Step) -> Str {
 }
 
 pub fn instruction(step: Step, units: Units) -> Text {
+  // **The words give the step's own fence setting, piece and edge.**
+  claim result.starts_with(
+    "Fence at {measure.show(step.cut.fence, units)}. {cut_kind(step)} piece {step.piece.number} ("
+  )
+  claim match step.cut.edge {
+    :top => result.ends_with(" top edge to the fence.")
+    :bottom => result.ends_with(" bottom edge to the fence.")
+    :left => result.ends_with(" left edge to the fence.")
+    :right => result.ends_with(" right edge to the fence.")
+  }
+
   piece = "piece {step.piece.number} ({rect_size(step.piece.rect, units)})"
   fence = measure.show(step.cut.fence, units)
   "Fence at {fence}. {cut_kind(step)} {piece}, {step.cut.edge.name} edge to the fence."

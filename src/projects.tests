@@ -1,0 +1,51 @@
+// Shops for the tests of what's printed and shown.
+import random
+import ./measure { inch, millimeter }
+import ./planner { Saw }
+import ./project { Board, Design, Grain }
+import ./shop { Shop }
+import ./snap { Direction }
+
+// A shop whose project has one sheet, with one to eight parts pushed about on it. It can be cut.
+pub fn scattered_shop(seed: u64) -> Shop {
+  var rng = random.new(seed), shop = Shop.new()
+  shop.units = if rng.below(2) == 0 { :inches } else { :millimeters }
+  step = if rng.below(3) == 0 { millimeter } else { inch / 16 }
+  shop.project.saw = Saw {
+    kerf: (1 + rng.below(3)) * step,
+    min_leftover: (1 + rng.below(150)) * step,
+  }
+
+  shop.project.add_sheet(Board { material: "birch", length: 1200 * step, width: 700 * step })
+  for _ in 0..rng.below(3) {
+    shop.project.change_order(0) catch _ { panic("it's uncut") }
+  }
+
+  for _ in 0..=rng.below(8) {
+    (length, width) = ((1 + rng.below(600)) * step, (1 + rng.below(300)) * step)
+    part = shop.project.parts.size
+    before = copy shop.project
+    shop.project.add_parts(
+      Design { name: "side", length, width, grain: Grain.all[rng.below(3)] },
+      1,
+    )
+    {
+      _ = shop.project.place(part, 0)
+      for _ in 0..rng.below(5) {
+        stride: snap.Stride = if rng.below(2) == 0 {
+          :jump
+        } else {
+          :nudge((1 + rng.below(5)) * step)
+        }
+
+        shop.project.slide(part, Direction.all[rng.below(4)], stride)
+      }
+    } catch _ {
+      panic("it fits, and the sheet is uncut")
+    }
+
+    if shop.project.plan(0) is :blocked(_) { shop.project = before }
+  }
+
+  shop
+}
