@@ -29,6 +29,9 @@ pub fn of(project: Project, units: Units) -> Text {
 }
 
 fn sheet_lines(project: Project, sheet: Size, units: Units) -> List<Text> {
+  // **A sheet that has been cut is described by the saw that cut it.**
+  claim before planner.fate(_, used) { used == (project.sheets[sheet].cut_with else project.saw) }
+
   match project.plan(sheet) {
     :blocked(knots) => knots.map(knot => "Can't be cut: {wording.knot(knot, project)}")
     :cuts(bench) if bench.parts.is_empty() => ["There are no parts on it."]

@@ -80,3 +80,11 @@ test "the scattered shops use every edge, and leave every kind of piece" {
     expect lists.count(words) >= 5
   }
 }
+
+test "a cut sheet's list doesn't change with the saw" (seed: u64, later: Saw) {
+  var shop = scattered_shop(seed)
+  uncut = of(shop.project, shop.units)
+  shop.finish_sheet(0)
+  shop.project.saw = later
+  expect of(shop.project, shop.units) == uncut.replace("Sheet 1 of 1", "Sheet 1 of 1 (cut)")
+}

@@ -5,6 +5,7 @@ import ./app { App }
 import ./bench { Bench }
 import ./measure
 import ./pieces_picture
+import ./planner
 import ./wording
 
 pub const hint = "arrows step · t another order · p print · d done, keep leftovers · Esc back"
@@ -58,6 +59,8 @@ fn cut_list(app: App, finished: Bench, current: Size) {
 
 // The newest pieces come first.
 fn piece_list(app: App, bench: Bench) {
+  claim before planner.fate(_, used) { used == app.shop.project.saw_for(app.sheet) }
+
   pieces = bench.pieces.reversed()
   ui.scroll_list("pieces", pieces.size, takes_focus: false, at => {
     ui.label(
@@ -72,6 +75,8 @@ fn piece_list(app: App, bench: Bench) {
 }
 
 fn bench_pane(app: App, bench: Bench) {
+  claim before planner.fate(_, used) { used == app.shop.project.saw_for(app.sheet) }
+
   saw = app.shop.project.saw_for(app.sheet)
   picture = pieces_picture.of(bench, app.shop.project, saw, app.shop.units)
   ui.canvas((edit frame) => { _ = picture.draw(edit frame) })

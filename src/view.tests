@@ -1,4 +1,8 @@
 // A Session runs the view with no terminal.
+import ./cut_list
+import ./measure
+import ./planner { Saw }
+import ./projects { scattered_shop }
 import ./shop { Shop }
 
 const right = "\x1b[C"
@@ -189,6 +193,48 @@ test "a second project finds the first one's leftovers" {
   expect screen.text.contains("Deleted Stool") and screen.app.shop.rack.size == 1
   screen.press("x")
   expect screen.text.contains("Bookcase (open)")
+}
+
+// Returns the layout, the uncut sheet and then each cut, on a screen that's wide enough for every
+// line.
+fn tour(shop: Shop) -> List<Text> {
+  var screen = Screen { app: App.new(shop), session: ui.Session.new((160, 40)) }
+  screen.press("")
+  var seen: List<Text> = [screen.text]
+  screen.press("ck")
+  while screen.text != seen[seen.size - 1] {
+    seen.push(screen.text)
+    screen.press("j")
+  }
+
+  seen
+}
+
+test "the screen gives each step in the printed list's words" (seed: u64) {
+  shop = scattered_shop(seed)
+  (shown, list) = (tour(shop)[2..].map(text => copy text), cut_list.of(shop.project, shop.units))
+  printed = list.split_text("\n\n").filter(paragraph => paragraph.contains("Fence at"))
+  expect shown.size == printed.size
+  for done, step in printed {
+    for line in step.lines()[..3] { expect shown[done].contains(line[4..]) }
+  }
+
+  expect shown[shown.size - 1].contains(list.lines().last() else panic("the areas come last"))
+}
+
+test "a cut sheet's screens don't change with the saw" (seed: u64, later: Saw) {
+  var shop = scattered_shop(seed)
+  shop.finish_sheet(0)
+  before = tour(shop)
+  shop.project.saw = later
+  expect tour(shop) == before
+}
+
+test "a cut sheet keeps its blade, and its leftovers aren't called scrap later" {
+  screen = after("{laid_out}cdcb1/4\r40\rc")
+  expect screen.app.shop.project.saw.min_leftover == 40 * measure.inch
+  expect screen.text.contains(`Beyond: leftover 3, 96" × 36 7/8"`)
+    and not screen.text.contains("scrap")
 }
 
 // Single keys seldom get through a form, so the generated test types these.
