@@ -50,8 +50,9 @@ fn cut_list(app: App, finished: Bench, current: Size) {
     for row, step in finished.steps[first..].first_items(frame.rows) {
       number = first + row + 1
       action = "{number}".pad_start(2) + " {wording.cut_kind(step)} {step.piece.number}"
-      fence = measure.show(step.cut.fence, app.shop.units)
-      line = action.pad_end(max(0, frame.columns - fence.size - 1)) + " {fence}"
+      fence = " {measure.show(step.cut.fence, app.shop.units)}"
+      room = max(0, frame.columns - fence.size)
+      line = tui.truncate(tui.truncate(action, room).pad_end(room) + fence, frame.columns)
       frame.put(0, row, line, Style { reverse: number == current, dim: number < current })
     }
   })

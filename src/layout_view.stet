@@ -100,7 +100,7 @@ fn part_list(app: App, blamed: Set<Size>) {
       room = max(frame.columns - tui.display_width(ending), part.label.size + 2)
       frame.put(0, row, " ".repeat(frame.columns), style)
       frame.put(0, row, tui.truncate("{part.label} {part.design.name}", room), style)
-      frame.put(room, row, ending, style)
+      frame.put(room, row, tui.truncate(ending, max(0, frame.columns - room)), style)
     }
   })
 }

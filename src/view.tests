@@ -120,6 +120,20 @@ test "the cuts are shown one at a time, with the pieces that are left" {
   expect screen.text.contains("Can be cut")
 }
 
+// Cut short with no mark, 30 11/16 would read as 30 1 or as 30.
+test "a narrow screen never shows part of a length as if it were all of it" {
+  var screen = after("{new_sheet}ashelf\r30 11/16\r11 1/2\r\r\r\r")
+  columns = each(16..80)
+  screen.session.resize((columns, 24))
+  screen.press("")
+  part_row = screen.text.lines()[1].split_text("│")[1]
+  expect part_row.ends_with(`30 11/16" × 11 1/2" 1`) or part_row.ends_with("…")
+
+  screen.press("c")
+  cut_row = screen.text.lines()[2].split_text("│")[1]
+  expect cut_row.ends_with(` 30 11/16"`) or (columns < 32 and cut_row.ends_with("…"))
+}
+
 test "t tries another order" {
   expect after("{laid_out}ctt").text.contains(`Fence at 30". Crosscut piece 1`)
 }
