@@ -50,6 +50,18 @@ pub type App {
   claim every method except [change, change_in_sight, undo, finish_sheet, discard_leftover] {
     every board: Board { in_stock(@shop, board) == in_stock(old @shop, board) }
   }
+  // **Every change can be undone,** rack and all, and a command that changes nothing adds no step.
+  claim every method except [undo] {
+    if @shop == old @shop {
+      @history == old @history
+    } else {
+      @history.last() is some(newest)
+        and newest.shop == old @shop
+        and @history
+          == (if (old @history).size == max_undo { (old @history)[1..] } else { old @history })
+            + [newest]
+    }
+  }
 
 pub fn App.new(shop: Shop) -> App { App { shop } }
 
@@ -74,6 +86,11 @@ fn App.change(edit self, action: fn(edit Shop) fails Refusal) {
 }
 
 pub fn App.undo(edit self) {
+  claim match (old @history).last() {
+    some(newest) => @shop == newest.shop and @history + [newest] == old @history
+    none => @shop == old @shop
+  }
+
   earlier = @history.pop() else return @tell("There's nothing to undo.")
   (@shop, @selected, @sheet) = (earlier.shop, earlier.selected, earlier.sheet)
   if @step is not none { @show_cuts() }

@@ -196,6 +196,22 @@ test "u undoes each change in turn" {
   expect screen.text.contains("nothing to undo")
 }
 
+test "undo goes back 200 changes, and no further" {
+  var app = after("{new_sheet}{three_shelves}\r").app, seen = List<Shop>()
+  for _ in 0..205 {
+    seen.push(app.shop)
+    app.slide(:right, is_nudge: true)
+  }
+
+  for earlier in reverse seen[5..] {
+    app.undo()
+    expect app.shop == earlier
+  }
+
+  app.undo()
+  expect app.shop == seen[5] and app.notice.contains("nothing to undo")
+}
+
 test "? lists the keys" { expect after("?").text.contains("inches or millimeters") }
 
 test "a second project finds the first one's leftovers" {
