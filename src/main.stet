@@ -22,6 +22,16 @@ data Options {
 
 Options is cli.Cli { shop as "--shop FOLDER" }
 
+// Files are reached only through these, and the shop is saved only while it's on the screen.
+claim never uses storage.save except [run_on_screen]
+
+claim never uses files except [
+  storage.load,
+  storage.save,
+  storage.claim_folder,
+  storage.save_cut_list,
+]
+
 // How long the program has to finish after a signal such as SIGTERM.
 const time_to_stop = 5s
 
@@ -88,6 +98,12 @@ fn print_cut_list(folder: Path) {
 }
 
 fn run_on_screen(folder: Path) -> ui.Ending {
+  // **A shop is saved over only after this copy has locked its folder, and then read it.**
+  claim before storage.load(_) { storage.claim_folder returned _ }
+  claim before show(_, _) { storage.load returned _ }
+  claim before finish_saving(_, _) { storage.load returned _ }
+  claim never uses storage.save except [show, finish_saving]
+
   _lock = storage.claim_folder(folder) catch e {
     if e.reason is :busy {
       fail Failure { message: "this shop is open in another window" }

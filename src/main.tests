@@ -6,6 +6,7 @@ import extra/tui
 import server/scenarios {
   HostProcess, becomes_true, main_host, read_file, run_command, start_command, wait, write_file,
 }
+import ./projects { scattered_shop }
 
 const one_shelf = "s\r\r\rashelf\r30\r11\r\r\r\r"
 
@@ -53,12 +54,42 @@ test "the work is there next time, however the program was stopped" with scenari
   })
 }
 
+test "whatever fails, the file holds her work as it was after some key" with scenarios {
+  var shop = scattered_shop(1)
+  at_first = json.encode(shop)
+  shop.finish_sheet(0)
+  once_cut = json.encode(shop)
+  shop.use_leftover(0)
+  at_last = json.encode(shop)
+
+  scenarios.run(main, autostart: false, () => {
+    write_file("shop/shop.json", at_first)
+    program = open_shop()
+    exit_code = simulate(() => {
+      program.type_text("cdc")
+      wait(300ms)  // The first change is saved as she works, and the second as she quits.
+      program.type_text("w\rq")
+      program.wait_for_exit(1h)
+    })
+
+    main_host().power_loss()
+    kept = read_file("shop/shop.json") else panic("the file is still there")
+    expect exit_code is not none and [at_first, once_cut, at_last].has(kept)
+    if exit_code == 0 { expect kept == at_last }
+  })
+}
+
 test "a second copy can't open the same shop" with scenarios {
   scenarios.run(main, autostart: false, () => {
     first = open_shop()
     second = start_command("--shop shop", has_terminal: true)
     press(first, one_shelf, "Can be cut")
     expect second.wait_for_exit(2s) == 1 and screen(second).contains("open in another window")
+
+    wait(1s)
+    expect run_command("--shop shop --print").stdout.contains("part A shelf")
+    third = start_command("--shop shop", has_terminal: true)
+    expect third.wait_for_exit(2s) == 1
   })
 }
 

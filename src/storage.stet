@@ -6,6 +6,11 @@ import ./shop { Shop }
 // A folder with no file in it is a new shop. A file that can't be read is a failure, because saving
 // a new shop over it would erase the old one.
 pub fn load(folder: Path) -> Shop {
+  claim never uses files except [files.read]
+  claim if succeeds {
+    (io.read returned _) or io.read failed io.Error { reason: :missing, .. }
+  }
+
   saved = io.read("{folder}/shop.json") catch io.Error { reason: :missing, .. } {
     return Shop.new()
   }
@@ -13,7 +18,14 @@ pub fn load(folder: Path) -> Shop {
   json.decode_saved<Shop>(saved)
 }
 
-pub fn save(folder: Path, shop: Shop) { io.save("{folder}/shop.json", json.encode(shop)) }
+pub fn save(folder: Path, shop: Shop) {
+  // **The file is replaced whole by text that spells this shop, and synced.**
+  claim never uses files except [io.save]
+  claim before io.save(_, text, durable) { durable and json.spells(text, shop) }
+  claim if succeeds { io.save returned _ }
+
+  io.save("{folder}/shop.json", json.encode(shop))
+}
 
 // Keeps other copies of the program out for as long as the result is held. Two of them could each
 // use the same leftover, and would save over each other's work.

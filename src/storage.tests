@@ -33,6 +33,13 @@ test "a file that breaks a rule is refused" {
   expect load("shop") fails json.Error { .. }
 }
 
+test "a file that can't be read isn't taken for a new shop" {
+  io.make_folders("shop")
+  save("shop", laid_out())
+  Fs.denied = ["shop/shop.json"]
+  expect load("shop") fails io.Error { reason: :denied, .. }
+}
+
 test "after a power cut, a sheet is either uncut or has its leftovers on the rack" {
   before = laid_out()
   var after = copy before
