@@ -39,6 +39,12 @@ test "parts are entered in a form, and listed" {
     and screen.text.contains("B shelf")
 }
 
+test "a part is listed with the grain that was entered" {
+  (letter, words) =
+    each(("l", "grain along its length"), ("w", "grain along its width"), ("a", "any grain"))
+  expect after("a\r30\r11\r{letter}\r\r").text.contains(" · {words} · ")
+}
+
 test "a wrong answer is explained, and can be corrected" {
   var screen = after("ashelf\r30x\r11\r\r\r")
   expect screen.text.contains("Length: write it like") and screen.app.shop.project.parts.is_empty()

@@ -1,0 +1,35 @@
+import ./measure { inch, millimeter }
+
+fn Form.filled(self, answers: [Text]) -> Form {
+  var form = copy self
+  for at, answer in answers { form.fields[at].typed = answer }
+  form
+}
+
+test "each answer goes where its label says, in the units that are in use" {
+  (units, unit) = each((Units.inches, inch), (Units.millimeters, millimeter))
+  (letter, grain) = each(("l", Grain.length), ("Width", Grain.width), ("a", Grain.any))
+  part = add_parts().filled(["door", "20", "30", letter, "4"])
+  expect part.design(units) == Design { name: "door", length: 20 * unit, width: 30 * unit, grain }
+  expect part.quantity() == 4
+
+  // The grain may run along the shorter side.
+  usual = Board { material: "plywood", length: 1, width: 1 }
+  expect add_sheet(usual, units).filled(["oak", "48", "96"]).board(units)
+    == Board { material: "oak", length: 48 * unit, width: 96 * unit }
+  expect set_saw(Saw { kerf: 1, min_leftover: 1 }, units).filled(["2", "50"]).saw(units)
+    == Saw { kerf: 2 * unit, min_leftover: 50 * unit }
+}
+
+test "a form that's left blank changes nothing" (
+  design: Design,
+  board: Board,
+  saw: Saw,
+  units: Units,
+) {
+  expect edit_part(0, design, units).design(units) == design
+  expect add_sheet(board, units).board(units) == board
+  expect set_saw(saw, units).saw(units) == saw
+}
+
+expect add_parts().filled(["", "1", "1"]).design(:inches).grain == :length
