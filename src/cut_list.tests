@@ -54,6 +54,23 @@ test "a sheet that can't be cut has no steps" {
   expect text.contains("Can't be cut: A and C overlap.") and not text.contains("Fence")
 }
 
+test "each sheet has its own steps, or all of its own knots" {
+  var project = stool()
+  first_sheet = of(project, :inches).split_text("\n\n")[2..6].join("\n\n")
+  project.add_sheet(Board { material: "oak", length: 20 * inch, width: 7 * inch })
+  _ = project.place(2, 1)
+  project.add_sheet(Board { material: "ash", length: 2 * inch, width: 2 * inch })
+  project.add_parts(Design { name: "cleat", length: 2 * inch, width: 2 * inch, grain: :any }, 4)
+  for part in 3..7 { _ = project.place(part, 2) }
+
+  text = of(project, :inches)
+  [_, birch, oak, ash] = text.split_text("\nSheet ") else panic("there are three sheets")
+  expect birch.contains(first_sheet)
+  expect oak.count("Fence") == 1 and oak.contains(`Fence at 16". Crosscut piece 1 (20" × 7")`)
+  expect ash
+    == `3 of 3: ash 2" × 2"` + "\nCan't be cut: D and E overlap.\nCan't be cut: F and G overlap.\n"
+}
+
 test "a name can't send commands to a terminal or a printer" {
   var project = stool()
   project.name = "\x1b[2J"

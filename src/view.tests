@@ -231,6 +231,47 @@ test "a second project finds the first one's leftovers" {
   expect screen.text.contains("Bookcase (open)")
 }
 
+// Three sheets that differ, each with a part that differs.
+const three_sheets = "soak\r60\r30\ratop\r20\r10\r\r\r\r"
+  + "sash\r70\r40\raside\r21\r11\r\r\r\r"
+  + "selm\r80\r50\raback\r22\r12\r\r\r\r"
+
+fn Screen.materials(self) -> Text {
+  @app.shop.project.sheets.map(sheet => sheet.board.material).join(" ")
+}
+
+test "the keys act on the sheet that's shown" {
+  var screen = after("{three_sheets}[c")
+  expect screen.text.contains(`piece 1 (70" × 40")`)
+  screen.press("t")
+  expect screen.app.shop.project.sheets.map(sheet => Int(sheet.order)) == [0, 1, 0]
+  screen.press("d")
+  expect screen.app.shop.project.sheets.map(sheet => sheet.is_cut()) == [false, true, false]
+  expect screen.app.shop.rack.map(board => board.material) == ["ash", "ash"]
+  screen.press("]")
+  expect screen.text.contains(`piece 1 (80" × 50")`)
+  expect after("{three_sheets}[X").materials() == "oak elm"
+}
+
+test "the keys act on the leftover that's selected" {
+  stocked = "{three_sheets}cd[d[dc"
+  rack = after(stocked).app.shop.rack
+  expect rack.size == 6
+
+  row = each(0..6)
+  (used, discarded) =
+    (after("{stocked}w{down.repeat(row)}\r"), after("{stocked}w{down.repeat(row)}x"))
+  expect used.app.shop.project.sheets[3].board == rack[row]
+  expect used.app.shop.rack == rack[..row] + rack[row + 1..]
+  expect discarded.app.shop.rack == used.app.shop.rack
+}
+
+test "the keys act on the project that's selected" {
+  listed = "onStool\ronDesk\ronBed\ro{down}{down}"
+  expect after("{listed}\r").app.shop.project.name == "Stool"
+  expect after("{listed}x").app.shop.shelved.map(project => project.name) == ["Desk", "My project"]
+}
+
 // Returns the layout, the uncut sheet and then each cut, on a screen that's wide enough for every
 // line.
 fn tour(shop: Shop) -> List<Text> {
