@@ -1,4 +1,4 @@
-import ./bench { Bench, Cut }
+import ./bench { Bench, Cut, Edge }
 
 const sheet = Rect.at(0, 0, 960, 480)
 
@@ -31,6 +31,15 @@ test "a cut is marked from edge to edge" {
   bench.cut(0, Cut { edge: each(:top, :bottom), fence: 160 })
   lines = drawn(Diagram { sheet, kerf: 1, shapes: [], step: bench.steps[0] }).lines()
   expect lines[if bench.steps[0].cut.edge is :top { 2 } else { 4 }] == "━".repeat(25)
+}
+
+test "so is a crosscut, on the side that's away from the fence" {
+  (edge, column) = each((Edge.left, 4), (Edge.right, 20))
+  var bench = Bench.new(sheet, 1, [])
+  bench.cut(0, Cut { edge, fence: 160 })
+  for line in drawn(Diagram { sheet, kerf: 1, shapes: [], step: bench.steps[0] }).lines() {
+    expect line.char_list().find('┃') == column
+  }
 }
 
 test "any shape can be drawn in a frame of any size" (

@@ -99,6 +99,24 @@ test "a pinwheel is shown, and goes away when one of its parts moves" {
   expect screen.text.contains("Can be cut") and not screen.text.contains("!")
 }
 
+// Returns what's in the panels on the left, a row at a time.
+fn left_rows(screen: Str) -> List<Text> {
+  screen.lines()
+    .filter_map(line => line.split_text("│").get(1).map(row => row.words().list().join(" ")))
+}
+
+test "just the parts that block the saw are marked, wherever the list has scrolled" {
+  // Thirty tiles fill three rows and a bit. B is nudged into A, and then AC into AB.
+  var screen = after("{new_sheet}atile\r10\r10\r\r30\r{"\r".repeat(30)}\t\tH")
+  marked = left_rows(screen.text).filter(row => row.ends_with("!"))
+  expect marked.map(row => copy row.cut(' ').0) == ["A", "B"]
+
+  screen.press("{shift_tab.repeat(3)}H\t")
+  marked_below = left_rows(screen.text).filter(row => row.ends_with("!"))
+  expect marked_below.map(row => copy row.cut(' ').0) == ["AB", "AC"]
+  expect screen.text.contains("AB and AC overlap. A and B") and screen.text.count("╔") == 4
+}
+
 test "a part moves to the sheet that's shown, and never slides out of sight" {
   var screen = after("{new_sheet}{three_shelves}\r{new_sheet}{right}")
   expect screen.text.contains("Sheet 1 of 2") and screen.text.contains(`sheet 1 at 0", 0"`)
@@ -275,7 +293,7 @@ test "the keys act on the project that's selected" {
 // Returns the layout, the uncut sheet and then each cut, on a screen that's wide enough for every
 // line.
 fn tour(shop: Shop) -> List<Text> {
-  var screen = Screen { app: App.new(shop), session: ui.Session.new((160, 40)) }
+  var screen = Screen { app: App.new(shop), session: ui.Session.new((180, 80)) }
   screen.press("")
   var seen: List<Text> = [screen.text]
   screen.press("ck")
@@ -287,13 +305,32 @@ fn tour(shop: Shop) -> List<Text> {
   seen
 }
 
-test "the screen gives each step in the printed list's words" (seed: u64) {
+test "the screen gives each step, and the pieces that it leaves, as the printed list does" (
+  seed: u64,
+) {
   shop = scattered_shop(seed)
   (shown, list) = (tour(shop)[2..].map(text => copy text), cut_list.of(shop.project, shop.units))
   printed = list.split_text("\n\n").filter(paragraph => paragraph.contains("Fence at"))
   expect shown.size == printed.size
+
+  var pieces = List<Text>()
   for done, step in printed {
-    for line in step.lines()[..3] { expect shown[done].contains(line[4..]) }
+    [instruction, fenced, beyond] =
+      step.lines()[..3].map(line => copy line[4..]) else panic("a step has three lines")
+    for line in [instruction, fenced, beyond] { expect shown[done].contains(line) }
+
+    // The list of cuts comes first, and has the step's kind, piece and fence setting.
+    (fence, some(action)) =
+      instruction.trim_prefix("Fence at ").cut_text(". ") else panic("it has two sentences")
+    [kind, _, number, ..] = action.words().list() else panic("it names a piece")
+    rows = left_rows(shown[done]).filter(row => not row.is_empty())
+    expect rows[done] == "{done + 1} {kind} {number} {fence}"
+
+    // Below it is every piece that's left, with the newest first.
+    pieces.retain(piece => not piece.starts_with("piece {number},"))
+    pieces.push(fenced.trim_prefix("At the fence: "))
+    if beyond != "Beyond: only sawdust" { pieces.push(beyond.trim_prefix("Beyond: ")) }
+    expect rows[printed.size..] == pieces.reversed()
   }
 
   expect shown[shown.size - 1].contains(list.lines().last() else panic("the areas come last"))
