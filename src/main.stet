@@ -104,6 +104,10 @@ fn run_on_screen(folder: Path) -> ui.Ending {
   claim before finish_saving(_, _) { storage.load returned _ }
   claim never uses storage.save except [show, finish_saving]
 
+  // However the screen ends, what's unsaved is then saved.
+  claim after show(_, _) returned _ { finish_saving called }
+  claim after show(_, _) failed _ { finish_saving called }
+
   _lock = storage.claim_folder(folder) catch e {
     if e.reason is :busy {
       fail Failure { message: "this shop is open in another window" }

@@ -54,6 +54,20 @@ test "the work is there next time, however the program was stopped" with scenari
   })
 }
 
+test "changes are saved promptly, even while keys keep coming" with scenarios {
+  scenarios.run(main, autostart: false, () => {
+    program = open_shop()
+    program.type_text(one_shelf)
+    for _ in 0..6 {
+      program.type_text("L")
+      wait(50ms)
+    }
+
+    main_host().power_loss()
+    expect read_file("shop/shop.json") is some(saved) and saved.contains("shelf")
+  })
+}
+
 test "whatever fails, the file holds her work as it was after some key" with scenarios {
   var shop = scattered_shop(1)
   at_first = json.encode(shop)
