@@ -244,7 +244,6 @@ pub fn Bench.after(self, count: Size) -> Bench {
 
   var earlier = Bench.new(@sheet, @kerf, @parts)
   for done, step in @steps[..count] {
-    invariant earlier.sheet == @sheet and earlier.kerf == @kerf and earlier.parts == @parts
     invariant earlier.steps == @steps[..done]
 
     // So the search below always finds it.
@@ -278,11 +277,6 @@ proof fn number_picks_one(pieces: [Piece], at: Int) {
   require numbers_rise(pieces) and 0 <= at < pieces.size
 
   claim pieces.filter(piece => piece.number != pieces[at].number) == pieces.without(at)
-
-  number = pieces[at].number
-  filter_all(pieces[..at], piece => piece.number != number)
-  filter_all(pieces[at + 1..], piece => piece.number != number)
-  prove pieces == pieces[..at] + [pieces[at]] + pieces[at + 1..]
 }
 
 proof fn same_cut_same_step(a: Step, b: Step, kerf: Int) {

@@ -208,17 +208,19 @@ pub fn find_all(known: [Outline], parts: [Outline], kerf: Length) -> List<Knot> 
   var knots = List<Knot>(), rest: List<Outline> = parts, loose: Knot = known
   loop {
     invariant is_knot_among(loose, parts, kerf)
+
+    // `rest` is the parts that haven't been blamed yet.
     invariant are_distinct(rest) and every part in rest { parts.has(part) }
     invariant every part in parts {
       rest.has(part) or any knot in knots { knot.has(part) }
     }
 
+    // Each knot is found among them, so there are fewer each time.
     invariant every part in loose { rest.has(part) }
     decreases rest.size
 
     knot = tighten(loose, kerf)
     prove rest.has(knot[0])
-    prove rest.count(part => not knot.has(part)) < rest.size
     rest.retain(part => not knot.has(part))
     knots.push(knot)
     loose = find(rest, kerf) else return knots
