@@ -46,6 +46,11 @@ pub type App {
   claim every method except [change, change_in_sight, undo, delete_project] {
     every project in (old @shop).shelved { @shop.shelved.has(project) or @shop.project == project }
   }
+  // Unless one is opened or deleted, the shelf only ever gains the project that was open.
+  claim every method except [change, change_in_sight, undo, open_project, delete_project] {
+    @shop.shelved == (old @shop).shelved
+      or @shop.shelved == [(old @shop).project] + (old @shop).shelved
+  }
   // **Only cutting a sheet makes leftovers, and only cutting or discarding one loses it.**
   claim every method except [change, change_in_sight, undo, finish_sheet, discard_leftover] {
     every board: Board { in_stock(@shop, board) == in_stock(old @shop, board) }
@@ -188,6 +193,7 @@ fn App.change_in_sight(edit self, action: fn(edit Project, Size) fails Refusal) 
 }
 
 pub fn App.finish_sheet(edit self) {
+  claim (old @shop).rack.is_prefix_of(@shop.rack)
   claim @shop == old @shop
     or (not (old @shop).project.sheets[@sheet].is_cut() and @shop.project.sheets[@sheet].is_cut())
 
@@ -217,6 +223,9 @@ pub fn App.discard_leftover(edit self, at: Size) {
 }
 
 pub fn App.open_project(edit self, at: Size) {
+  claim @shop.project == (old @shop).shelved[at]
+  claim @shop.shelved == [(old @shop).project] + (old @shop).shelved.without(at)
+
   @change((edit shop) => shop.open_project(at))
   (@selected, @sheet) = (0, 0)
 }
