@@ -37,8 +37,10 @@
 - Each cut has parts on the fence's side. The search doesn't promise the fewest cuts.
 - A sheet that's marked as cut can't change, nor can its parts, and it keeps the blade it was cut with.
 - Deleting a project returns the leftovers that it took and didn't cut.
+- A fence setting or a size that's too long for its row on the screen ends in an ellipsis.
 - Undo goes back 200 changes, and not past the start of the run.
-- Changes are saved within about 200 ms. If saving still fails at the end, the file's text is printed.
+- Changes are saved within about 200 ms. A save that fails is tried again, even if its change is undone.
+  If saving still fails at the end, the file's text is printed.
 - Only one copy of the program can have a shop open, though `--print` still works. A damaged
   shop.json is refused and left alone.
 - `p` writes "PROJECT cuts.txt", and replaces an earlier list of that name.

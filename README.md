@@ -36,24 +36,61 @@ quits. A fence setting is the distance from the blade to the named edge. To cros
 set a stop block on a sled to that distance, since the fence alone can kick it back.
 
 ## What's proved
-For every sheet, blade and layout:
-- **Every listed cut crosses its whole piece without touching a part.** It cuts a piece that the
-  earlier cuts left, and yields the pieces that its fence setting and the blade's width make.
-- **Every part on a sheet that can be cut comes out at exactly the size that was entered.**
-- **Parts, leftovers and sawdust add up exactly to the area of the sheet.** Leftovers here include
-  scrap. The pieces and the sawdust also add up after each cut.
-- **A part with a required grain direction is never turned across the grain,** and never hangs over
-  its sheet. A saved file is checked for both as it's read.
-- **A layout is refused only for a group of parts that no straight cut can divide.**
-- Marking a sheet as cut works only once. A leftover leaves the rack when it becomes a sheet, and
-  removing that sheet puts it back only if it's uncut.
+**The cuts,** for every sheet, blade and layout:
+- Every listed cut crosses its whole piece without touching a part. It cuts a piece that the earlier
+  cuts left, and yields the pieces that its fence setting and the blade's width make.
+- Every part on a sheet that can be cut comes out at exactly the size that the project has for it.
+- Parts, leftovers and sawdust add up exactly to the area of the sheet. Leftovers here include scrap.
+  The pieces and the sawdust also add up after each cut.
+- No two pieces of a sheet get the same number. The pieces worked out for the screen after a cut are
+  the ones that the steps so far leave.
+- A step's sentence gives its own fence setting, piece and edge.
+- A layout is refused only for groups of parts that no straight cut can divide. Every part in a group
+  is needed to block the saw, and the parts that aren't in one could be cut.
+- The search comes to an end.
+
+These stop at exact numbers. Writing a number in inches or millimeters, and putting the right steps
+on the screen and the page, are only tested.
+
+**The parts:**
+- A part with a required grain direction is never turned across the grain, and no part hangs over
+  its sheet.
+- Moving a part never changes its size, and a new part never gets a letter that's in use.
+- Short of undo, a sheet that has been cut never changes, nor do its parts. Its plan uses the blade
+  that cut it.
+
+These start from the values that a form gives. Reading the form is only tested.
+
+**The rack and the projects,** for every command:
+- A sheet can be marked as cut just once. That puts its useful leftovers on the rack, at their true
+  sizes and with their grain, and nothing else.
+- Only cutting a sheet makes a leftover, and only cutting it or throwing it away loses one. Until then
+  it's on the rack or in one project, even if its sheet is removed or that project is deleted.
+- A project that isn't open stays as it was until it's deleted, which deletes no other.
+- Undo is the exception to these. It puts the whole shop back as it was before the last change.
+
+That a key acts on the row or the sheet that you chose is only tested.
+
+**Saving:**
+- The shop is saved only after this copy has taken the lock and read the file, or found none.
+- A save is one atomic, synced replacement of the file. Work counts as saved only if that succeeded,
+  and whatever isn't saved is tried again as the screen closes.
+
+These trust the library's `io.save` and lock. What the disk holds after a failure is only tested.
+
+Claims about results cover the calls that return. It isn't proved that nothing panics.
+
+## What's checked as it runs
+A saved file is refused if a part is turned across its grain or is off its sheet, or a length is out
+of range. A file that was edited by hand isn't checked for repeated letters or made-up leftovers.
 
 ## What's only tested
-- That the search comes to an end, that every part it blames is needed to block the saw, and that the
-  rest could be cut. It's compared with trying every cut, and its steps are followed on a grid of
-  squares.
-- Snapping, which leftovers are worth keeping, what goes on the rack, deleting a project and undo.
-- Reading and showing lengths, the pictures, the wording of the steps and the keys.
-- Saving, including a power cut, a full disk and a second copy of the program.
-- Size: test/large.py runs sheets of 999 parts. A key takes about 6 ms on a grid of them, and half a
+- The printed list. A model woodworker reads only its words, follows them on generated layouts, and
+  has to end up with every part, the listed areas and the leftovers that go on the rack. The screen
+  has to give the same steps and pieces, and neither may change with the saw once the sheet is cut.
+- Reading and showing lengths, the forms, the pictures, which parts are marked red, and the keys.
+- Where a sliding part snaps to, and that undo goes back 200 changes.
+- That a saved shop reads back, how soon it's saved, and what's kept through a kill, a power cut, a
+  failing or full disk and a second copy of the program.
+- Size: test/large.py runs sheets of 999 parts. A key takes about 10 ms on a grid of them, and up to a
   second on the worst layout that was tried.
