@@ -155,6 +155,25 @@ test "an undo is saved, even if the change that it undoes seemed not to be" with
   })
 }
 
+test "a file that was replaced while the shop was open isn't saved over" with scenarios {
+  scenarios.run(main, autostart: false, () => {
+    program = open_shop()
+    press(program, one_shelf, "Can be cut")
+    wait(1s)
+
+    from_elsewhere = json.encode(scattered_shop(1))
+    write_file("shop/shop.json", from_elsewhere)
+    press(program, "m", "millimeters")
+    wait(1s)
+    expect read_file("shop/shop.json") == from_elsewhere
+    expect screen(program).contains("Not saved: shop.json was changed outside this window")
+
+    program.type_text("q")
+    expect program.wait_for_exit(2s) == 1 and program.stdout().contains(`"name":"shelf"`)
+    expect read_file("shop/shop.json") == from_elsewhere
+  })
+}
+
 test "work that can't be saved is printed at the end" with scenarios {
   scenarios.run(main, autostart: false, () => {
     program = open_shop()
