@@ -24,6 +24,7 @@ Options is cli.Cli { shop as "--shop FOLDER" }
 
 // Files are reached only through these, and the shop is saved only while it's on the screen.
 claim never uses storage.save except [run_on_screen]
+claim never uses storage.save except [save_changes]
 
 claim never uses files except [
   storage.load,
@@ -42,6 +43,8 @@ type Failure { message: LogLine }
 // `saved` is the shop that the folder holds. It's none after a save that failed, since that may
 // have replaced the file or not.
 type State { app: App, saved: Shop? }
+
+fn State.new(loaded: Shop) -> State { State { app: App.new(loaded), saved: loaded } }
 
 fn State.is_saved(self) -> Bool { @saved is some(saved) and saved == @app.shop }
 
@@ -64,6 +67,11 @@ fn save_changes(folder: Path, edit state: State) {
   }
 
   claim if fails { state.saved is none }
+
+  // **A save replaces only this copy's own work,** or a shop with nothing in it.
+  claim before storage.save(_, _) {
+    last storage.load(_) returned found and (found == Shop.new() or (old state).saved == found)
+  }
 
   if state.is_saved() { return }
   state.saved = none
@@ -116,8 +124,7 @@ fn run_on_screen(folder: Path) -> ui.Ending {
     fail Failure { message: "can't open the shop: {e}" }
   }
 
-  saved = load(folder)
-  var state = State { app: App.new(saved), saved }
+  var state = State.new(load(folder))
   shown = show(folder, edit state) catch e {
     finish_saving(folder, edit state)
     fail Failure { message: "can't use the terminal: {e}" }

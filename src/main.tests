@@ -6,6 +6,7 @@ import extra/tui
 import server/scenarios {
   HostProcess, becomes_true, main_host, read_file, run_command, start_command, wait, write_file,
 }
+import ./forms
 import ./projects { scattered_shop }
 
 const one_shelf = "s\r\r\rashelf\r30\r11\r\r\r\r"
@@ -172,6 +173,64 @@ test "a file that was replaced while the shop was open isn't saved over" with sc
     expect program.wait_for_exit(2s) == 1 and program.stdout().contains(`"name":"shelf"`)
     expect read_file("shop/shop.json") == from_elsewhere
   })
+}
+
+// What can happen between one save and the next.
+type Mishap =
+  | change
+  | undo
+  | replace_file
+  | damage_file
+  | remove_file
+  | put_file_back
+  | fail_before_rename
+  | fail_after_rename
+  | mend_disk
+
+const shop_file = "shop/shop.json"
+
+test "what others write is never saved over, and nothing else stops a save" (mishaps: List<Mishap>)
+    with Fs, Disk, FileInfo, FileControl = FakeDisk.new() {
+  var state = State.new(scattered_shop(0))
+  io.make_folders("shop")
+  storage.save("shop", state.app.shop)
+
+  // The file as this copy last left it, and what somebody else has put in its place.
+  var own = copy Fs.files[shop_file], foreign: List<u8>? = none, is_disk_sound = true
+  for at, mishap in mishaps {
+    match mishap {
+      :change => state.app.submit(forms.rename_project("take {at}"))
+      :undo => state.app.undo()
+      :replace_file => foreign = copy json.encode(scattered_shop(u64(at + 1))).bytes
+      :damage_file => foreign = copy "shopping list".bytes
+      :remove_file => {
+        _ = Fs.files.swap_remove(shop_file)
+        foreign = none
+      }
+      :put_file_back => {
+        Fs.files[shop_file] = own
+        foreign = none
+      }
+      :fail_before_rename => (Disk.syncs_before_failure, is_disk_sound) = (0, false)
+      :fail_after_rename => (Disk.syncs_before_failure, is_disk_sound) = (1, false)
+      :mend_disk => (Disk.syncs_before_failure, is_disk_sound) = (none, true)
+    }
+
+    if foreign is some(contents) { Fs.files[shop_file] = contents }
+    had_changes = not state.is_saved()
+    save_changes("shop", edit state) catch _ {}
+
+    if foreign is some(contents) {
+      expect Fs.files[shop_file] == contents
+      if had_changes { expect not state.is_saved() }
+      continue
+    }
+
+    if Fs.files.get(shop_file) is some(contents) { own = contents }
+    if had_changes and is_disk_sound {
+      expect state.is_saved() and storage.load("shop") == state.app.shop
+    }
+  }
 }
 
 test "work that can't be saved is printed at the end" with scenarios {
