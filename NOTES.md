@@ -43,4 +43,6 @@
   If saving still fails at the end, the file's text is printed.
 - Only one copy of the program can have a shop open, though `--print` still works. A damaged
   shop.json is refused and left alone.
+- If something else changes shop.json while the shop is open, the file is left alone, and saving fails
+  until the program is started again. One that has gone missing is written afresh.
 - `p` writes "PROJECT cuts.txt", and replaces an earlier list of that name.

@@ -73,6 +73,8 @@ That a key acts on the row or the sheet that you chose is only tested.
 
 **Saving:**
 - The shop is saved only after this copy has taken the lock and read the file, or found none.
+- Each save reads the file first, and goes ahead only if it holds this copy's own work or an empty
+  shop. What another program writes in the moment between the two can still be lost.
 - A save is one atomic, synced replacement of the file. Work counts as saved only if that succeeded,
   and whatever isn't saved is tried again as the screen closes.
 
@@ -91,6 +93,6 @@ of range. A file that was edited by hand isn't checked for repeated letters or m
 - Reading and showing lengths, the forms, the pictures, which parts are marked red, and the keys.
 - Where a sliding part snaps to, and that undo goes back 200 changes.
 - That a saved shop reads back, how soon it's saved, and what's kept through a kill, a power cut, a
-  failing or full disk and a second copy of the program.
+  failing or full disk, a file that's replaced and a second copy of the program.
 - Size: test/large.py runs sheets of 999 parts. A key takes about 10 ms on a grid of them, and up to a
   second on the worst layout that was tried.

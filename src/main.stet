@@ -40,11 +40,27 @@ const save_delay = 200ms
 
 type Failure { message: LogLine }
 
-// `saved` is the shop that the folder holds. It's none after a save that failed, since that may
-// have replaced the file or not.
-type State { app: App, saved: Shop? }
+type ChangedOutside {}
 
-fn State.new(loaded: Shop) -> State { State { app: App.new(loaded), saved: loaded } }
+ChangedOutside is Shown {
+  fn text(self) -> LogLine {
+    "shop.json was changed outside this window. Start again to open it."
+  }
+}
+
+type State {
+  app: App,
+  // The shop that the folder holds. It's none after a save that failed, since that may have
+  // replaced the file or not.
+  saved: Shop?,
+  // What this copy may have left in the file: the shop that it first read or last saved, and each
+  // one that it has tried to save since.
+  own: List<Frozen<Shop>>,
+}
+
+fn State.new(loaded: Shop) -> State {
+  State { app: App.new(loaded), saved: loaded, own: [Frozen.of(loaded)] }
+}
 
 fn State.is_saved(self) -> Bool { @saved is some(saved) and saved == @app.shop }
 
@@ -70,13 +86,23 @@ fn save_changes(folder: Path, edit state: State) {
 
   // **A save replaces only this copy's own work,** or a shop with nothing in it.
   claim before storage.save(_, _) {
-    last storage.load(_) returned found and (found == Shop.new() or (old state).saved == found)
+    last storage.load(_) returned found
+      and (found == Shop.new() or (old state).own.has(Frozen.of(found)))
   }
+
+  claim every shop in state.own { (old state).own.has(shop) or shop == state.app.shop }
 
   if state.is_saved() { return }
   state.saved = none
+
+  // The lock doesn't keep out an editor, a restored backup or a sync from another computer.
+  found = storage.load(folder) catch json.Error(_) { fail ChangedOutside {} }
+  if found != Shop.new() and not state.own.has(Frozen.of(found)) { fail ChangedOutside {} }
+
+  written = Frozen.of(state.app.shop)
+  state.own.push_unique(written)
   storage.save(folder, state.app.shop)
-  state.saved = state.app.shop
+  (state.saved, state.own) = (state.app.shop, [written])
 }
 
 // Work goes on after a failure, and the save is tried again.
