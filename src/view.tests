@@ -91,6 +91,22 @@ test "parts that overlap are named" {
   expect after("{new_sheet}{three_shelves}\r\rH").text.contains("Can't be cut: A and B overlap.")
 }
 
+// Returns what's in the panel on the right.
+fn Screen.right_pane(self) -> Text {
+  @text.lines().filter_map(line => line.cut_text("││").1.map(row => copy row)).join("\n")
+}
+
+test "the captions of parts that overlap don't run together" {
+  pane = after("{new_sheet}aside\r72 1/2\r23 1/4\r\r2\r\r\ratop\r64\r22\r\r\r\r").right_pane()
+  expect pane.contains(" C top ") and pane.contains(` 64" × 22" `) and pane.contains(" A side ")
+}
+
+test "the letters of narrow parts don't join up into another part's" {
+  // A to T are on the sheet, and AB is only in the list.
+  pane = after("{new_sheet}aleg\r3\r3\r\r28\r{"\r".repeat(20)}").right_pane()
+  expect pane.contains("T") and not pane.contains("AB")
+}
+
 test "a pinwheel is shown, and goes away when one of its parts moves" {
   var screen = after("{new_sheet}{pinwheel}")
   expect screen.text.contains("Can't be cut: A, B, C and D block every cut")
