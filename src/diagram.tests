@@ -1,3 +1,4 @@
+import random
 import ./bench { Bench, Cut, Edge }
 
 const sheet = Rect.at(0, 0, 960, 480)
@@ -52,4 +53,51 @@ test "any shape can be drawn in a frame of any size" (
   whole = Rect.at(0, 0, rect.x.end, rect.y.end)
   shape = Shape { rect, label: "AB", border: :double }
   _ = Diagram { sheet: whole, kerf, shapes: [shape] }.draw(edit frame)
+}
+
+// Shapes of every thickness, which may overlap. Each word of their captions is unlike any other.
+fn crowd(seed: u64) -> List<Shape> {
+  var rng = random.new(seed), shapes = List<Shape>()
+  for at in 0..=rng.below(26) {
+    (length, width) = (1 + rng.below(960 >> rng.below(6)), 1 + rng.below(480 >> rng.below(6)))
+    letter = "{Char(u8('A' + at))}"
+    shapes.push(Shape {
+      rect: Rect.at(rng.below(961 - length), rng.below(481 - width), length, width),
+      label: letter.repeat(1 + rng.below(3)),
+      name: letter.lower_ascii().repeat(1 + rng.below(12)),
+      size: "{100 + at}x{200 + at}",
+    })
+  }
+
+  shapes
+}
+
+fn words_in(text: Str) -> List<Text> {
+  spaced = text.char_list().map(char => if Int(char) < 128 { "{char}" } else { " " }).join("")
+  spaced.words().map(word => copy word)
+}
+
+test "whatever a picture says is the whole caption of a shape that lies there" (
+  seed: u64,
+  columns: u8,
+  rows: u8,
+) {
+  diagram = Diagram { sheet, kerf: 1, shapes: crowd(seed) }
+  var frame = Frame.new((Int(columns % 100), Int(rows % 40)))
+  _ = diagram.draw(edit frame)
+  scale = diagram.scale(frame.columns - 1, frame.rows - 1)
+
+  lines = frame.text().lines().map(line => words_in(line))
+  for row, words in lines {
+    for word in words {
+      shape = diagram.shapes.first_where(shape => [shape.label, shape.name, shape.size].has(word))
+        else panic("no shape is called {word}")
+      expect scale.cells(shape.rect).top <= row < scale.cells(shape.rect).bottom
+      expect lines[if word == shape.size { row - 1 } else { row }].has(shape.label)
+    }
+  }
+
+  // The selected part is on top, and can always be found.
+  top = diagram.shapes[diagram.shapes.size - 1]
+  if frame.columns >= 4 and frame.rows >= 3 { expect lines.any(words => words.has(top.label)) }
 }
