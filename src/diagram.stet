@@ -79,7 +79,13 @@ pub fn Diagram.draw(self, edit frame: Frame) -> Int {
   @draw_thin_borders(edit frame, scale)
   for shape in @shapes { draw_bold_border(edit frame, scale.cells(shape.rect), shape) }
   if @step is some(step) { draw_cut(edit frame, scale, step) }
-  for shape in @shapes { draw_caption(edit frame, scale.cells(shape.rect), shape) }
+
+  // The shapes on top get the first choice of where their captions go.
+  var written = Set<(Int, Int)>()
+  for shape in reverse @shapes {
+    draw_caption(edit frame, edit written, scale.cells(shape.rect), shape)
+  }
+
   scale.rows + 1
 }
 
@@ -142,17 +148,63 @@ fn draw_cut(edit frame: Frame, scale: Scale, step: Step) {
   }
 }
 
-// A shape with no inside has its label on its top border.
-fn draw_caption(edit frame: Frame, cells: Cells, shape: Shape) {
+// Draws the fullest caption that there's room for, if any. `written` has the columns and rows that
+// other captions fill. Two that touched could read as a size or a label that isn't there.
+fn draw_caption(edit frame: Frame, edit written: Set<(Int, Int)>, cells: Cells, shape: Shape) {
+  for caption in captions(shape, cells) {
+    for top in cells.caption_tops(caption.size) {
+      lines = List.filled_by(caption.size, at => cells.center(caption[at], top + at, frame.columns))
+      if not lines.all(line => line.is_clear_of(written)) { continue }
+
+      for line in lines {
+        frame.put(line.start, line.row, line.text, shape.fill_style)
+        for column in line.start..line.end { written.add((column, line.row)) }
+      }
+
+      return
+    }
+  }
+}
+
+// Returns the lines of each caption that suits the shape, with the fullest first.
+fn captions(shape: Shape, cells: Cells) -> List<List<Text>> {
+  if shape.label.is_empty() { return [] }
   (columns, rows) = (cells.right - cells.left - 1, cells.bottom - cells.top - 1)
   full_title = "{shape.label} {shape.name}".trim()
   title = if tui.display_width(full_title) <= columns { full_title } else { shape.label[..] }
-  var caption: List<Text> = [title]
-  if rows >= 2 and 0 < tui.display_width(shape.size) <= columns { caption.push(shape.size) }
 
-  top = if rows == 0 { cells.top } else { cells.top + 1 + (rows - caption.size) / 2 }
-  for row, line in caption {
-    left = cells.left + (columns + 2 - tui.display_width(line)) / 2
-    frame.put(max(left, cells.left), top + row, line, shape.fill_style)
+  var choices: List<List<Text>> = [[title], [shape.label]]
+  if rows >= 2 and 0 < tui.display_width(shape.size) <= columns {
+    choices.insert(0, [title, shape.size])
   }
+
+  choices
+}
+
+// Returns the rows on which a caption of this height may start, with the most central first. A
+// shape with no inside has its label on its top border.
+fn Cells.caption_tops(self, height: Size) -> List<Int> {
+  rows = @bottom - @top - 1
+  if rows == 0 { return [@top] }
+  middle = @top + 1 + (rows - height) / 2
+  List.filled_by(rows - height + 1, at => @top + 1 + at).sorted_by(row => (row - middle).abs())
+}
+
+// A line of a caption, and the cells that it fills.
+data CaptionLine { text: Text, row: Int, start: Int, end: Int }
+
+// A label may be wider than its shape, but it doesn't run over the frame's right edge.
+fn Cells.center(self, text: Str, row: Int, frame_columns: Int) -> CaptionLine {
+  width = tui.display_width(text)
+  start = min(@left + max(0, (@right - @left + 1 - width) / 2), frame_columns - width)
+  CaptionLine { text, row, start, end: start + width }
+}
+
+// Returns whether the line is all in the frame, and touches no caption that's already written.
+fn CaptionLine.is_clear_of(self, written: Set<(Int, Int)>) -> Bool {
+  for column in @start - 1..=@end {
+    if written.has((column, @row)) { return false }
+  }
+
+  @start >= 0
 }
