@@ -174,6 +174,22 @@ test "a narrow screen never shows part of a length as if it were all of it" {
   expect cut_row.ends_with(` 30 11/16"`) or (columns < 32 and cut_row.ends_with("…"))
 }
 
+test "nor does it cut short the blade's width, or a form's gray value, with no mark" {
+  var screen = after("{new_sheet}ashelf\r30 11/16\r11\r\r\r\rb3/32\r\r")
+  screen.session.resize((33, 24))
+  screen.press("")
+  expect screen.text.contains("blade 3/…")
+
+  screen.session.resize((38, 24))
+  screen.press("e")
+  expect screen.text.contains("Length 30…")
+}
+
+test "the grain's direction and the blade are given for a sheet of any shape" {
+  (length, width) = each((96, 48), (60, 60), (12, 48))
+  expect after("s\r{length}\r{width}\r").text.contains(`↔ grain · blade 1/8"`)
+}
+
 test "t tries another order" {
   expect after("{laid_out}ctt").text.contains(`Fence at 30". Crosscut piece 1`)
 }
