@@ -185,6 +185,29 @@ test "nor does it cut short the blade's width, or a form's gray value, with no m
   expect screen.text.contains("Length 30…")
 }
 
+// Returns each number on the screen, with its unit or its ellipsis.
+fn Screen.numbers(self) -> List<Text> {
+  spaced =
+    @text.char_list().map(char => if "0123456789.m…".contains("{char}") { "{char}" } else { " " })
+  spaced.join("").words().filter(word => word[0].is_digit()).map(word => copy word)
+}
+
+test "every number on every narrow screen is whole, or ends in an ellipsis" {
+  // In millimeters a length has no spaces, and these begin unlike any piece's number.
+  var screen = after("ms\r987.6\r876.5\ra\r765.4\r654.3\r\r\r\rb8.7\r76.5\r")
+  screen.press(each("", "c", "c{end}", "cdcw", "e", "s", "b"))
+  screen.session.resize((200, 60))
+  screen.press("")
+  whole = screen.numbers()
+
+  // Up to this width a dialog fills its rows, so it covers no part of a number behind it.
+  for columns in 28..=60 {
+    screen.session.resize((columns, 24))
+    screen.press("")
+    for number in screen.numbers() { expect whole.has(number) or number.contains("…") }
+  }
+}
+
 test "the grain's direction and the blade are given for a sheet of any shape" {
   (length, width) = each((96, 48), (60, 60), (12, 48))
   expect after("s\r{length}\r{width}\r").text.contains(`↔ grain · blade 1/8"`)
