@@ -37,7 +37,7 @@
 - Each cut has parts on the fence's side. The search doesn't promise the fewest cuts.
 - A sheet that's marked as cut can't change, nor can its parts, and it keeps the blade it was cut with.
 - Deleting a project returns the leftovers that it took and didn't cut.
-- A fence setting or a size that's too long for its row on the screen ends in an ellipsis.
+- A length that's too long for its row on the screen ends in an ellipsis. One that's being typed scrolls.
 - In a picture, a caption that would touch another moves to a free row of its shape, is shortened to
   its label, or is left out. The selected part's label is always there.
 - Undo goes back 200 changes, and not past the start of the run.

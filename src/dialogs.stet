@@ -1,5 +1,6 @@
 // The boxes that open on top of a screen.
 import extra/term_ui as ui
+import extra/tui
 import ./app { App }
 import ./forms { Form }
 import ./wording
@@ -72,7 +73,10 @@ fn field_row(edit field: forms.Field) -> Bool {
   var is_entered = false
   ui.row(gap: 1, () => {
     ui.label(field.topic.label, align: :right, width: :fixed(30))
-    is_entered = ui.text_input(field.topic.name, edit field.typed, placeholder: field.default)
+    ui.with_size(height: :fixed(1), (columns, _) => {
+      placeholder = tui.truncate(field.default, columns)
+      is_entered = ui.text_input(field.topic.name, edit field.typed, placeholder: placeholder)
+    })
   })
 
   is_entered

@@ -106,11 +106,9 @@ fn part_list(app: App, blamed: Set<Size>) {
 }
 
 fn sheet_pane(app: App, plan: Plan, blamed: Set<Size>) {
-  ui.canvas((edit frame) => {
-    rows = sheet_diagram(app, blamed).draw(edit frame)
-    kerf = measure.show(app.shop.project.saw_for(app.sheet).kerf, app.shop.units)
-    frame.put(0, rows, "↔ grain · blade {kerf}", ui.theme().muted)
-  })
+  ui.canvas((edit frame) => { _ = sheet_diagram(app, blamed).draw(edit frame) })
+  kerf = measure.show(app.shop.project.saw_for(app.sheet).kerf, app.shop.units)
+  ui.label("↔ grain · blade {kerf}", style: ui.theme().muted)
 
   match plan {
     :cuts(_) if app.shop.project.sheets[app.sheet].is_cut() => ui.text("This sheet has been cut.")
