@@ -33,6 +33,15 @@ test "a file that breaks a rule is refused" {
   expect load("shop") fails json.Error { .. }
 }
 
+test "a file in which two parts of a project have the same letter is refused" {
+  var shop = laid_out()
+  shop.project.add_parts(Design { name: "leg", length: 16 * inch, width: inch, grain: :any }, 2)
+  if each(false, true) { shop.start_project("Stool") }
+  io.make_folders("shop")
+  io.save("shop/shop.json", json.encode(shop).replace(`"label":"C"`, `"label":"A"`))
+  expect load("shop") fails json.Error { .. }
+}
+
 test "a file that can't be read isn't taken for a new shop" {
   io.make_folders("shop")
   save("shop", laid_out())
