@@ -55,7 +55,7 @@ on the screen and the page, are only tested.
 **The parts:**
 - A part with a required grain direction is never turned across the grain, and no part hangs over
   its sheet.
-- Moving a part never changes its size, and a new part never gets a letter that's in use.
+- Moving a part never changes its size, and no two parts of a project have the same letter.
 - Short of undo, a sheet that has been cut never changes, nor do its parts. Its plan uses the blade
   that cut it.
 
@@ -83,8 +83,8 @@ These trust the library's `io.save` and lock. What the disk holds after a failur
 Claims about results cover the calls that return. It isn't proved that nothing panics.
 
 ## What's checked as it runs
-A saved file is refused if a part is turned across its grain or is off its sheet, or a length is out
-of range. A file that was edited by hand isn't checked for repeated letters or made-up leftovers.
+A saved file is refused if a part is turned across its grain, is off its sheet or has another's letter,
+or if a length is out of range. A leftover that was added to the file by hand is taken as real.
 
 ## What's only tested
 - The printed list. A model woodworker reads only its words, follows them on generated layouts, and
