@@ -3,7 +3,7 @@
 import ./forms { Form }
 import ./measure { Length, Units, inch, millimeter }
 import ./project { Board, Part, Project, Refusal }
-import ./shop { Shop, in_stock }
+import ./shop { Shop, can_be_finished, in_stock, left_by_cutting }
 import ./snap { Direction }
 
 table usual_board(units: Units) -> Board {
@@ -193,9 +193,14 @@ fn App.change_in_sight(edit self, action: fn(edit Project, Size) fails Refusal) 
 }
 
 pub fn App.finish_sheet(edit self) {
-  claim (old @shop).rack.is_prefix_of(@shop.rack)
-  claim @shop == old @shop
-    or (not (old @shop).project.sheets[@sheet].is_cut() and @shop.project.sheets[@sheet].is_cut())
+  // **The sheet that's shown is cut if it can be, and the rack gains just its leftovers.**
+  spec was = old @shop
+  claim if can_be_finished(was.project, old @sheet) {
+    @shop.project.sheets[@sheet].is_cut()
+      and @shop.rack == was.rack + left_by_cutting(was.project, old @sheet)
+  } else {
+    @shop == was
+  }
 
   (sheet, had) = (@sheet, @shop.rack.size)
   @change((edit shop) => shop.finish_sheet(sheet))

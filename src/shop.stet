@@ -79,25 +79,33 @@ fn leftovers(bench: Bench, saw: Saw, material: Str) -> List<Board> {
     .map(piece => Board { material, length: piece.rect.x.size(), width: piece.rect.y.size() })
 }
 
+pub spec fn can_be_finished(project: Project, sheet: Size) -> Bool {
+  not project.sheets[sheet].is_cut()
+    and project.plan(sheet) is :cuts(bench)
+    and bench.parts.size > 0
+}
+
+// The boards that cutting a sheet leaves.
+pub spec fn left_by_cutting(project: Project, sheet: Size) -> [Board] {
+  :cuts(bench) = project.plan(sheet) else return []
+  bench.pieces.filter(piece => is_useful(piece, project.saw)).map(piece => Board {
+    material: project.sheets[sheet].board.material,
+    length: piece.rect.x.size(),
+    width: piece.rect.y.size(),
+  })
+}
+
 // Records that a sheet has been sawn up, and puts its leftovers on the rack.
 pub fn Shop.finish_sheet(edit self, sheet: Size) {
   require sheet < @project.sheets.size
 
   // **A sheet's leftovers are kept once.**
   spec was = old @project
-  claim succeeds
-    == (not was.sheets[sheet].is_cut() and was.plan(sheet) is :cuts(bench) and bench.parts.size > 0)
+  claim succeeds == can_be_finished(was, sheet)
   claim if fails { self == old self }
 
   // **Just the useful ones go on the rack, each at its true size and with its grain.**
-  claim if succeeds and was.plan(sheet) is :cuts(bench) {
-    @rack
-      == old @rack + bench.pieces.filter(piece => is_useful(piece, was.saw)).map(piece => Board {
-        material: was.sheets[sheet].board.material,
-        length: piece.rect.x.size(),
-        width: piece.rect.y.size(),
-      })
-  }
+  claim if succeeds { @rack == old @rack + left_by_cutting(was, sheet) }
 
   claim if succeeds {
     @project.sheets
