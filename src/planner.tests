@@ -4,6 +4,8 @@ const sheet = Rect.at(0, 0, 96, 48)
 const thin_blade = Saw { kerf: 1, min_leftover: 6 }
 
 fn cut_up(rects: [Rect], order: Order) -> Bench {
+  require rects.all(rect => sheet.holds(rect))
+
   :cuts(done) = plan(sheet, outlines(rects), thin_blade, order) else panic("it can be cut")
   done
 }
