@@ -6,6 +6,17 @@
 - It doesn't say what makes a leftover useful. Here both of its sides have to reach a size that the
   woodworker sets, which starts at 6 inches. Smaller pieces are listed as scrap.
 - It doesn't mention trimming factory edges, so a part may lie right on one.
+- Should Enter prefer a place that can be cut? It takes the highest free one, so eight parts of mixed
+  sizes often block the saw (196 of 300 random projects), and have to be slid apart.
+- Should every part that's too close to another turn red? Only enough are marked that the rest could
+  be cut. After a wider blade is set for a row of three, A and B are red, and C isn't until they part.
+- Should a cut sheet be able to be reopened? `d` acts at any step without asking, and after a restart
+  there's no undo, so the sheet and its parts are fixed for good.
+- Should a blade be allowed in thousandths of an inch? 0.098 is refused, and has to be typed as 2.5mm.
+- Should `24 - 1/8` be refused? It's read as 24 1/8, like `24-1/8`, though it might mean 23 7/8.
+- Should `--print` fail for a folder with no shop? It prints an empty project, even for a misspelling.
+- Should an offcut from elsewhere go on the rack? There's no key for that, but one that's added to
+  shop.json by hand is accepted, since it can't be told from one that was cut here.
 
 ## Rules that must always hold
 1. Every listed cut crosses its whole piece without touching a part.
@@ -33,11 +44,13 @@
   to the sheet that's shown.
 - Changing a part takes it off its sheet if it no longer fits there or its grain forbids it.
 - The blade starts at 1/8 inch. Changing it moves no parts, so they may end up too close.
+- Each project has its own blade and least size of leftover. A new one starts with the open one's.
 - A cut may shave off less than a blade's width. Only the wood that it removes counts as sawdust.
 - Each cut has parts on the fence's side. The search doesn't promise the fewest cuts.
 - A sheet that's marked as cut can't change, nor can its parts, and it keeps the blade it was cut with.
 - Deleting a project returns the leftovers that it took and didn't cut.
-- A length that's too long for its row on the screen ends in an ellipsis. One that's being typed scrolls.
+- A length that's too long for its row on the screen ends in an ellipsis. One that's being
+  typed scrolls.
 - In a picture, a caption that would touch another moves to a free row of its shape, is shortened to
   its label, or is left out. The selected part's label is always there.
 - Undo goes back 200 changes, and not past the start of the run.

@@ -78,7 +78,8 @@ That a key acts on the row or the sheet that you chose is only tested.
 - A save is one atomic, synced replacement of the file. Work counts as saved only if that succeeded,
   and whatever isn't saved is tried again as the screen closes.
 
-These trust the library's `io.save` and lock. What the disk holds after a failure is only tested.
+These trust the library's `io.save` and lock. That a read gives the shop that's in the file, that the
+lock keeps a second copy out, and what the disk holds after a failure are only tested.
 
 Claims about results cover the calls that return. It isn't proved that nothing panics.
 
