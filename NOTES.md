@@ -1,22 +1,8 @@
 # Notes
 
 ## Open questions
-- SPEC.md doesn't say how far the saw's fence reaches, so no setting is refused for being too wide.
-  The order "rips first" avoids most wide ones.
-- It doesn't say what makes a leftover useful. Here both of its sides have to reach a size that the
-  woodworker sets, which starts at 6 inches. Smaller pieces are listed as scrap.
-- It doesn't mention trimming factory edges, so a part may lie right on one.
-- Should Enter prefer a place that can be cut? It takes the highest free one, so eight parts of mixed
-  sizes often block the saw (196 of 300 random projects), and have to be slid apart.
-- Should every part that's too close to another turn red? Only enough are marked that the rest could
-  be cut. After a wider blade is set for a row of three, A and B are red, and C isn't until they part.
-- Should a cut sheet be able to be reopened? `d` acts at any step without asking, and after a restart
-  there's no undo, so the sheet and its parts are fixed for good.
-- Should a blade be allowed in thousandths of an inch? 0.098 is refused, and has to be typed as 2.5mm.
 - Should `24 - 1/8` be refused? It's read as 24 1/8, like `24-1/8`, though it might mean 23 7/8.
 - Should `--print` fail for a folder with no shop? It prints an empty project, even for a misspelling.
-- Should an offcut from elsewhere go on the rack? There's no key for that, but one that's added to
-  shop.json by hand is accepted, since it can't be told from one that was cut here.
 
 ## Rules that must always hold
 1. Every listed cut crosses its whole piece without touching a part.
@@ -26,27 +12,40 @@
 5. I'm only told that a layout can't be cut if it really can't, and the parts shown are the cause.
 6. A leftover is kept once and used once.
 7. My saved work is never lost or half written.
+8. Enter never blocks the saw when the part has a place on that sheet that wouldn't.
+9. No sheet is marked as cut until I've said yes.
+10. A shop.json that something else has changed is left alone.
 
 ## Other rules
-- Nothing is rounded. A length is a whole number of 320ths of a millimeter, up to 100 meters, which
-  covers 64ths of an inch and tenths of a millimeter. One such as 0.1 inch is refused.
+- A length is a whole number of 320ths of a millimeter, up to 100 meters, which covers 64ths of an inch
+  and tenths of a millimeter.
 - A length that isn't a whole number of 64ths is shown in millimeters, even when the units are inches.
 - The grain runs from left to right, along a sheet's length. A leftover keeps that direction even if
   it's wider than it's long. A new part's grain runs along its length unless you say otherwise.
 - A sheet's material is only a label, which its leftovers keep. Any part may go on any sheet.
 - One form adds up to 999 copies of a part. A part's letter never changes, but a deleted part's is
   used again.
-- Parts may overlap while they're arranged. One that's placed with no room lands in the top left
-  corner. Placing doesn't look for a layout that can be cut.
+- Enter takes the highest place, and of those the leftmost, at which the whole sheet can be cut. It
+  turns the part only if there's no such place unturned and its grain allows, and moves no other part.
+- If no place can be cut, Enter takes the highest and leftmost free one, unturned if it can, and says
+  "No place here can be cut." With no room at all, the part lands in the top left corner, since parts
+  may overlap while they're arranged.
+- Of the parts that block the saw, only enough turn red that the rest could be cut. After a wider blade
+  is set for a row of three, A and B are red, and C isn't until they part.
 - An arrow goes to the next stop that's free, or to the nearest if none is. The stops are the sheet's
   edges, a blade's width from another part, and in line with one. A nudge is 1/4 inch or 5 mm.
 - A key that would move or delete a part on another sheet only shows that sheet. Enter brings the part
   to the sheet that's shown.
 - Changing a part takes it off its sheet if it no longer fits there or its grain forbids it.
 - The blade starts at 1/8 inch. Changing it moves no parts, so they may end up too close.
+- A leftover is useful if both of its sides reach a size that the woodworker sets, which starts at
+  6 inches. Smaller pieces are listed as scrap.
 - Each project has its own blade and least size of leftover. A new one starts with the open one's.
 - A cut may shave off less than a blade's width. Only the wood that it removes counts as sawdust.
 - Each cut has parts on the fence's side. The search doesn't promise the fewest cuts.
+- At any step, `d` asks before it marks a sheet as cut, and says how many leftovers that keeps. Only `y`
+  goes ahead, `n` or Esc closes the question, and other keys do nothing. A sheet that's empty or already
+  cut is refused without asking. One undo takes the marking back.
 - A sheet that's marked as cut can't change, nor can its parts, and it keeps the blade it was cut with.
 - Deleting a project returns the leftovers that it took and didn't cut.
 - A length that's too long for its row on the screen ends in an ellipsis. One that's being

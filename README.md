@@ -35,6 +35,16 @@ for the next project.
 quits. A fence setting is the distance from the blade to the named edge. To crosscut a narrow strip,
 set a stop block on a sled to that distance, since the fence alone can kick it back.
 
+## Limits
+- No fence setting is refused for being too wide for your saw. The order "rips first" avoids most wide
+  ones.
+- Factory edges aren't trimmed, so a part may lie right on one.
+- Nothing is rounded, so use 64ths of an inch or tenths of a millimeter. A blade of 0.098 inch is
+  refused, and has to be typed as `2.5mm`.
+- No key puts an offcut from elsewhere on the rack. One that's added to shop.json by hand is taken as
+  real.
+- Only undo reopens a cut sheet, so once you quit, it and its parts are fixed for good.
+
 ## What's proved
 **The cuts,** for every sheet, blade and layout:
 - Every listed cut crosses its whole piece without touching a part. It cuts a piece that the earlier
@@ -85,7 +95,7 @@ Claims about results cover the calls that return. It isn't proved that nothing p
 
 ## What's checked as it runs
 A saved file is refused if a part is turned across its grain, is off its sheet or has another's letter,
-or if a length is out of range. A leftover that was added to the file by hand is taken as real.
+or if a length is out of range.
 
 ## What's only tested
 - The printed list. A model woodworker reads only its words, follows them on generated layouts, and
