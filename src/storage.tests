@@ -42,6 +42,14 @@ test "a file in which two parts of a project have the same letter is refused" {
   expect load("shop") fails json.Error { .. }
 }
 
+test "a leftover that was added to the file by hand is taken as real" {
+  offcut = Board { material: "oak", length: 20 * inch, width: 9 * inch }
+  by_hand = `"rack":[{"material":"oak","length":162560,"width":73152}]`
+  io.make_folders("shop")
+  io.save("shop/shop.json", json.encode(laid_out()).replace(`"rack":[]`, by_hand))
+  expect load("shop").rack == [offcut]
+}
+
 test "a file that can't be read isn't taken for a new shop" {
   io.make_folders("shop")
   save("shop", laid_out())

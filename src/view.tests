@@ -262,6 +262,16 @@ test "a wider blade no longer fits between the parts" {
   expect after("{laid_out}b1/4\r\r").text.contains("A and B are closer than the blade")
 }
 
+test "only enough parts are marked that the rest could be cut" {
+  marked = left_rows(after("{laid_out}b1/4\r\r").text).filter(row => row.ends_with("!"))
+  expect marked.map(row => copy row.cut(' ').0) == ["A", "B"]
+}
+
+test "a blade that would have to be rounded is refused" {
+  screen = after("b0.098\r\r")
+  expect screen.text.contains("use 64ths of an inch") and screen.app.shop == Shop.new()
+}
+
 test "m switches to millimeters" {
   expect after("{laid_out}mc").text.contains("Fence at 279.4mm")
   expect after("m{new_sheet}").text.contains("plywood 2440mm × 1220mm")
