@@ -54,6 +54,17 @@ test "a wrong answer is explained, and can be corrected" {
   expect after("a\r1\r1\r\r{each("0", "1000", "two")}\r").text.contains("from 1 to 999")
 }
 
+test "a length with a hyphen that could be a minus sign is refused" {
+  screen = after("ashelf\r{each("24 - 1/8", "24 -1/8", "24- 1/8", "24--1/8")}\r11\r\r\r")
+  expect screen.app.dialog is some(:form(_)) and screen.app.shop.project.parts.is_empty()
+  expect screen.text.contains("Length: write it like")
+}
+
+test "a hyphen or a space joins a whole number to its fraction" {
+  screen = after("ashelf\r{each("24-1/8", `24-1/8"`, "24 1/8")}\r11\r\r\r")
+  expect screen.text.contains(`A shelf 24 1/8" × 11"`)
+}
+
 test "Esc closes a form without adding anything" {
   screen = after("ashelf\r30\r11{escape}")
   expect screen.app.dialog is none and screen.app.shop.project.parts.is_empty()
