@@ -21,6 +21,16 @@ test "each answer goes where its label says, in the units that are in use" {
     == Saw { kerf: 2 * unit, min_leftover: 50 * unit }
 }
 
+test "every field that takes a length refuses a loose hyphen" {
+  (first, second) = each(("24 - 1/8", "1"), ("1", "24 - 1/8"))
+  usual = Board { material: "oak", length: 1, width: 1 }
+  expect add_parts().filled(["", first, second]).design(:inches) fails BadAnswer { .. }
+  expect add_sheet(usual, :inches).filled(["", first, second]).board(:inches) fails BadAnswer { .. }
+  expect set_saw(Saw { kerf: 1, min_leftover: 1 }, :inches)
+    .filled([first, second])
+    .saw(:inches) fails BadAnswer { .. }
+}
+
 test "a form that's left blank changes nothing" (
   design: Design,
   board: Board,

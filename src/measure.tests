@@ -14,6 +14,27 @@ test "what isn't a length is refused" {
   expect parse(text, :inches) fails :unreadable
 }
 
+// Returns every text of up to `size` of these characters.
+fn texts_of(alphabet: Str, size: Size) -> List<Text> {
+  if size == 0 { return [""] }
+  shorter = texts_of(alphabet, size - 1)
+  [""] + alphabet.char_list().flat_map(first => shorter.map(rest => "{first}{rest}"))
+}
+
+fn reading(text: Str) -> Text {
+  "{parse(text, :inches)}" catch bad { bad.name }
+}
+
+test "a hyphen stands for a space if it's the only one and digits touch it, or else is refused" {
+  unit = each("", "mm")
+  for number in texts_of("2 -/.", 7) {
+    (before, some(after)) = number.cut('-') else continue
+    is_join = before.ends_with("2") and after.starts_with("2") and not after.has('-')
+    expected = if is_join { reading("{before} {after}{unit}") } else { "unreadable" }
+    expect "{number} is {reading(number + unit)}" == "{number} is {expected}"
+  }
+}
+
 expect parse("0", :inches) fails :zero
 expect parse("1/3", :inches) fails :too_fine
 expect parse("0.1", :inches) fails :too_fine
