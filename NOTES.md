@@ -1,7 +1,6 @@
 # Notes
 
 ## Open questions
-- Should `24 - 1/8` be refused? It's read as 24 1/8, like `24-1/8`, though it might mean 23 7/8.
 - Should `--print` fail for a folder with no shop? It prints an empty project, even for a misspelling.
 
 ## Rules that must always hold
@@ -19,6 +18,8 @@
 ## Other rules
 - A length is a whole number of 320ths of a millimeter, up to 100 meters, which covers 64ths of an inch
   and tenths of a millimeter.
+- In a length, a hyphen is accepted only singly, with a digit touching each side, as in `24-1/8`.
+  `24 - 1/8` is refused as unreadable.
 - A length that isn't a whole number of 64ths is shown in millimeters, even when the units are inches.
 - The grain runs from left to right, along a sheet's length. A leftover keeps that direction even if
   it's wider than it's long. A new part's grain runs along its length unless you say otherwise.

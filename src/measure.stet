@@ -47,9 +47,11 @@ fn parse_number(text: Str, units: Units) -> Length {
 // Returns a decimal, a fraction or a mixed number as a numerator and a positive denominator.
 fn parse_ratio(text: Str) -> (i128, i128)? {
   if text.cut('/') is (above, some(below)) {
-    (whole, numerator) = match above.replace("-", " ").words().list() {
-      [top] if not above.has('-') => (i128(0), try parse_digits(top))
-      [first, top] if not above.starts_with("-") => (try parse_digits(first), try parse_digits(top))
+    // A hyphen has to touch a digit on each side, since `24 - 1/8` could as well mean 23 7/8.
+    numbers = if above.has('-') { above.trim_end().split('-').list() } else { above.words().list() }
+    (whole, numerator) = match numbers {
+      [top] => (i128(0), try parse_digits(top))
+      [first, top] => (try parse_digits(first), try parse_digits(top))
       else => return none
     }
 
