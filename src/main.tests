@@ -4,7 +4,8 @@ import system { FakeDisk, FakeEnv, FakeStdin, FakeStdout }
 import unix { FakeTerminal }
 import extra/tui
 import server/scenarios {
-  HostProcess, becomes_true, main_host, read_file, run_command, start_command, wait, write_file,
+  CommandResult, HostProcess, becomes_true, main_host, read_file, run_command, start_command, wait,
+  write_file,
 }
 import ./forms
 import ./projects { scattered_shop }
@@ -259,6 +260,21 @@ test "p writes the same cut list that --print prints" with scenarios {
     printed = run_command("--shop shop --print")
     expect printed.exit_code == 0 and printed.stdout.contains(`Fence at 30"`)
     expect read_file("shop/3-4 top cuts.txt") == printed.stdout
+  })
+}
+
+test "--print says that there's no shop in a folder that's missing or empty" with scenarios {
+  scenarios.run(main, autostart: false, () => {
+    has_folder = each(false, true)
+    if has_folder {
+      main_host().edit_disk((edit disk) => disk.folders["garag"] = true)
+    }
+
+    expect run_command("--shop garag --print")
+      == CommandResult { exit_code: 1, stderr: "plywood: there's no shop in garag\n" }
+    main_host().edit_disk((edit disk) => {
+      expect disk.files.is_empty() and disk.is_folder("garag") == has_folder
+    })
   })
 }
 
