@@ -125,6 +125,10 @@ fn save_cut_list(folder: Path, edit app: App) {
 }
 
 fn print_cut_list(folder: Path) {
+  // **A list is printed only from a file that was read,** and printing creates nothing.
+  claim before io.write_stdout(_) { io.read returned _ }
+  claim never uses files except [files.read]
+
   shop = load(folder)
   io.write_stdout(cut_list.of(shop.project, shop.units)) catch e {
     fail Failure { message: "can't print: {e}" }
