@@ -1,7 +1,7 @@
 # Notes
 
 ## Open questions
-- Should `--print` fail for a folder with no shop? It prints an empty project, even for a misspelling.
+None.
 
 ## Rules that must always hold
 1. Every listed cut crosses its whole piece without touching a part.
@@ -56,6 +56,8 @@
 - Undo goes back 200 changes, and not past the start of the run.
 - Changes are saved within about 200 ms. A save that fails is tried again, even if its change is undone.
   If saving still fails at the end, the file's text is printed.
+- Where the folder has no shop.json, or doesn't exist, `--print` prints nothing, says "there's no shop
+  in FOLDER" on standard error, exits with 1 and creates nothing. The screen begins a new shop there.
 - Only one copy of the program can have a shop open, though `--print` still works. A damaged
   shop.json is refused and left alone.
 - If something else changes shop.json while the shop is open, the file is left alone, and saving fails

@@ -6,6 +6,7 @@ import io
 import json
 import screen_io { ScreenIo }
 import settings
+import system
 import terminal
 import extra/term_ui as ui
 import ./app { App }
@@ -70,7 +71,7 @@ fn shop_folder(options: Options) -> Path {
   home else fail Failure { message: "HOME isn't set, so name a folder with --shop" }
 }
 
-fn load(folder: Path) -> Shop {
+fn load(folder: Path) -> Shop? {
   storage.load(folder) catch e { fail Failure { message: "can't read shop.json: {e}" } }
 }
 
@@ -87,7 +88,7 @@ fn save_changes(folder: Path, edit state: State) {
   // **A save replaces only this copy's own work,** or a shop with nothing in it.
   claim before storage.save(_, _) {
     last storage.load(_) returned found
-      and (found == Shop.new() or (old state).own.has(Frozen.of(found)))
+      and if found is some(shop) { shop == Shop.new() or (old state).own.has(Frozen.of(shop)) }
   }
 
   claim every shop in state.own { (old state).own.has(shop) or shop == state.app.shop }
@@ -97,7 +98,9 @@ fn save_changes(folder: Path, edit state: State) {
 
   // The lock doesn't keep out an editor, a restored backup or a sync from another computer.
   found = storage.load(folder) catch json.Error(_) { fail ChangedOutside {} }
-  if found != Shop.new() and not state.own.has(Frozen.of(found)) { fail ChangedOutside {} }
+  if found is some(shop) and shop != Shop.new() and not state.own.has(Frozen.of(shop)) {
+    fail ChangedOutside {}
+  }
 
   written = Frozen.of(state.app.shop)
   state.own.push_unique(written)
@@ -130,6 +133,7 @@ fn print_cut_list(folder: Path) {
   claim never uses files except [files.read]
 
   shop = load(folder)
+    else fail Failure { message: "there's no shop in {system.unquoted_line(folder.display())}" }
   io.write_stdout(cut_list.of(shop.project, shop.units)) catch e {
     fail Failure { message: "can't print: {e}" }
   }
@@ -154,7 +158,7 @@ fn run_on_screen(folder: Path) -> ui.Ending {
     fail Failure { message: "can't open the shop: {e}" }
   }
 
-  var state = State.new(load(folder))
+  var state = State.new(load(folder) else Shop.new())
   shown = show(folder, edit state) catch e {
     finish_saving(folder, edit state)
     fail Failure { message: "can't use the terminal: {e}" }

@@ -3,18 +3,19 @@ import io
 import json
 import ./shop { Shop }
 
-// A folder with no file in it is a new shop. A file that can't be read is a failure, because saving
-// a new shop over it would erase the old one.
-pub fn load(folder: Path) -> Shop {
+// Returns none if there's no file. One that can't be read is a failure, because saving a new shop
+// over it would erase the old one.
+pub fn load(folder: Path) -> Shop? {
   claim never uses files except [files.read]
   claim if succeeds {
-    (io.read returned _) or io.read failed io.Error { reason: :missing, .. }
+    if result is none {
+      io.read failed io.Error { reason: :missing, .. }
+    } else {
+      io.read returned _
+    }
   }
 
-  saved = io.read("{folder}/shop.json") catch io.Error { reason: :missing, .. } {
-    return Shop.new()
-  }
-
+  saved = io.read("{folder}/shop.json") catch io.Error { reason: :missing, .. } { return none }
   json.decode_saved<Shop>(saved)
 }
 

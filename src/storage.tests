@@ -47,7 +47,7 @@ test "a leftover that was added to the file by hand is taken as real" {
   by_hand = `"rack":[{"material":"oak","length":162560,"width":73152}]`
   io.make_folders("shop")
   io.save("shop/shop.json", json.encode(laid_out()).replace(`"rack":[]`, by_hand))
-  expect load("shop").rack == [offcut]
+  expect load("shop")?.rack == [offcut]
 }
 
 test "a file that can't be read isn't taken for a new shop" {
