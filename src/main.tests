@@ -176,6 +176,25 @@ test "a file that was replaced while the shop was open isn't saved over" with sc
   })
 }
 
+test "nor is a backup from earlier in the same run" with scenarios {
+  scenarios.run(main, autostart: false, () => {
+    program = open_shop()
+    press(program, "s\r\r\r", "Sheet 1 of 1")
+    wait(1s)
+    backup = read_file(shop_file) else panic("the sheet is saved")
+    press(program, "ashelf\r30\r11\r\r\r", "A shelf")
+    wait(1s)
+    expect read_file(shop_file) is some(saved) and saved.contains("shelf")
+
+    write_file(shop_file, backup)
+    press(program, "adoor\r20\r12\r\r\r", "Not saved")
+    program.type_text("q")
+    expect program.wait_for_exit(2s) == 1 and read_file(shop_file) == backup
+    expect program.stdout().contains(`"name":"shelf"`)
+      and program.stdout().contains(`"name":"door"`)
+  })
+}
+
 // What can happen between one save and the next.
 type Mishap =
   | change
