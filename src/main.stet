@@ -58,6 +58,11 @@ type State {
   // one that it has tried to save since.
   own: List<Frozen<Shop>>,
 }
+  // **Once a save has succeeded, no earlier one counts as this copy's own.** If one turns up in the
+  // file, something else has put it there.
+  claim if @saved is some(saved) {
+    every shop in @own { shop == saved }
+  }
 
 fn State.new(loaded: Shop) -> State {
   State { app: App.new(loaded), saved: loaded, own: [Frozen.of(loaded)] }

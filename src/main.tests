@@ -200,6 +200,7 @@ type Mishap =
   | change
   | undo
   | replace_file
+  | restore_backup(u8)
   | damage_file
   | remove_file
   | put_file_back
@@ -217,11 +218,17 @@ test "what others write is never saved over, and nothing else stops a save" (mis
 
   // The file as this copy last left it, and what somebody else has put in its place.
   var own = copy Fs.files[shop_file], foreign: List<u8>? = none, is_disk_sound = true
+  var backups: List<List<u8>> = [own]
   for at, mishap in mishaps {
     match mishap {
       :change => state.app.submit(forms.rename_project("take {at}"))
       :undo => state.app.undo()
       :replace_file => foreign = copy json.encode(scattered_shop(u64(at + 1))).bytes
+      // Straight after a failed save, no program could tell the last file from one that's put back.
+      :restore_backup(which) => if state.is_saved() {
+        backup = backups[which % backups.size]
+        if backup != own { foreign = backup }
+      }
       :damage_file => foreign = copy "shopping list".bytes
       :remove_file => {
         _ = Fs.files.swap_remove(shop_file)
@@ -247,6 +254,7 @@ test "what others write is never saved over, and nothing else stops a save" (mis
     }
 
     if Fs.files.get(shop_file) is some(contents) { own = contents }
+    backups.push_unique(own)
     if had_changes and is_disk_sound {
       expect state.is_saved() and storage.load("shop") == state.app.shop
     }
