@@ -195,6 +195,40 @@ test "nor is a backup from earlier in the same run" with scenarios {
   })
 }
 
+test "nor is a shop with nothing in it" with scenarios {
+  scenarios.run(main, autostart: false, () => {
+    program = open_shop()
+    if each(true, false) { press(program, one_shelf, "Can be cut") }
+    wait(1s)
+
+    emptied = json.encode(Shop.new())
+    write_file(shop_file, emptied)
+    press(program, "m", "Not saved")
+    program.type_text("q")
+    expect program.wait_for_exit(2s) == 1 and read_file(shop_file) == emptied
+  })
+}
+
+test "nor is a backup that's restored while saves are failing" with scenarios {
+  scenarios.run(main, autostart: false, () => {
+    program = open_shop()
+    press(program, one_shelf, "Can be cut")
+    wait(1s)
+    backup = read_file(shop_file) else panic("the shelf is saved")
+
+    // The first try replaces the file, and then fails. The later ones don't get that far.
+    main_host().edit_disk((edit disk) => disk.syncs_before_failure = 1)
+    press(program, "m", "Not saved")
+    wait(1s)
+    expect read_file(shop_file) != backup
+
+    write_file(shop_file, backup)
+    main_host().edit_disk((edit disk) => disk.syncs_before_failure = none)
+    program.type_text("q")
+    expect program.wait_for_exit(2s) == 1 and read_file(shop_file) == backup
+  })
+}
+
 // What can happen between one save and the next.
 type Mishap =
   | change
