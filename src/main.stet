@@ -90,10 +90,17 @@ fn save_changes(folder: Path, edit state: State) {
 
   claim if fails { state.saved is none }
 
-  // **A save replaces only this copy's own work,** or a shop with nothing in it.
+  // **A save replaces only this copy's own work.**
   claim before storage.save(_, _) {
     last storage.load(_) returned found
-      and if found is some(shop) { shop == Shop.new() or (old state).own.has(Frozen.of(shop)) }
+      and if found is some(held) { (old state).own.has(Frozen.of(held)) }
+  }
+
+  // A read that finds its own work settles which it was, even if the save then fails.
+  claim every storage.load(_) returned found {
+    if found is some(held) and (old state).own.has(Frozen.of(held)) {
+      every shop in state.own { shop == held or shop == state.app.shop }
+    }
   }
 
   claim every shop in state.own { (old state).own.has(shop) or shop == state.app.shop }
