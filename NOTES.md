@@ -61,5 +61,6 @@ None.
 - Only one copy of the program can have a shop open, though `--print` still works. A damaged
   shop.json is refused and left alone.
 - If something else changes shop.json while the shop is open, the file is left alone, and saving fails
-  until the program is started again. One that has gone missing is written afresh.
+  until the program is started again. One that has gone missing is written afresh, and a change to its
+  spacing alone doesn't count.
 - `p` writes "PROJECT cuts.txt", and replaces an earlier list of that name.

@@ -83,8 +83,11 @@ That a key acts on the row or the sheet that you chose is only tested.
 
 **Saving:**
 - The shop is saved only after this copy has taken the lock and read the file, or found none.
-- Each save reads the file first, and goes ahead only if it holds this copy's own work or an empty
-  shop. What another program writes in the moment between the two can still be lost.
+- Each save reads the file first, and goes ahead only if it's missing or holds this copy's own work.
+  After a good save, that's just the shop that was saved, so an earlier backup is left alone. After a
+  failed one, it's the shop from before or after, until the file is next read. What another program
+  writes in the moment between a read and its save can still be lost.
+- `--print` prints a list only from a file that it has read, and creates nothing.
 - A save is one atomic, synced replacement of the file. Work counts as saved only if that succeeded,
   and whatever isn't saved is tried again as the screen closes.
 

@@ -54,7 +54,7 @@ type State {
   // The shop that the folder holds. It's none after a save that failed, since that may have
   // replaced the file or not.
   saved: Shop?,
-  // What this copy may have left in the file: the shop that it first read or last saved, and each
+  // What this copy may have left in the file: the shop that it last read there or saved, and each
   // one that it has tried to save since.
   own: List<Frozen<Shop>>,
 }
@@ -64,8 +64,14 @@ type State {
     every shop in @own { shop == saved }
   }
 
-fn State.new(loaded: Shop) -> State {
-  State { app: App.new(loaded), saved: loaded, own: [Frozen.of(loaded)] }
+// With no file, this begins a new shop, which isn't saved until it's changed.
+fn State.new(loaded: Shop?) -> State {
+  shop = loaded else Shop.new()
+  State {
+    app: App.new(shop),
+    saved: shop,
+    own: if loaded is none { [] } else { [Frozen.of(shop)] },
+  }
 }
 
 fn State.is_saved(self) -> Bool { @saved is some(saved) and saved == @app.shop }
@@ -110,8 +116,9 @@ fn save_changes(folder: Path, edit state: State) {
 
   // The lock doesn't keep out an editor, a restored backup or a sync from another computer.
   found = storage.load(folder) catch json.Error(_) { fail ChangedOutside {} }
-  if found is some(shop) and shop != Shop.new() and not state.own.has(Frozen.of(shop)) {
-    fail ChangedOutside {}
+  if found is some(held) {
+    if not state.own.has(Frozen.of(held)) { fail ChangedOutside {} }
+    state.own = [Frozen.of(held)]
   }
 
   written = Frozen.of(state.app.shop)
@@ -170,7 +177,7 @@ fn run_on_screen(folder: Path) -> ui.Ending {
     fail Failure { message: "can't open the shop: {e}" }
   }
 
-  var state = State.new(load(folder) else Shop.new())
+  var state = State.new(load(folder))
   shown = show(folder, edit state) catch e {
     finish_saving(folder, edit state)
     fail Failure { message: "can't use the terminal: {e}" }
