@@ -28,8 +28,8 @@ for the next project.
    snaps, Shift-arrows nudge it, and `r` turns it. Parts that block the saw turn red.
 3. `c` steps through the cuts, with the pieces left after each. `t` tries another order, and `p`
    writes the list to a text file in the shop's folder.
-4. When you've cut the sheet, `d` on that screen puts its leftovers on the rack. In any project, `w`
-   takes one off the rack as a sheet.
+4. When you've cut the sheet, press `d` on that screen, and `y` when it asks. That puts its leftovers
+   on the rack. In any project, `w` takes one off the rack as a sheet.
 
 `o` lists projects, `b` sets the blade, `m` switches units, `u` undoes, `?` lists the keys, and `q`
 quits. A fence setting is the distance from the blade to the named edge. To crosscut a narrow strip,

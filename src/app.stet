@@ -21,8 +21,9 @@ const max_undo = 200
 const no_parts = "There are no parts yet. Press a to add some."
 const no_sheets = "There are no sheets yet. Press s to add one."
 
-// A list's case holds the position that's selected in it.
-pub type Dialog = form(Form) | rack(Size) | projects(Size) | help
+// A list's case holds the position that's selected in it. `finish` asks whether the sheet that's
+// shown has been cut, and holds the number of its leftovers.
+pub type Dialog = form(Form) | rack(Size) | projects(Size) | finish(Size) | help
 
 // What undo goes back to.
 data Snapshot { shop: Shop, selected: Size, sheet: Size }
@@ -190,6 +191,19 @@ fn App.change_in_sight(edit self, action: fn(edit Project, Size) fails Refusal) 
 
   part = @selected
   @change((edit shop) => action(edit shop.project, part))
+}
+
+pub fn App.ask_to_finish_sheet(edit self) {
+  // **Asking changes nothing,** and gives the number of leftovers that a yes would keep.
+  claim @shop == old @shop and @sheet == old @sheet
+  claim if can_be_finished(@shop.project, @sheet) {
+    @dialog is some(:finish(count)) and count == left_by_cutting(@shop.project, @sheet).size
+  } else {
+    @dialog == old @dialog
+  }
+
+  kept = @shop.to_keep_from(@sheet) catch refusal { return @tell(refusal.message) }
+  @dialog = :finish(kept.size)
 }
 
 pub fn App.finish_sheet(edit self) {

@@ -40,7 +40,7 @@ fn handle_keys(edit app: App, step: Size, last: Size) {
   if ui.is_pressed(:home) { app.go_to_step(0) }
   if ui.is_pressed(:end) { app.go_to_step(last) }
   if ui.is_pressed(:char('t')) { app.change_order() }
-  if ui.is_pressed(:char('d')) { app.finish_sheet() }
+  if ui.is_pressed(:char('d')) { app.ask_to_finish_sheet() }
   if ui.is_pressed(:escape) or ui.is_pressed(:char('c')) { app.show_layout() }
 }
 

@@ -25,6 +25,7 @@ pub fn show(edit app: App) {
     some(:form(form)) => form_dialog(edit app, form)
     some(:rack(selected)) => rack_dialog(edit app, selected)
     some(:projects(selected)) => projects_dialog(edit app, selected)
+    some(:finish(leftovers)) => finish_dialog(edit app, leftovers)
     some(:help) => ui.dialog("help", "Keys", width: :fixed(70), () => {
       for line in help.lines() { ui.label(line) }
       footer(edit app, "")
@@ -80,6 +81,21 @@ fn field_row(edit field: forms.Field) -> Bool {
   })
 
   is_entered
+}
+
+// Enter steps through the cuts, so neither it nor a second `d` may count as a yes.
+fn finish_dialog(edit app: App, leftovers: Size) {
+  ui.dialog("finish", "Done cutting?", width: :fixed(64), () => {
+    kept = leftovers.with_noun("leftover", "leftovers")
+    ui.text("Mark sheet {app.sheet + 1} as cut, and put {kept} on the rack?")
+    if ui.is_pressed(:char('y')) {
+      app.finish_sheet()
+      app.dialog = none
+    }
+
+    if ui.is_pressed(:char('n')) { app.dialog = none }
+    footer(edit app, "y yes · n no · ")
+  })
 }
 
 fn rack_dialog(edit app: App, was_selected: Size) {

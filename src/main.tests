@@ -33,7 +33,7 @@ fn open_shop() -> HostProcess {
 test "the work is there next time, however the program was stopped" with scenarios {
   scenarios.run(main, autostart: false, () => {
     first = open_shop()
-    press(first, "{one_shelf}cd", "2 leftovers went on the rack")
+    press(first, "{one_shelf}cdy", "2 leftovers went on the rack")
     match each("q", "Ctrl-C", "SIGTERM", "SIGHUP", "power cut") {
       "q" => {
         first.type_text("q")
@@ -82,7 +82,7 @@ test "whatever fails, the file holds her work as it was after some key" with sce
     write_file("shop/shop.json", at_first)
     program = open_shop()
     exit_code = simulate(() => {
-      program.type_text("cdc")
+      program.type_text("cdyc")
       wait(300ms)  // The first change is saved as she works, and the second as she quits.
       program.type_text("w\rq")
       program.wait_for_exit(1h)

@@ -95,6 +95,19 @@ pub spec fn left_by_cutting(project: Project, sheet: Size) -> [Board] {
   })
 }
 
+// Returns what marking a sheet as cut would put on the rack, or fails with why it can't be marked.
+pub fn Shop.to_keep_from(self, sheet: Size) -> List<Board> {
+  require sheet < @project.sheets.size
+
+  claim succeeds == can_be_finished(@project, sheet)
+  claim if succeeds { result == left_by_cutting(@project, sheet) }
+
+  :cuts(bench) = @project.plan(sheet) else fail Refusal.blocked
+  if bench.parts.is_empty() { fail Refusal.nothing_to_cut }
+  if @project.sheets[sheet].is_cut() { fail Refusal.already_cut }
+  leftovers(bench, @project.saw, @project.sheets[sheet].board.material)
+}
+
 // Records that a sheet has been sawn up, and puts its leftovers on the rack.
 pub fn Shop.finish_sheet(edit self, sheet: Size) {
   require sheet < @project.sheets.size
@@ -114,10 +127,9 @@ pub fn Shop.finish_sheet(edit self, sheet: Size) {
       and @shelved == old @shelved
   }
 
-  :cuts(bench) = @project.plan(sheet) else fail Refusal.blocked
-  if bench.parts.is_empty() { fail Refusal.nothing_to_cut }
+  kept = @to_keep_from(sheet)
   @project.mark_cut(sheet)
-  @rack.append(leftovers(bench, @project.saw_for(sheet), @project.sheets[sheet].board.material))
+  @rack.append(kept)
 }
 
 // Takes a leftover off the rack, and makes it the project's last sheet.

@@ -206,7 +206,7 @@ fn Screen.numbers(self) -> List<Text> {
 test "every number on every narrow screen is whole, or ends in an ellipsis" {
   // In millimeters a length has no spaces, and these begin unlike any piece's number.
   var screen = after("ms\r987.6\r876.5\ra\r765.4\r654.3\r\r\r\rb8.7\r76.5\r")
-  screen.press(each("", "c", "c{end}", "cdcw", "e", "s", "b"))
+  screen.press(each("", "c", "c{end}", "cd", "cdycw", "e", "s", "b"))
   screen.session.resize((200, 60))
   screen.press("")
   whole = screen.numbers()
@@ -240,8 +240,50 @@ test "a long list of pieces scrolls" {
   expect screen.text.contains("part A leg")
 }
 
+const short_shelves = new_sheet + "ashelf\r24\r11\r\r3\r\r\r\r"
+const question = "Mark sheet 1 as cut, and put 2 leftovers on the rack?"
+
+test "d asks first, and only y goes ahead" {
+  var screen = after("{short_shelves}c{each("", "k", "j", end)}")
+  uncut = copy screen.app.shop
+  screen.press("d")
+  expect screen.text.contains(question) and screen.text.contains("y yes · n no · Esc close")
+  screen.press("d\r")
+  expect screen.text.contains(question) and screen.app.shop == uncut
+  screen.press(each("n", escape))
+  expect screen.app.dialog is none and screen.app.step is not none and screen.app.shop == uncut
+  screen.press("y")
+  expect screen.app.shop == uncut
+
+  screen.press("dy")
+  expect screen.app.dialog is none and screen.app.shop.project.sheets[0].is_cut()
+  expect screen.app.shop.rack.map(board => measure.show_size(board.length, board.width, :inches))
+    == [`96" × 36 7/8"`, `23 5/8" × 11"`]
+  screen.press("d")
+  expect screen.app.dialog is none and screen.text.contains("has been cut")
+  screen.press("u")
+  expect screen.app.shop == uncut
+}
+
+test "no other key does anything while d is asking" {
+  var screen = after("{new_sheet}{short_shelves}cd")
+  (shop, text) = (copy screen.app.shop, copy screen.text)
+  expect text.contains("Mark sheet 2 as cut")
+  letters =
+    List.filled_by(95, at => "{Char(u8(' ' + at))}").filter(key => key != "y" and key != "n")
+  for key in letters + ["\r", "\t", "\x7f", right, down, end, page_down] {
+    screen.press(key)
+    expect screen.app.shop == shop and screen.text == text
+  }
+}
+
+test "d refuses an empty sheet without asking" {
+  screen = after("{new_sheet}cd")
+  expect screen.app.dialog is none and screen.text.contains("no parts on this sheet")
+}
+
 test "d keeps the leftovers once, and w takes one off the rack" {
-  var screen = after("{laid_out}cd")
+  var screen = after("{laid_out}cdy")
   expect screen.text.contains("1 leftover went on the rack") and screen.text.contains("(cut)")
   screen.press("d")
   expect screen.text.contains("has been cut") and screen.app.shop.rack.size == 1
@@ -255,7 +297,7 @@ test "d keeps the leftovers once, and w takes one off the rack" {
 }
 
 test "a leftover can be thrown away" {
-  expect after("{laid_out}cdcwxx\r").text.contains("The rack is empty")
+  expect after("{laid_out}cdycwxx\r").text.contains("The rack is empty")
 }
 
 test "e changes a part, and a blank answer keeps what it had" {
@@ -289,7 +331,7 @@ test "m switches to millimeters" {
 }
 
 test "u undoes each change in turn" {
-  expect after("{laid_out}cdu").app.shop == after(laid_out).app.shop
+  expect after("{laid_out}cdyu").app.shop == after(laid_out).app.shop
   var screen = after("{laid_out}cuuuuu")
   expect screen.app.shop == Shop.new() and screen.app.step is none
   screen.press("u")
@@ -315,7 +357,7 @@ test "undo goes back 200 changes, and no further" {
 test "? lists the keys" { expect after("?").text.contains("inches or millimeters") }
 
 test "a second project finds the first one's leftovers" {
-  var screen = after("oeBookcase\r{laid_out}cdconStool\rw\r")
+  var screen = after("oeBookcase\r{laid_out}cdyconStool\rw\r")
   expect screen.text.contains("Stool") and screen.text.contains(`1 of 1: plywood 96" × 36 7/8"`)
   screen.press("o{down}\r")
   expect screen.text.contains("Bookcase") and screen.text.contains("A shelf")
@@ -340,6 +382,8 @@ test "the keys act on the sheet that's shown" {
   screen.press("t")
   expect screen.app.shop.project.sheets.map(sheet => Int(sheet.order)) == [0, 1, 0]
   screen.press("d")
+  expect screen.text.contains("Mark sheet 2 as cut")
+  screen.press("y")
   expect screen.app.shop.project.sheets.map(sheet => sheet.is_cut()) == [false, true, false]
   expect screen.app.shop.rack.map(board => board.material) == ["ash", "ash"]
   screen.press("]")
@@ -348,7 +392,7 @@ test "the keys act on the sheet that's shown" {
 }
 
 test "the keys act on the leftover that's selected" {
-  stocked = "{three_sheets}cd[d[dc"
+  stocked = "{three_sheets}cdy[dy[dyc"
   rack = after(stocked).app.shop.rack
   expect rack.size == 6
 
@@ -421,7 +465,7 @@ test "a cut sheet's screens don't change with the saw" (seed: u64, later: Saw) {
 }
 
 test "a cut sheet keeps its blade, and its leftovers aren't called scrap later" {
-  screen = after("{laid_out}cdcb1/4\r40\rc")
+  screen = after("{laid_out}cdycb1/4\r40\rc")
   expect screen.app.shop.project.saw.min_leftover == 40 * measure.inch
   expect screen.text.contains(`Beyond: leftover 3, 96" × 36 7/8"`)
     and not screen.text.contains("scrap")
@@ -451,10 +495,12 @@ const phrases: List<Text> = [
   "[",
   "]",
   "c",
-  "cdc",
-  "cdc",
+  "cdyc",
+  "cdyc",
   "t",
   "d",
+  "y",
+  "n",
   "w\r",
   "w\r",
   "wx",

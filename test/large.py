@@ -100,7 +100,7 @@ def walled_grid():
 for name, rects in [("grid", grid(COUNT)), ("staircase", list(staircase()))]:
     save_shop(name, rects)
     assert printed(name).count(": part P") == COUNT
-    type_keys(name, b"\t\x7f\rucjj\x1b[Fkd")
+    type_keys(name, b"\t\x7f\rucjj\x1b[Fkdy")
     assert "(cut)" in printed(name)
 
 save_shop("walled", walled_grid())
