@@ -3,6 +3,7 @@ import extra/term_ui as ui
 import extra/tui
 import ./app { App }
 import ./forms { Form }
+import ./project { Project }
 import ./wording
 
 const help = """
@@ -85,6 +86,9 @@ fn field_row(edit field: forms.Field) -> Bool {
 
 // Enter steps through the cuts, so neither it nor a second `d` may count as a yes.
 fn finish_dialog(edit app: App, leftovers: Size) {
+  // **No sheet is marked as cut until she has said yes.**
+  claim before Project.mark_cut(_, _) { last ui.is_pressed(:char('y')) returned true }
+
   ui.dialog("finish", "Done cutting?", width: :fixed(64), () => {
     kept = leftovers.with_noun("leftover", "leftovers")
     ui.text("Mark sheet {app.sheet + 1} as cut, and put {kept} on the rack?")

@@ -11,6 +11,8 @@ import terminal
 import extra/term_ui as ui
 import ./app { App }
 import ./cut_list
+import ./dialogs
+import ./project { Project }
 import ./shop { Shop }
 import ./storage
 import ./view
@@ -33,6 +35,9 @@ claim never uses files except [
   storage.claim_folder,
   storage.save_cut_list,
 ]
+
+// A sheet is marked as cut only from the question that asks about it.
+claim never uses Project.mark_cut except [dialogs.finish_dialog]
 
 // How long the program has to finish after a signal such as SIGTERM.
 const time_to_stop = 5s
