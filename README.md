@@ -24,8 +24,9 @@ for the next project.
 
 1. Press `s` to add a sheet, and `a` to enter parts. In a form, Enter goes on, and a blank field takes
    the gray value. Write lengths like `23 1/2`, `23.5` or `600mm`.
-2. Enter places the selected part, and then the next. Tab picks another. The arrows slide it until it
-   snaps, Shift-arrows nudge it, and `r` turns it. Parts that block the saw turn red.
+2. Enter places the selected part where the sheet can still be cut, and then the next. Tab picks
+   another. The arrows slide it until it snaps, Shift-arrows nudge it, and `r` turns it. Parts that
+   block the saw turn red.
 3. `c` steps through the cuts, with the pieces left after each. `t` tries another order, and `p`
    writes the list to a text file in the shop's folder.
 4. When you've cut the sheet, press `d` on that screen, and `y` when it asks. That puts its leftovers

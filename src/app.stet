@@ -2,7 +2,7 @@
 // keys or the screen.
 import ./forms { Form }
 import ./measure { Length, Units, inch, millimeter }
-import ./project { Board, Part, Project, Refusal }
+import ./project { Board, Landing, Part, Project, Refusal }
 import ./shop { Shop, can_be_finished, in_stock, left_by_cutting }
 import ./snap { Direction }
 
@@ -150,10 +150,13 @@ pub fn App.place(edit self) {
   }
 
   (part, sheet) = (@selected, @sheet)
-  var found_room = true
-  @change((edit shop) => found_room = shop.project.place(part, sheet))
-  if not found_room {
-    @tell("No room. Slide parts aside, or add a sheet with s and move it there with Enter.")
+  var landing: Landing? = none
+  @change((edit shop) => landing = shop.project.place(part, sheet))
+  match landing {
+    none | some(:can_be_cut) => {}
+    some(:only_free) => @tell("No place here can be cut. Slide parts aside, or try another sheet.")
+    some(:no_room) =>
+      @tell("No room. Slide parts aside, or add a sheet with s and move it there with Enter.")
   }
 }
 

@@ -4,6 +4,7 @@ import ./bench { Outline, are_distinct, area, area_of_parts }
 import ./geometry { Position, Rect }
 import ./knots { are_to_blame }
 import ./measure { Length }
+import ./placing { Newcomer }
 import ./planner { Order, Plan, Saw }
 import ./snap { Direction, Stride, Surroundings }
 
@@ -301,25 +302,37 @@ pub fn Project.change_order(edit self, sheet: Size) {
   @sheets[sheet].order = @sheets[sheet].order.next()
 }
 
-// Puts a part in the first free place on a sheet, turning it if that helps and its grain allows.
-// If there's no room, it goes in the corner on top of the others, and this returns false.
-pub fn Project.place(edit self, part: Size, sheet: Size) -> Bool {
+// What kind of place a part was given.
+pub type Landing = can_be_cut | only_free | no_room
+
+// Puts a part in the first place at which its sheet can be cut, or else in the first that's free.
+// Either way it's turned only if that's needed and its grain allows. If there's no room, it goes in
+// the corner on top of the others.
+pub fn Project.place(edit self, part: Size, sheet: Size) -> Landing {
   design = @parts[part].design
   corners = [false, true]
     .map(is_turned => Spot { sheet, x: 0, y: 0, is_turned })
     .filter(spot => design.allows(spot.is_turned) and design.fits(spot, @sheets[sheet].board))
   fallback = corners.first() else fail Refusal.too_big
 
-  around = @surroundings(part, sheet)
+  (others, around) = (@neighbors(part, sheet), @surroundings(part, sheet))
+  for corner in corners {
+    (length, width) = design.extent(corner.is_turned)
+    place = placing.first_place(around.sheet, others, Newcomer { part, length, width }, @saw.kerf)
+      else continue
+    @put(part, Spot { ..corner, x: place.x.start, y: place.y.start })
+    return :can_be_cut
+  }
+
   for corner in corners {
     (along, across) = design.extent(corner.is_turned)
     room = around.first_room(along, across) else continue
     @put(part, Spot { ..corner, x: room.x.start, y: room.y.start })
-    return true
+    return :only_free
   }
 
   @put(part, fallback)
-  false
+  :no_room
 }
 
 pub fn Project.slide(edit self, part: Size, direction: Direction, stride: Stride) {
@@ -355,10 +368,15 @@ fn Project.put(edit self, part: Size, spot: Spot) {
   @parts[part].spot = spot
 }
 
+// Returns the parts on a sheet, apart from this one.
+fn Project.neighbors(self, part: Size, sheet: Size) -> List<Outline> {
+  @outlines(sheet).filter(other => other.part != part)
+}
+
 fn Project.surroundings(self, part: Size, sheet: Size) -> Surroundings {
   Surroundings {
     sheet: @sheets[sheet].board.rect(),
-    others: @outlines(sheet).filter(other => other.part != part).map(other => other.rect),
+    others: @neighbors(part, sheet).map(other => other.rect),
     kerf: @saw.kerf,
   }
 }

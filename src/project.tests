@@ -1,3 +1,5 @@
+import random
+import ./layouts { Kerf, can_be_cut }
 import ./measure { inch }
 
 const kerf = inch / 8
@@ -26,7 +28,7 @@ test "each part gets its own label" {
 
 test "parts are placed one blade's width apart" {
   var project = project_of([design(40, 10), design(40, 10), design(40, 10)])
-  for part in 0..3 { expect project.place(part, 0) }
+  for part in 0..3 { expect project.place(part, 0) == :can_be_cut }
   expect project.rects().map(rect => (rect.x.start, rect.y.start))
     == [(0, 0), (40 * inch + kerf, 0), (0, 10 * inch + kerf)]
   expect project.plan(0) is :cuts(_)
@@ -34,13 +36,14 @@ test "parts are placed one blade's width apart" {
 
 test "two halves of a sheet don't fit on it, because of the blade" {
   var project = project_of([design(48, 48), design(48, 48)])
-  expect project.place(0, 0) and not project.place(1, 0)
+  expect project.place(0, 0) == :can_be_cut and project.place(1, 0) == :no_room
   expect project.plan(0) is :blocked(_)
 }
 
 test "a part is turned to fit only if its grain allows" {
   var project = project_of([design(10, 60, :any), design(10, 60, :length), design(60, 10, :width)])
-  expect project.place(0, 0) and project.rects() == [Rect.at(0, 0, 60 * inch, 10 * inch)]
+  expect project.place(0, 0) == :can_be_cut
+  expect project.rects() == [Rect.at(0, 0, 60 * inch, 10 * inch)]
   expect project.place(each(1, 2), 0) fails :too_big
 }
 
@@ -84,4 +87,55 @@ test "removing a part doesn't change the others' labels" {
   project.remove_part(1)
   project.add_parts(design(4, 4), 2)
   expect project.parts.map(part => part.label).join(" ") == "A C B D"
+}
+
+// Where a part belongs on a sheet of 18 by 14, by trying every place and every cut.
+fn rightful_spot(others: [Outline], part: Size, wanted: Design, blade: Kerf) -> (Spot, Landing) {
+  var places = List<(Spot, Outline)>()
+  for is_turned in [false, true] {
+    if wanted.grain == (if is_turned { Grain.length } else { Grain.width }) { continue }
+    (along, across) = if is_turned {
+      (wanted.width, wanted.length)
+    } else {
+      (wanted.length, wanted.width)
+    }
+
+    for y in 0..=14 - across {
+      for x in 0..=18 - along {
+        places.push(
+          (Spot { sheet: 0, x, y, is_turned }, Outline { part, rect: Rect.at(x, y, along, across) })
+        )
+      }
+    }
+  }
+
+  free = places.filter(((_, place)) => others.all(other => other.rect.clears(place.rect, blade)))
+  if free.first_where(((_, place)) => can_be_cut(others + [place], blade)) is some((spot, _)) {
+    return (spot, :can_be_cut)
+  }
+
+  if free.first() is some((spot, _)) { (spot, :only_free) } else { (places[0].0, :no_room) }
+}
+
+test "each part lands where trying every place says it should, and no other moves" (
+  seed: u64,
+  blade: Kerf,
+) {
+  var rng = random.new(seed), project = Project.new("box", Saw { kerf: blade, min_leftover: 1 })
+  project.add_sheet(Board { material: "birch", length: 18, width: 14 })
+  for part in 0..10 {
+    wanted = Design {
+      name: "side",
+      length: 1 + rng.below(9),
+      width: 1 + rng.below(6),
+      grain: Grain.all[rng.below(3)],
+    }
+
+    (spot, landing) = rightful_spot(project.outlines(0), part, wanted, blade)
+    project.add_parts(wanted, 1)
+    before = copy project.parts
+    expect project.place(part, 0) == landing
+    expect project.parts == before[..part] + [Part { ..before[part], spot }]
+    if rng.below(4) == 0 { project.slide(part, Direction.all[rng.below(4)], :jump) }
+  }
 }

@@ -86,6 +86,50 @@ test "Enter lays out one part after another" {
   expect after("{new_sheet}{three_shelves}\r\r\r\r").text.contains("Every part has a place.")
 }
 
+// Adds parts to a new sheet, selects A, and presses Enter for each.
+fn entered(parts: [(Int, Int, Str)]) -> Screen {
+  forms = parts.map(((length, width, grain)) => "a\r{length}\r{width}\r{grain}\r\r")
+  after("{new_sheet}{forms.join("")}\t{"\r".repeat(parts.size)}")
+}
+
+fn Screen.places(self) -> List<Text> {
+  @app.shop.project.parts.map(part => {
+    spot = part.spot else return "none"
+    (x, y) = (measure.show(spot.x, :inches), measure.show(spot.y, :inches))
+    "{x}, {y}{if spot.is_turned { " turned" } else { "" }}".replace(`"`, "")
+  })
+}
+
+test "Enter passes over a free place that would block the saw" {
+  screen = entered([(40, 10, "l"), (50, 20, "l"), (20, 10, "l"), (30, 15, "l")])
+  expect screen.places() == ["0, 0", "40 1/8, 0", "0, 10 1/8", "40 1/8, 20 1/8"]
+  expect screen.text.contains("Can be cut") and screen.app.notice.is_empty()
+}
+
+test "Enter turns a part if only that lets the sheet be cut" {
+  screen = entered([(50, 25, "l"), (40, 15, "l"), (60, 10, "l"), (10, 30, "a")])
+  expect screen.places() == ["0, 0", "50 1/8, 0", "0, 25 1/8", "60 1/8, 25 1/8 turned"]
+  expect screen.text.contains("Can be cut") and screen.app.notice.is_empty()
+}
+
+const no_place = "No place here can be cut. Slide parts aside, or try another sheet."
+
+test "if no place can be cut, Enter takes the first that's free, and says so" {
+  var screen = entered([(50, 25, "l"), (40, 15, "l"), (60, 10, "l"), (10, 30, "l")])
+  expect screen.places() == ["0, 0", "50 1/8, 0", "0, 25 1/8", "60 1/8, 15 1/8"]
+  expect left_rows(screen.text).count(row => row.ends_with("!")) == 4
+  expect screen.text.contains(no_place)
+
+  // The sheet is now blocked wherever the next part goes.
+  screen.press("a\r2\r2\r\r\r\r")
+  expect screen.places()[4] == "90 1/4, 0" and screen.text.contains(no_place)
+}
+
+test "with no room at all, Enter puts the part in the corner, and says so" {
+  screen = entered([(48, 48, "a"), (48, 48, "a")])
+  expect screen.places() == ["0, 0", "0, 0"] and screen.app.notice.starts_with("No room.")
+}
+
 test "a key that can't act says why, until the next key" {
   expect after(each("\r", "r", right)).text.contains("no parts yet")
   expect after("{three_shelves}\r").text.contains("no sheets yet")
