@@ -38,6 +38,7 @@ def printed(name):
 
 
 def type_keys(name, keys):
+    """Returns how many seconds the keys took in all."""
     keyboard, terminal = pty.openpty()
     fcntl.ioctl(terminal, termios.TIOCSWINSZ, struct.pack("4H", 50, 160, 0, 0))
     command = [os.environ["PROGRAM"], "--shop", name]
@@ -56,7 +57,9 @@ def type_keys(name, keys):
         pass  # On Linux, this is how a read says that the program has closed the terminal.
 
     assert program.wait() == 0
-    print(f"{name}: {(time.monotonic() - start) * 1000 / len(keys):.0f} ms a key")
+    seconds = time.monotonic() - start
+    print(f"{name}: {seconds * 1000 / len(keys):.0f} ms a key")
+    return seconds
 
 
 def grid(count, step=2 * INCH):
@@ -97,6 +100,14 @@ def walled_grid():
     return [(x + wall, y + wall, length, width) for x, y, length, width in grid(COUNT - 4)] + walls
 
 
+def traps(count, columns):
+    """Rows of pinwheels that each lack an arm. The first part closes one, and would close any."""
+    step = 300 * INCH // columns
+    *arms, last_arm = pinwheel(0, step // 5, 2 * step // 5)
+    corners = [(n % columns * step, n // columns * step) for n in range((count - 1) // 3)]
+    return [last_arm] + [(left + x, top + y, *size) for left, top in corners for x, y, *size in arms]
+
+
 for name, rects in [("grid", grid(COUNT)), ("staircase", list(staircase()))]:
     save_shop(name, rects)
     assert printed(name).count(": part P") == COUNT
@@ -114,3 +125,11 @@ type_keys("nested", b"\t")
 save_shop("heap", [(0, 0, INCH, INCH)] * COUNT)
 assert printed("heap").count("overlap") == COUNT // 2
 type_keys("heap", b"ljlj")
+
+# The first part is lifted, and Enter has to pass over every trap to place it.
+for count, columns in [(100, 6), (COUNT, 20)]:
+    save_shop("traps", traps(count, columns))
+    assert "block every cut" in printed("traps")
+    seconds = type_keys("traps", b"\x7f\r")
+    assert printed("traps").count(": part P") == len(traps(count, columns))
+    assert count > 100 or seconds < 1
