@@ -31,7 +31,7 @@ pub spec fn is_knot_among(knot: [Outline], parts: [Outline], kerf: Int) -> Bool 
 }
 
 // Every group of these parts can be divided, so they can all be cut apart.
-spec fn has_no_knot(parts: [Outline], kerf: Int) -> Bool {
+pub spec fn has_no_knot(parts: [Outline], kerf: Int) -> Bool {
   every group: List<Outline> { not is_knot_among(group, parts, kerf) }
 }
 
@@ -67,7 +67,9 @@ pub spec fn are_to_blame(found: [Knot], parts: [Outline], kerf: Int) -> Bool {
 // Returns the first place along the axis where a blade can start and divide the parts.
 pub fn first_gap(parts: [Outline], axis: Axis, kerf: Length) -> Position? {
   claim match result {
-    some(at) => divides(parts, axis, at, kerf)
+    some(at) => divides(parts, axis, at, kerf) and every other: Int {
+      if divides(parts, axis, other, kerf) { at <= other }
+    }
     none => every at: Int { not divides(parts, axis, at, kerf) }
   }
 

@@ -4,7 +4,7 @@ test "a part passes over the place that would close a pinwheel" {
   (three_arms, last_arm) =
     (outlines(pinwheel(0, 0)[..3]), Newcomer { part: 3, length: 2, width: 5 })
   expect first_place(Rect.at(0, 0, 8, 8), three_arms, last_arm, 1) is none
-  expect first_place(Rect.at(0, 0, 8, 14), three_arms, last_arm, 1) == Rect.at(0, 6, 2, 5)
+  expect first_place(Rect.at(0, 0, 8, 14), three_arms, last_arm, 1)?.rect == Rect.at(0, 6, 2, 5)
 }
 
 test "a sheet that's already blocked has no place" {
@@ -49,7 +49,7 @@ test "the first place is the one that trying every place and every cut finds" (
   newcomer = Newcomer { part: others.size, length, width }
   expected =
     free_places(others, newcomer, kerf).first_where(place => can_be_cut(others + [place], kerf))
-  expect first_place(small_sheet, others, newcomer, kerf) == expected?.rect
+  expect first_place(small_sheet, others, newcomer, kerf) == expected
 }
 
 test "in those layouts, the first free place often can't be cut" {
@@ -59,7 +59,7 @@ test "in those layouts, the first free place often can't be cut" {
     newcomer = Newcomer { part: others.size, length: 1 + seed % 4, width: 1 + seed % 3 }
     free = free_places(others, newcomer, 1)
     expected = free.first_where(place => can_be_cut(others + [place], 1))
-    expect first_place(small_sheet, others, newcomer, 1) == expected?.rect
+    expect first_place(small_sheet, others, newcomer, 1) == expected
     if expected == free.first() { continue }
     if expected is none { hopeless += 1 } else { passed_over += 1 }
   }

@@ -320,7 +320,7 @@ pub fn Project.place(edit self, part: Size, sheet: Size) -> Landing {
     (length, width) = design.extent(corner.is_turned)
     place = placing.first_place(around.sheet, others, Newcomer { part, length, width }, @saw.kerf)
       else continue
-    @put(part, Spot { ..corner, x: place.x.start, y: place.y.start })
+    @put(part, Spot { ..corner, x: place.rect.x.start, y: place.rect.y.start })
     return :can_be_cut
   }
 
