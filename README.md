@@ -72,7 +72,16 @@ on the screen and the page, are only tested.
 
 These start from the values that a form gives. Reading the form is only tested.
 
+**Placing a part,** as Enter does:
+- If the part has a place on the sheet at which the whole sheet can be cut, it gets one: the highest,
+  and of those the leftmost. It's turned only if there's no such place unturned.
+- No other part moves.
+
+Where it lands when there's no such place, and the notice that says so, are only tested.
+
 **The rack and the projects,** for every command:
+- A sheet is marked as cut only by `y`, in the question that `d` opens. Asking changes nothing, and
+  counts the leftovers that a yes would keep. The question's words and its other keys are only tested.
 - A sheet can be marked as cut just once. That puts its useful leftovers on the rack, at their true
   sizes and with their grain, and nothing else.
 - Only cutting a sheet makes a leftover, and only cutting it or throwing it away loses one. Until then
@@ -110,4 +119,5 @@ or if a length is out of range.
 - That a saved shop reads back, how soon it's saved, and what's kept through a kill, a power cut, a
   failing or full disk, a file that's replaced and a second copy of the program.
 - Size: test/large.py runs sheets of 999 parts. A key takes about 10 ms on a grid of them, and up to a
-  second on the worst layout that was tried.
+  second on the worst layout that was tried. Enter has to answer within a second on a sheet of 100
+  parts that's full of places that can't be cut, and takes a few milliseconds.

@@ -2,9 +2,9 @@
 import json { Json }
 import ./bench { Outline, are_distinct, area, area_of_parts }
 import ./geometry { Position, Rect }
-import ./knots { are_to_blame }
+import ./knots { are_to_blame, has_no_knot }
 import ./measure { Length }
-import ./placing { Newcomer }
+import ./placing { Newcomer, can_join }
 import ./planner { Order, Plan, Saw }
 import ./snap { Direction, Stride, Surroundings }
 
@@ -137,6 +137,7 @@ pub fn Project.outlines(self, sheet: Size) -> List<Outline> {
     outline.part < @parts.size
       and @parts[outline.part].spot is some(spot)
       and (spot.sheet, spot.x, spot.y) == (sheet, outline.rect.x.start, outline.rect.y.start)
+      and outline.rect == @parts[outline.part].design.rect(spot)
       and is_true_to(outline.rect, @parts[outline.part].design)
       and @sheets[sheet].board.rect().holds(outline.rect)
   }
@@ -196,6 +197,13 @@ pub fn Project.plan(self, sheet: Size) -> Plan {
 
   claim if result is :blocked(knots) {
     are_to_blame(knots, @outlines(sheet), (@sheets[sheet].cut_with else @saw).kerf)
+  }
+
+  // So a sheet with no knot always has its cuts.
+  claim if has_no_knot(@outlines(sheet), @saw_for(sheet).kerf) { result is :cuts(_) } by {
+    prove if result is :blocked(found) {
+      knots.is_knot_among(found[0], @outlines(sheet), @saw_for(sheet).kerf)
+    }
   }
 
   planner.plan(@sheets[sheet].board.rect(), @outlines(sheet), @saw_for(sheet), @sheets[sheet].order)
@@ -305,25 +313,70 @@ pub fn Project.change_order(edit self, sheet: Size) {
 // What kind of place a part was given.
 pub type Landing = can_be_cut | only_free | no_room
 
+// The part may lie there, and no group of the sheet's parts would then block the saw.
+spec fn could_be_cut_at(project: Project, part: Size, sheet: Size, spot: Spot) -> Bool {
+  design = project.parts[part].design
+  design.allows(spot.is_turned)
+    and design.fits(spot, project.sheets[sheet].board)
+    and can_join(
+      Outline { part, rect: design.rect(spot) },
+      project.neighbors(part, sheet),
+      project.saw.kerf,
+    )
+}
+
+// Unturned is better than turned, then higher is better, and then farther left.
+spec fn is_as_good(chosen: Spot, other: Spot) -> Bool {
+  if chosen.is_turned != other.is_turned { return other.is_turned }
+  chosen.y < other.y or (chosen.y == other.y and chosen.x <= other.x)
+}
+
 // Puts a part in the first place at which its sheet can be cut, or else in the first that's free.
 // Either way it's turned only if that's needed and its grain allows. If there's no room, it goes in
 // the corner on top of the others.
 pub fn Project.place(edit self, part: Size, sheet: Size) -> Landing {
+  spec was = old self
+  claim if succeeds {
+    @parts[part].is_on(sheet)
+      and @parts
+        == was.parts.with_item_at(part, Part { ..was.parts[part], spot: @parts[part].spot })
+  }
+
+  // **It never blocks the saw when the part has a place on that sheet that wouldn't.**
+  claim if succeeds and result is :can_be_cut {
+    has_no_knot(@outlines(sheet), @saw_for(sheet).kerf)
+  }
+
+  claim if succeeds and result is not :can_be_cut {
+    every spot: Spot { not could_be_cut_at(was, part, sheet, spot) }
+  }
+
+  // Of those places it takes the highest and then the leftmost, and a turned one only if it must.
+  claim if succeeds and @parts[part].spot is some(chosen) {
+    every spot: Spot {
+      if could_be_cut_at(was, part, sheet, spot) { is_as_good(chosen, spot) }
+    }
+  }
+
   design = @parts[part].design
   corners = [false, true]
     .map(is_turned => Spot { sheet, x: 0, y: 0, is_turned })
     .filter(spot => design.allows(spot.is_turned) and design.fits(spot, @sheets[sheet].board))
   fallback = corners.first() else fail Refusal.too_big
 
-  (others, around) = (@neighbors(part, sheet), @surroundings(part, sheet))
-  for corner in corners {
-    (length, width) = design.extent(corner.is_turned)
-    place = placing.first_place(around.sheet, others, Newcomer { part, length, width }, @saw.kerf)
-      else continue
-    @put(part, Spot { ..corner, x: place.rect.x.start, y: place.rect.y.start })
+  if @spot_for_cutting(part, sheet) is some(spot) {
+    @put(part, spot)
+    prove every outline in @outlines(sheet) {
+      (
+        was.neighbors(part, sheet) + [Outline { part, rect: was.parts[part].design.rect(spot) }]
+      ).has(outline)
+    }
+
+    prove has_no_knot(@outlines(sheet), @saw.kerf)
     return :can_be_cut
   }
 
+  around = @surroundings(part, sheet)
   for corner in corners {
     (along, across) = design.extent(corner.is_turned)
     room = around.first_room(along, across) else continue
@@ -333,6 +386,30 @@ pub fn Project.place(edit self, part: Size, sheet: Size) -> Landing {
 
   @put(part, fallback)
   :no_room
+}
+
+fn Project.spot_for_cutting(self, part: Size, sheet: Size) -> Spot? {
+  claim if result is some(chosen) {
+    chosen.sheet == sheet and could_be_cut_at(self, part, sheet, chosen)
+  }
+
+  claim every spot: Spot {
+    if could_be_cut_at(self, part, sheet, spot) {
+      result is some(chosen) and is_as_good(chosen, spot)
+    }
+  }
+
+  (design, others) = (@parts[part].design, @neighbors(part, sheet))
+  for is_turned in [false, true] {
+    if not design.allows(is_turned) { continue }
+    (length, width) = design.extent(is_turned)
+    newcomer = Newcomer { part, length, width }
+    place =
+      placing.first_place(@sheets[sheet].board.rect(), others, newcomer, @saw.kerf) else continue
+    return Spot { sheet, x: place.rect.x.start, y: place.rect.y.start, is_turned }
+  }
+
+  none
 }
 
 pub fn Project.slide(edit self, part: Size, direction: Direction, stride: Stride) {
