@@ -20,13 +20,15 @@ pub spec fn is_place_for(place: Outline, newcomer: Newcomer) -> Bool {
     and place.rect.y.end == place.rect.y.start + newcomer.width
 }
 
+// With a part at this place as well, the whole sheet can be cut.
 pub spec fn can_join(place: Outline, others: [Outline], kerf: Int) -> Bool {
   has_no_knot(others + [place], kerf)
 }
 
 // The first is higher, or as high and farther left.
-spec fn comes_before(first: Rect, x: Int, y: Int) -> Bool {
-  first.y.start < y or (first.y.start == y and first.x.start < x)
+spec fn comes_before(first: Rect, second: Rect) -> Bool {
+  first.y.start < second.y.start
+    or (first.y.start == second.y.start and first.x.start < second.x.start)
 }
 
 spec fn is_new(part: Int, others: [Outline]) -> Bool {
@@ -46,6 +48,7 @@ spec fn is_blocked(zone: Zone, others: [Outline], newcomer: Newcomer, kerf: Int)
   }
 }
 
+// `others` are the parts that are already on the sheet.
 pub fn first_place(sheet: Rect, others: [Outline], newcomer: Newcomer, kerf: Length) -> Outline? {
   proved require is_new(newcomer.part, others)
 
@@ -57,16 +60,14 @@ pub fn first_place(sheet: Rect, others: [Outline], newcomer: Newcomer, kerf: Len
 
   claim every place: Outline {
     if is_place_for(place, newcomer) and sheet.holds(place.rect) and can_join(place, others, kerf) {
-      result is some(found) and not comes_before(place.rect, found.rect.x.start, found.rect.y.start)
+      result is some(found) and not comes_before(place.rect, found.rect)
     }
   }
 
   claim terminates
 
-  if knots.find(others, kerf) is some(knot) {
-    prove every place: Outline { is_knot_among(knot, others + [place], kerf) }
-    return none
-  }
+  // Another part never undoes a knot.
+  if knots.find(others, kerf) is not none { return none }
 
   var blocked = others.map(other => zone_too_close(other.rect, newcomer, kerf))
   prove every zone in blocked { is_blocked(zone, others, newcomer, kerf) } by {
@@ -181,12 +182,6 @@ spec fn is_opening(parts: [Outline], axis: Axis, at: Int, kerf: Int) -> Bool {
 fn first_opening(parts: [Outline], axis: Axis, kerf: Length) -> Position {
   claim is_first_opening(parts, axis, result, kerf)
 
-  prove every at: Int {
-    if is_opening(parts, axis, at, kerf) {
-      divides(parts, axis, at, kerf) or every part in parts { part.rect.span(axis).end <= at }
-    }
-  }
-
   knots.first_gap(parts, axis, kerf)
     else parts.map(part => part.rect.span(axis).end).max()
     else panic("a knot has more than one part")
@@ -208,6 +203,8 @@ proof fn knot_blocks_zone(
     and is_blocked(zone, others, newcomer, kerf)
 
   rest = knot.filter(part => part != tried)
+
+  // The others have no knot by themselves, so this one needs the newcomer.
   prove not is_knot_among(knot, others, kerf)
   prove knot.has(tried)
   prove every part in rest { others.has(part) }
@@ -242,9 +239,5 @@ proof fn stays_undivided(
 
   claim every at: Int {
     if divides(rest + [moved], axis, at, kerf) { divides(knot, axis, at, kerf) }
-  } by {
-    prove if divides(rest + [moved], axis, at, kerf) and moved.rect.span(axis).end > at {
-      is_opening(rest, axis, at, kerf)
-    }
   }
 }

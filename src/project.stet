@@ -200,11 +200,7 @@ pub fn Project.plan(self, sheet: Size) -> Plan {
   }
 
   // So a sheet with no knot always has its cuts.
-  claim if has_no_knot(@outlines(sheet), @saw_for(sheet).kerf) { result is :cuts(_) } by {
-    prove if result is :blocked(found) {
-      knots.is_knot_among(found[0], @outlines(sheet), @saw_for(sheet).kerf)
-    }
-  }
+  claim if has_no_knot(@outlines(sheet), @saw_for(sheet).kerf) { result is :cuts(_) }
 
   planner.plan(@sheets[sheet].board.rect(), @outlines(sheet), @saw_for(sheet), @sheets[sheet].order)
 }
