@@ -75,9 +75,10 @@ These start from the values that a form gives. Reading the form is only tested.
 **Placing a part,** as Enter does:
 - If the part has a place on the sheet at which the whole sheet can be cut, it gets one: the highest,
   and of those the leftmost. It's turned only if there's no such place unturned.
-- No other part moves.
+- No other part moves, and it's refused only if the part doesn't fit or a cut sheet would change.
 
-Where it lands when there's no such place, and the notice that says so, are only tested.
+Where it lands when there's no such place, the notice that says so, and that Enter passes on the part
+and the sheet that you chose, are only tested.
 
 **The rack and the projects,** for every command:
 - A sheet is marked as cut only by `y`, in the question that `d` opens. Asking changes nothing, and

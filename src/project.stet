@@ -338,6 +338,16 @@ pub fn Project.place(edit self, part: Size, sheet: Size) -> Landing {
         == was.parts.with_item_at(part, Part { ..was.parts[part], spot: @parts[part].spot })
   }
 
+  // It's refused only if a cut sheet would change, or the part doesn't fit even on a bare one.
+  claim if fails {
+    was.sheets[sheet].is_cut()
+      or (was.parts[part].spot is some(from) and was.sheets[from.sheet].is_cut())
+      or every spot: Spot {
+        not (was.parts[part].design.allows(spot.is_turned)
+          and was.parts[part].design.fits(spot, was.sheets[sheet].board))
+      }
+  }
+
   // **It never blocks the saw when the part has a place on that sheet that wouldn't.**
   claim if succeeds and result is :can_be_cut {
     has_no_knot(@outlines(sheet), @saw_for(sheet).kerf)
