@@ -14,6 +14,8 @@ None.
 8. Enter never blocks the saw when the part has a place on that sheet that wouldn't.
 9. No sheet is marked as cut until I've said yes.
 10. A shop.json that something else has changed is left alone.
+11. A part only ever lies on a sheet of its own material.
+12. `f` moves no part that had a place, and every sheet that it puts a part on can be cut.
 
 ## Other rules
 - A length is a whole number of 320ths of a millimeter, up to 100 meters, which covers 64ths of an inch
@@ -23,7 +25,12 @@ None.
 - A length that isn't a whole number of 64ths is shown in millimeters, even when the units are inches.
 - The grain runs from left to right, along a sheet's length. A leftover keeps that direction even if
   it's wider than it's long. A new part's grain runs along its length unless you say otherwise.
-- A sheet's material is only a label, which its leftovers keep. Any part may go on any sheet.
+- Two materials are the same if they differ only in the case of A to Z. A leftover keeps its sheet's.
+- A new part is offered the material of the last part in the list, or else of the sheet that's shown,
+  or else "plywood".
+- In a project that was saved before parts had materials, a placed part has its sheet's. An unplaced
+  one has that of the project's first sheet, or "plywood" if there's none. The file is only rewritten
+  once something changes.
 - One form adds up to 999 copies of a part. A part's letter never changes, but a deleted part's is
   used again.
 - Enter takes the highest place, and of those the leftmost, at which the whole sheet can be cut. It
@@ -31,13 +38,30 @@ None.
 - If no place can be cut, Enter takes the highest and leftmost free one, unturned if it can, and says
   "No place here can be cut." With no room at all, the part lands in the top left corner, since parts
   may overlap while they're arranged.
+- Enter refuses a sheet of another material before it looks at anything else, as in "That part is
+  lauan, and this sheet is birch." Going on to the next part, it skips other materials, and says "No
+  more parts of this material." if only those are left.
+- `f` takes the unplaced parts by area, largest first, and in the list's order on a tie. Each goes
+  where Enter would put it, on the first of these that's of its material and can take it:
+  1. The project's first uncut sheet on which it has a place that can be cut, even one just added.
+  2. The smallest leftover on the rack, by area, and the earliest on a tie.
+  3. A new sheet like the project's last of that material that didn't come from the rack, cut or not.
+     With no such sheet it's 96" × 48", or 2440 × 1220 when the units are millimeters.
+- A part that fits none of those stays unplaced and adds no sheet. The notice names up to five, in the
+  list's order, as in "Too big: A, B, C, D, E and 3 more."
+- `f` selects the first part that it placed, and shows its sheet. One undo takes it all back. Filling
+  300 parts takes under two seconds.
+- "To buy:" counts the sheets that hold a part, aren't cut and didn't come from the rack, by material
+  and size. Each line has the order and spelling of its first such sheet. 48 × 96 isn't the same size
+  as 96 × 48, since its grain runs the other way.
 - Of the parts that block the saw, only enough turn red that the rest could be cut. After a wider blade
   is set for a row of three, A and B are red, and C isn't until they part.
 - An arrow goes to the next stop that's free, or to the nearest if none is. The stops are the sheet's
   edges, a blade's width from another part, and in line with one. A nudge is 1/4 inch or 5 mm.
 - A key that would move or delete a part on another sheet only shows that sheet. Enter brings the part
   to the sheet that's shown.
-- Changing a part takes it off its sheet if it no longer fits there or its grain forbids it.
+- Changing a part takes it off its sheet if it no longer fits there, its grain forbids it or it's now
+  of another material.
 - The blade starts at 1/8 inch. Changing it moves no parts, so they may end up too close.
 - A leftover is useful if both of its sides reach a size that the woodworker sets, which starts at
   6 inches. Smaller pieces are listed as scrap.
