@@ -2,13 +2,13 @@
 // keys or the screen.
 import ./forms { Form }
 import ./measure { Length, Units, inch, millimeter }
-import ./project { Board, Landing, Part, Project, Refusal }
+import ./project { Board, Landing, Part, Project, Refusal, usual_material }
 import ./shop { Shop, can_be_finished, in_stock, left_by_cutting }
 import ./snap { Direction }
 
 table usual_board(units: Units) -> Board {
-  :inches      => Board { material: "plywood", length: 96 * inch, width: 48 * inch }
-  :millimeters => Board { material: "plywood", length: 2440 * millimeter, width: 1220 * millimeter }
+  :inches      => Board { material: usual_material, length: 96 * inch, width: 48 * inch }
+  :millimeters => Board { material: usual_material, length: 2440 * millimeter, width: 1220 * millimeter }
 }
 
 table nudge_step(units: Units) -> Length {
@@ -260,7 +260,12 @@ pub fn App.delete_project(edit self, at: Size) {
   @tell("Deleted {name}. To get it back, press Esc and then u.")
 }
 
-pub fn App.ask_for_parts(edit self) { @dialog = :form(forms.add_parts()) }
+pub fn App.ask_for_parts(edit self) {
+  material = @shop.project.parts.last()?.design.material
+    else @shop.project.sheets.get(@sheet)?.board.material
+    else usual_material
+  @dialog = :form(forms.add_parts(material))
+}
 
 pub fn App.ask_for_sheet(edit self) {
   usual = @shop.project.sheets.last_where(sheet => not sheet.is_from_rack)?.board

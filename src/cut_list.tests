@@ -6,7 +6,10 @@ import ./woodworker
 fn stool() -> Project {
   var project = Project.new("Stool", Saw { kerf: inch / 8, min_leftover: 6 * inch })
   project.add_sheet(Board { material: "birch", length: 48 * inch, width: 8 * inch })
-  project.add_parts(Design { name: "leg", length: 16 * inch, width: 7 * inch, grain: :length }, 3)
+  project.add_parts(
+    Design { name: "leg", length: 16 * inch, width: 7 * inch, grain: :length, material: "birch" },
+    3,
+  )
   for part in 0..2 { _ = project.place(part, 0) }
   project
 }
@@ -60,7 +63,10 @@ test "each sheet has its own steps, or all of its own knots" {
   project.add_sheet(Board { material: "oak", length: 20 * inch, width: 7 * inch })
   _ = project.place(2, 1)
   project.add_sheet(Board { material: "ash", length: 2 * inch, width: 2 * inch })
-  project.add_parts(Design { name: "cleat", length: 2 * inch, width: 2 * inch, grain: :any }, 4)
+  project.add_parts(
+    Design { name: "cleat", length: 2 * inch, width: 2 * inch, grain: :any, material: "ash" },
+    4,
+  )
   for part in 3..7 { _ = project.place(part, 2) }
 
   text = of(project, :inches)

@@ -36,7 +36,7 @@ pub data Form { purpose: Purpose, title: Text, fields: List<Field>, mistake: Tex
 
 pub data BadAnswer { topic: Topic, reason: Text }
 
-pub fn add_parts() -> Form {
+pub fn add_parts(material: Str) -> Form {
   Form {
     purpose: :add_parts,
     title: "Add parts",
@@ -46,6 +46,7 @@ pub fn add_parts() -> Form {
       Field { topic: :width },
       Field { topic: :grain, default: "length" },
       Field { topic: :quantity, default: "1" },
+      Field { topic: :material, default: material },
     ],
   }
 }
@@ -71,6 +72,7 @@ pub fn edit_part(part: Size, design: Design, units: Units) -> Form {
       Field { topic: :length, default: measure.show(design.length, units) },
       Field { topic: :width, default: measure.show(design.width, units) },
       Field { topic: :grain, default: design.grain.name },
+      Field { topic: :material, default: design.material },
     ],
   }
 }
@@ -118,7 +120,7 @@ pub fn Form.design(self, units: Units) -> Design {
   word = @answer(:grain).lower_ascii()
   grain = Grain.all.first_where(grain => grain.name.starts_with(word))
     else fail BadAnswer { topic: :grain, reason: "type l, w or a" }
-  Design { name: @answer(:part_name), length, width, grain }
+  Design { name: @answer(:part_name), length, width, grain, material: @answer(:material) }
 }
 
 pub fn Form.quantity(self) -> Size {

@@ -9,8 +9,9 @@ fn Form.filled(self, answers: [Text]) -> Form {
 test "each answer goes where its label says, in the units that are in use" {
   (units, unit) = each((Units.inches, inch), (Units.millimeters, millimeter))
   (letter, grain) = each(("l", Grain.length), ("Width", Grain.width), ("a", Grain.any))
-  part = add_parts().filled(["door", "20", "30", letter, "4"])
-  expect part.design(units) == Design { name: "door", length: 20 * unit, width: 30 * unit, grain }
+  part = add_parts("plywood").filled(["door", "20", "30", letter, "4", "elm"])
+  expect part.design(units)
+    == Design { name: "door", length: 20 * unit, width: 30 * unit, grain, material: "elm" }
   expect part.quantity() == 4
 
   // The grain may run along the shorter side.
@@ -24,7 +25,7 @@ test "each answer goes where its label says, in the units that are in use" {
 test "every field that takes a length refuses a loose hyphen" {
   (first, second) = each(("24 - 1/8", "1"), ("1", "24 - 1/8"))
   usual = Board { material: "oak", length: 1, width: 1 }
-  expect add_parts().filled(["", first, second]).design(:inches) fails BadAnswer { .. }
+  expect add_parts("plywood").filled(["", first, second]).design(:inches) fails BadAnswer { .. }
   expect add_sheet(usual, :inches).filled(["", first, second]).board(:inches) fails BadAnswer { .. }
   expect set_saw(Saw { kerf: 1, min_leftover: 1 }, :inches)
     .filled([first, second])
@@ -42,4 +43,4 @@ test "a form that's left blank changes nothing" (
   expect set_saw(saw, units).saw(units) == saw
 }
 
-expect add_parts().filled(["", "1", "1"]).design(:inches).grain == :length
+expect add_parts("plywood").filled(["", "1", "1"]).design(:inches).grain == :length

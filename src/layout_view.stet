@@ -32,7 +32,13 @@ pub fn show(edit app: App, plan: Plan?) {
   }
 
   ui.row(height: :fill, () => {
-    ui.panel(app.shop.project.name, width: :weighted(3), () => part_list(app, blamed))
+    ui.panel(app.shop.project.name, width: :weighted(3), () => {
+      part_list(app, blamed)
+
+      // The line that describes the part has no room for this on a screen of 80 columns.
+      if app.selected_part() is some(part) { ui.text("{part.label} is {part.design.material}") }
+    })
+
     title = if app.has_sheet() {
       wording.sheet_title(app.shop.project, app.sheet, app.shop.units)
     } else {

@@ -10,7 +10,7 @@ import server/scenarios {
 import ./forms
 import ./projects { scattered_shop }
 
-const one_shelf = "s\r\r\rashelf\r30\r11\r\r\r\r"
+const one_shelf = "s\r\r\rashelf\r30\r11\r\r\r\r\r"
 
 fn screen(program: HostProcess) -> Text {
   var pane = tui.Pane.new(80, 24, 0)
@@ -182,12 +182,12 @@ test "nor is a backup from earlier in the same run" with scenarios {
     press(program, "s\r\r\r", "Sheet 1 of 1")
     wait(1s)
     backup = read_file(shop_file) else panic("the sheet is saved")
-    press(program, "ashelf\r30\r11\r\r\r", "A shelf")
+    press(program, "ashelf\r30\r11\r\r\r\r", "A shelf")
     wait(1s)
     expect read_file(shop_file) is some(saved) and saved.contains("shelf")
 
     write_file(shop_file, backup)
-    press(program, "adoor\r20\r12\r\r\r", "Not saved")
+    press(program, "adoor\r20\r12\r\r\r\r", "Not saved")
     program.type_text("q")
     expect program.wait_for_exit(2s) == 1 and read_file(shop_file) == backup
     expect program.stdout().contains(`"name":"shelf"`)

@@ -1,4 +1,6 @@
 // A project: the parts to make, the sheets to make them from, and where each part lies.
+part project_v1
+
 import json { Json }
 import ./bench { Outline, are_distinct, area, area_of_parts }
 import ./geometry { Position, Rect }
@@ -11,8 +13,10 @@ import ./snap { Direction, Stride, Surroundings }
 // Which of a part's sides has to run along the grain.
 pub type Grain = length | width | any
 
+pub const usual_material = "plywood"
+
 // What the woodworker enters for a part.
-pub data Design { name: Text, length: Length, width: Length, grain: Grain }
+pub data Design { name: Text, length: Length, width: Length, grain: Grain, material: Text }
 
 // Where a part's top left corner is. Its length runs along the grain unless it's turned.
 pub data Spot { sheet: Size, x: Position, y: Position, is_turned: Bool }
@@ -88,7 +92,14 @@ spec fn labels_differ(parts: [Part]) -> Bool {
   }
 }
 
-pub Project is Json
+pub Project is Json {
+  version = 2
+
+  fn upgrade(take old: ProjectV1) -> Project {
+    parts = old.parts.map(part => part.upgraded(old.sheets))
+    Project { name: old.name, saw: old.saw, parts, sheets: old.sheets }
+  }
+}
 
 fn Design.allows(self, is_turned: Bool) -> Bool {
   match @grain {

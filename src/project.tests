@@ -5,7 +5,7 @@ import ./measure { inch }
 const kerf = inch / 8
 
 fn design(length: Int, width: Int, grain: Grain = :any) -> Design {
-  Design { name: "shelf", length: length * inch, width: width * inch, grain }
+  Design { name: "shelf", length: length * inch, width: width * inch, grain, material: "birch" }
 }
 
 // A project with one sheet of 96 by 48 inches, and these parts waiting to be placed.
@@ -129,6 +129,7 @@ test "each part lands where trying every place says it should, and no other move
       length: 1 + rng.below(9),
       width: 1 + rng.below(6),
       grain: Grain.all[rng.below(3)],
+      material: "birch",
     }
 
     (spot, landing) = rightful_spot(project.outlines(0), part, wanted, blade)

@@ -26,7 +26,7 @@ pub fn scattered_shop(seed: u64) -> Shop {
     part = shop.project.parts.size
     before = copy shop.project
     shop.project.add_parts(
-      Design { name: "side", length, width, grain: Grain.all[rng.below(3)] },
+      Design { name: "side", length, width, grain: Grain.all[rng.below(3)], material: "birch" },
       1,
     )
     {
@@ -49,3 +49,21 @@ pub fn scattered_shop(seed: u64) -> Shop {
 
   shop
 }
+
+// The program wrote this before parts had materials. A is on birch, B is on a cut sheet of lauan
+// and C has no place. The other project has one part, and no sheets.
+pub const older_file =
+  `{"units":"inches","rack":[{"material":"lauan","length":454152,"width":390144},`
+    + `{"material":"lauan","length":325120,"width":226568}],"project":{"name":"Cabinet",`
+    + `"saw":{"kerf":1016,"min_leftover":48768},"parts":[{"label":"A","design":{"name":"side",`
+    + `"length":243840,"width":89408,"grain":"length"},"spot":{"sheet":0,"x":0,"y":0,`
+    + `"is_turned":false}},{"label":"B","design":{"name":"back","length":325120,`
+    + `"width":162560,"grain":"length"},"spot":{"sheet":1,"x":0,"y":0,"is_turned":false}},`
+    + `{"label":"C","design":{"name":"shelf","length":162560,"width":81280,`
+    + `"grain":"length"}}],"sheets":[{"board":{"material":"birch","length":780288,`
+    + `"width":390144},"is_from_rack":false,"order":"leftovers_first"},`
+    + `{"board":{"material":"lauan","length":780288,"width":390144},"is_from_rack":false,`
+    + `"order":"leftovers_first","cut_with":{"kerf":1016,"min_leftover":48768}}]},`
+    + `"shelved":[{"name":"My project","saw":{"kerf":1016,"min_leftover":48768},`
+    + `"parts":[{"label":"A","design":{"name":"leg","length":130048,"width":24384,`
+    + `"grain":"length"}}],"sheets":[]}]}`

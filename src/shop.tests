@@ -9,7 +9,14 @@ const short_leftover = Board { material: "birch", length: 6 * inch, width: 11 * 
 fn laid_out() -> Shop {
   var shop = Shop.new()
   shop.project.add_sheet(Board { material: "birch", length: 96 * inch, width: 48 * inch })
-  shelf = Design { name: "shelf", length: 90 * inch - kerf, width: 11 * inch, grain: :any }
+  shelf = Design {
+    name: "shelf",
+    length: 90 * inch - kerf,
+    width: 11 * inch,
+    grain: :any,
+    material: "birch",
+  }
+
   shop.project.add_parts(shelf, 2)
   _ = shop.project.place(0, 0)
   shop
@@ -78,7 +85,10 @@ test "the next project can use a leftover, and gives back only what it didn't cu
   shop.start_project("stool")
   shop.use_leftover(0)
   shop.use_leftover(0)
-  shop.project.add_parts(Design { name: "leg", length: 6 * inch, width: 11 * inch, grain: :any }, 1)
+  shop.project.add_parts(
+    Design { name: "leg", length: 6 * inch, width: 11 * inch, grain: :any, material: "birch" },
+    1,
+  )
   _ = shop.project.place(0, 1)
   shop.finish_sheet(1)
   expect shop.rack.is_empty()

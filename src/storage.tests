@@ -1,13 +1,17 @@
 import system { FakeDisk }
 import ./measure { inch }
 import ./project { Board, Design }
+import ./projects { older_file }
 
 with Fs, Disk, FileInfo, FileControl = FakeDisk.new()
 
 fn laid_out() -> Shop {
   var shop = Shop.new()
   shop.project.add_sheet(Board { material: "birch", length: 96 * inch, width: 48 * inch })
-  shop.project.add_parts(Design { name: "top", length: 30 * inch, width: inch, grain: :length }, 1)
+  shop.project.add_parts(
+    Design { name: "top", length: 30 * inch, width: inch, grain: :length, material: "birch" },
+    1,
+  )
   _ = shop.project.place(0, 0)
   shop
 }
@@ -35,11 +39,44 @@ test "a file that breaks a rule is refused" {
 
 test "a file in which two parts of a project have the same letter is refused" {
   var shop = laid_out()
-  shop.project.add_parts(Design { name: "leg", length: 16 * inch, width: inch, grain: :any }, 2)
+  shop.project.add_parts(
+    Design { name: "leg", length: 16 * inch, width: inch, grain: :any, material: "birch" },
+    2,
+  )
   if each(false, true) { shop.start_project("Stool") }
   io.make_folders("shop")
   io.save("shop/shop.json", json.encode(shop).replace(`"label":"C"`, `"label":"A"`))
   expect load("shop") fails json.Error { .. }
+}
+
+fn load_text(text: Str) -> Shop {
+  io.make_folders("shop")
+  io.save("shop/shop.json", text)
+  load("shop") else panic("the file is there")
+}
+
+test "in an older file, a part has the material of its sheet, or of the first, or plywood" {
+  shop = load_text(older_file)
+  expect shop.project.parts.map(part => part.design.material) == ["birch", "lauan", "birch"]
+  expect shop.shelved[0].parts.map(part => part.design.material) == ["plywood"]
+
+  // Nothing else has changed.
+  var text = json.encode(shop).replace(`"stet_version":2,`, "")
+  for material in ["birch", "lauan", "plywood"] {
+    text = text.replace(`"grain":"length","material":"` + material + `"`, `"grain":"length"`)
+  }
+
+  expect text == older_file
+}
+
+test "an older file that breaks a rule is still refused" {
+  (good, bad) = each(
+    (`"is_turned":false`, `"is_turned":true`),
+    (`"sheet":1`, `"sheet":2`),
+    (`"x":0`, `"x":` + "{67 * inch}"),
+    (`"label":"C"`, `"label":"A"`),
+  )
+  expect load_text(older_file.replace(good, bad)) fails json.Error { .. }
 }
 
 test "a leftover that was added to the file by hand is taken as real" {

@@ -33,7 +33,7 @@ fn after(keys: Str) -> Screen {
 }
 
 test "parts are entered in a form, and listed" {
-  screen = after("ashelf\r30 1/2\r11\r\r2\r")
+  screen = after("ashelf\r30 1/2\r11\r\r2\r\r")
   expect screen.app.dialog is none
   expect screen.text.contains(`A shelf 30 1/2" × 11" · grain along its length · not placed`)
     and screen.text.contains("B shelf")
@@ -42,26 +42,46 @@ test "parts are entered in a form, and listed" {
 test "a part is listed with the grain that was entered" {
   (letter, words) =
     each(("l", "grain along its length"), ("w", "grain along its width"), ("a", "any grain"))
-  expect after("a\r30\r11\r{letter}\r\r").text.contains(" · {words} · ")
+  expect after("a\r30\r11\r{letter}\r\r\r").text.contains(" · {words} · ")
+}
+
+test "the selected part's material is shown, however long its description is" {
+  var screen = after("{new_sheet}ashelf\r30 11/16\r11 1/2\r\r\r\r\ra\r9\r9\r\r\r1/4 lauan\r")
+  expect screen.text.contains("B is 1/4 lauan")
+  screen.press("\tLJ")
+  expect screen.text.contains("A is plywood") and not screen.text.contains("lauan")
+  expect screen.text.contains(`sheet 1 at 1/4", 1/4"`)
+}
+
+fn Screen.part_materials(self) -> Text {
+  @app.shop.project.parts.map(part => part.design.material).join(" ")
+}
+
+test "a new part is offered the last part's material, or the shown sheet's, or plywood" {
+  (blank, two_sheets) = ("a\r9\r9\r\r\r\r", "soak\r\r\rsash\r\r\r")
+  expect after(blank).part_materials() == "plywood"
+  expect after("{two_sheets}{blank}").part_materials() == "ash"
+  expect after("{two_sheets}[{blank}").part_materials() == "oak"
+  expect after("{two_sheets}{blank}a\r9\r9\r\r\relm\r\t{blank}").part_materials() == "ash elm elm"
 }
 
 test "a wrong answer is explained, and can be corrected" {
-  var screen = after("ashelf\r30x\r11\r\r\r")
+  var screen = after("ashelf\r30x\r11\r\r\r\r")
   expect screen.text.contains("Length: write it like") and screen.app.shop.project.parts.is_empty()
-  screen.press("\x7f\r\r\r\r")
+  screen.press("\x7f\r\r\r\r\r")
   expect screen.app.shop.project.parts.size == 1
-  expect after("a\r1\r1\rx\r\r").text.contains("type l, w or a")
-  expect after("a\r1\r1\r\r{each("0", "1000", "two")}\r").text.contains("from 1 to 999")
+  expect after("a\r1\r1\rx\r\r\r").text.contains("type l, w or a")
+  expect after("a\r1\r1\r\r{each("0", "1000", "two")}\r\r").text.contains("from 1 to 999")
 }
 
 test "a length with a hyphen that could be a minus sign is refused" {
-  screen = after("ashelf\r{each("24 - 1/8", "24 -1/8", "24- 1/8", "24--1/8")}\r11\r\r\r")
+  screen = after("ashelf\r{each("24 - 1/8", "24 -1/8", "24- 1/8", "24--1/8")}\r11\r\r\r\r")
   expect screen.app.dialog is some(:form(_)) and screen.app.shop.project.parts.is_empty()
   expect screen.text.contains("Length: write it like")
 }
 
 test "a hyphen or a space joins a whole number to its fraction" {
-  screen = after("ashelf\r{each("24-1/8", `24-1/8"`, "24 1/8")}\r11\r\r\r")
+  screen = after("ashelf\r{each("24-1/8", `24-1/8"`, "24 1/8")}\r11\r\r\r\r")
   expect screen.text.contains(`A shelf 24 1/8" × 11"`)
 }
 
@@ -71,14 +91,14 @@ test "Esc closes a form without adding anything" {
 }
 
 test "Tab goes round the parts" {
-  expect after("a\r1\r1\r\r3\r\t").app.selected == 1
-  expect after("a\r1\r1\r\r3\r{shift_tab}").app.selected == 2
+  expect after("a\r1\r1\r\r3\r\r\t").app.selected == 1
+  expect after("a\r1\r1\r\r3\r\r{shift_tab}").app.selected == 2
   expect after("\t").app.selected == 0
 }
 
 const new_sheet = "s\r\r\r"
-const pinwheel = "aarm\r30\r10\ra\r4\r\r\rr\rjjjhh\rrjh"
-const three_shelves = "ashelf\r30\r11\r\r3\r"
+const pinwheel = "aarm\r30\r10\ra\r4\r\r\r\rr\rjjjhh\rrjh"
+const three_shelves = "ashelf\r30\r11\r\r3\r\r"
 
 test "Enter lays out one part after another" {
   screen = after("{new_sheet}{three_shelves}\r\r\r")
@@ -88,7 +108,7 @@ test "Enter lays out one part after another" {
 
 // Adds parts to a new sheet, selects A, and presses Enter for each.
 fn entered(parts: [(Int, Int, Str)]) -> Screen {
-  forms = parts.map(((length, width, grain)) => "a\r{length}\r{width}\r{grain}\r\r")
+  forms = parts.map(((length, width, grain)) => "a\r{length}\r{width}\r{grain}\r\r\r")
   after("{new_sheet}{forms.join("")}\t{"\r".repeat(parts.size)}")
 }
 
@@ -121,7 +141,7 @@ test "if no place can be cut, Enter takes the first that's free, and says so" {
   expect screen.text.contains(no_place)
 
   // The sheet is now blocked wherever the next part goes.
-  screen.press("a\r2\r2\r\r\r\r")
+  screen.press("a\r2\r2\r\r\r\r\r")
   expect screen.places()[4] == "90 1/4, 0" and screen.text.contains(no_place)
 }
 
@@ -152,13 +172,13 @@ fn Screen.right_pane(self) -> Text {
 }
 
 test "the captions of parts that overlap don't run together" {
-  pane = after("{new_sheet}aside\r72 1/2\r23 1/4\r\r2\r\r\ratop\r64\r22\r\r\r\r").right_pane()
+  pane = after("{new_sheet}aside\r72 1/2\r23 1/4\r\r2\r\r\r\ratop\r64\r22\r\r\r\r\r").right_pane()
   expect pane.contains(" C top ") and pane.contains(` 64" × 22" `) and pane.contains(" A side ")
 }
 
 test "the letters of narrow parts don't join up into another part's" {
   // A to T are on the sheet, and AB is only in the list.
-  pane = after("{new_sheet}aleg\r3\r3\r\r28\r{"\r".repeat(20)}").right_pane()
+  pane = after("{new_sheet}aleg\r3\r3\r\r28\r\r{"\r".repeat(20)}").right_pane()
   expect pane.contains("T") and not pane.contains("AB")
 }
 
@@ -178,7 +198,7 @@ fn left_rows(screen: Str) -> List<Text> {
 
 test "just the parts that block the saw are marked, wherever the list has scrolled" {
   // Thirty tiles fill three rows and a bit. B is nudged into A, and then AC into AB.
-  var screen = after("{new_sheet}atile\r10\r10\r\r30\r{"\r".repeat(30)}\t\tH")
+  var screen = after("{new_sheet}atile\r10\r10\r\r30\r\r{"\r".repeat(30)}\t\tH")
   marked = left_rows(screen.text).filter(row => row.ends_with("!"))
   expect marked.map(row => copy row.cut(' ').0) == ["A", "B"]
 
@@ -217,7 +237,7 @@ test "the cuts are shown one at a time, with the pieces that are left" {
 
 // Cut short with no mark, 30 11/16 would read as 30 1 or as 30.
 test "a narrow screen never shows part of a length as if it were all of it" {
-  var screen = after("{new_sheet}ashelf\r30 11/16\r11 1/2\r\r\r\r")
+  var screen = after("{new_sheet}ashelf\r30 11/16\r11 1/2\r\r\r\r\r")
   columns = each(16..80)
   screen.session.resize((columns, 24))
   screen.press("")
@@ -230,7 +250,7 @@ test "a narrow screen never shows part of a length as if it were all of it" {
 }
 
 test "nor does it cut short the blade's width, or a form's gray value, with no mark" {
-  var screen = after("{new_sheet}ashelf\r30 11/16\r11\r\r\r\rb3/32\r\r")
+  var screen = after("{new_sheet}ashelf\r30 11/16\r11\r\r\r\r\rb3/32\r\r")
   screen.session.resize((33, 24))
   screen.press("")
   expect screen.text.contains("blade 3/…")
@@ -249,7 +269,7 @@ fn Screen.numbers(self) -> List<Text> {
 
 test "every number on every narrow screen is whole, or ends in an ellipsis" {
   // In millimeters a length has no spaces, and these begin unlike any piece's number.
-  var screen = after("ms\r987.6\r876.5\ra\r765.4\r654.3\r\r\r\rb8.7\r76.5\r")
+  var screen = after("ms\r987.6\r876.5\ra\r765.4\r654.3\r\r\r\r\rb8.7\r76.5\r")
   screen.press(each("", "c", "c{end}", "cd", "cdycw", "e", "s", "b"))
   screen.session.resize((200, 60))
   screen.press("")
@@ -278,13 +298,13 @@ test "a sheet that can't be cut has no cuts to show" {
 }
 
 test "a long list of pieces scrolls" {
-  var screen = after("{new_sheet}aleg\r3\r3\r\r20\r{"\r".repeat(20)}c{end}")
+  var screen = after("{new_sheet}aleg\r3\r3\r\r20\r\r{"\r".repeat(20)}c{end}")
   expect not screen.text.contains("part A leg")
   screen.press(page_down.repeat(3))
   expect screen.text.contains("part A leg")
 }
 
-const short_shelves = new_sheet + "ashelf\r24\r11\r\r3\r\r\r\r"
+const short_shelves = new_sheet + "ashelf\r24\r11\r\r3\r\r\r\r\r"
 const question = "Mark sheet 1 as cut, and put 2 leftovers on the rack?"
 
 test "d asks first, and only y goes ahead" {
@@ -345,9 +365,9 @@ test "a leftover can be thrown away" {
 }
 
 test "e changes a part, and a blank answer keeps what it had" {
-  expect after("{laid_out}e\r29\r\r\r").text
+  expect after("{laid_out}e\r29\r\r\r\r").text
     .contains(`C shelf 29" × 11" · grain along its length · sheet 1`)
-  expect after("{laid_out}e\r\r\rw\r").text.contains("took the part off its sheet")
+  expect after("{laid_out}e\r\r\rw\r\r").text.contains("took the part off its sheet")
 }
 
 test "x deletes a part, and the selection stays on the list" {
@@ -412,9 +432,9 @@ test "a second project finds the first one's leftovers" {
 }
 
 // Three sheets that differ, each with a part that differs.
-const three_sheets = "soak\r60\r30\ratop\r20\r10\r\r\r\r"
-  + "sash\r70\r40\raside\r21\r11\r\r\r\r"
-  + "selm\r80\r50\raback\r22\r12\r\r\r\r"
+const three_sheets = "soak\r60\r30\ratop\r20\r10\r\r\r\r\r"
+  + "sash\r70\r40\raside\r21\r11\r\r\r\r\r"
+  + "selm\r80\r50\raback\r22\r12\r\r\r\r\r"
 
 fn Screen.materials(self) -> Text {
   @app.shop.project.sheets.map(sheet => sheet.board.material).join(" ")
@@ -519,8 +539,8 @@ test "a cut sheet keeps its blade, and its leftovers aren't called scrap later" 
 const phrases: List<Text> = [
   new_sheet,
   three_shelves,
-  "a\r20\r9\ra\r2\r",
-  "a\r9\r20\rw\r\r",
+  "a\r20\r9\ra\r2\r\r",
+  "a\r9\r20\rw\r\r\r",
   "\r",
   "\r",
   "\r\r",
@@ -533,7 +553,7 @@ const phrases: List<Text> = [
   "J",
   "r",
   "\x7f",
-  "e\r50\r\ra\r",
+  "e\r50\r\ra\r\r",
   "x",
   "X",
   "[",

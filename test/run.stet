@@ -28,7 +28,7 @@ fn main() {
   terminal = Exec.stream(child, :input) else panic("it has no terminal")
   var screen = tui.Pane.new(80, 24, 0)
   wait_for(terminal, edit screen, "My project")
-  terminal.add("ashelf\r30\r11\r\r\r".bytes)
+  terminal.add("ashelf\r30\r11\r\r\r\r".bytes)
   wait_for(terminal, edit screen, "A shelf")
   terminal.add("q".bytes)
 
