@@ -20,6 +20,7 @@ const max_undo = 200
 
 const no_parts = "There are no parts yet. Press a to add some."
 const no_sheets = "There are no sheets yet. Press s to add one."
+const all_placed = "Every part has a place."
 
 // A list's case holds the position that's selected in it. `finish` asks whether the sheet that's
 // shown has been cut, and holds the number of its leftovers.
@@ -82,7 +83,7 @@ fn App.tell(edit self, message: Str) { @notice = message }
 fn App.change(edit self, action: fn(edit Shop) fails Refusal) {
   @notice.clear()
   var changed = copy @shop
-  action(edit changed) catch refusal { return @tell(refusal.message) }
+  action(edit changed) catch refusal { return @tell(refusal.message()) }
   if changed == @shop { return }
   if @history.size == max_undo { @history.remove(0) }
   @history.push(Frozen.of(Snapshot { shop: @shop, selected: @selected, sheet: @sheet }))
@@ -123,7 +124,7 @@ pub fn App.turn_page(edit self, offset: Int) {
 pub fn App.show_cuts(edit self) {
   @step = none
   if not @has_sheet() { return @tell(no_sheets) }
-  :cuts(bench) = @shop.project.plan(@sheet) else return @tell(Refusal.blocked.message)
+  :cuts(bench) = @shop.project.plan(@sheet) else return @tell(Refusal.blocked.message())
   @step = min(1, bench.steps.size)
 }
 
@@ -141,12 +142,13 @@ pub fn App.change_order(edit self) {
 }
 
 // Puts the selected part on the sheet that's shown. If it's there already, this goes on to the next
-// part that has no place, so that one key can lay out a whole list.
+// part of that material that has no place, so that one key can lay out a whole list.
 pub fn App.place(edit self) {
   current = @selected_part() else return @tell(no_parts)
   if not @has_sheet() { return @tell(no_sheets) }
   if current.is_on(@sheet) {
-    @selected = @next_unplaced() else return @tell("Every part has a place.")
+    if @shop.project.parts.all(part => part.spot is not none) { return @tell(all_placed) }
+    @selected = @next_unplaced() else return @tell("No more parts of this material.")
   }
 
   (part, sheet) = (@selected, @sheet)
@@ -161,10 +163,10 @@ pub fn App.place(edit self) {
 }
 
 fn App.next_unplaced(self) -> Size? {
-  count = @shop.project.parts.size
-  for offset in 1..count {
-    part = (@selected + offset) % count
-    if @shop.project.parts[part].spot is none { return part }
+  (parts, board) = (@shop.project.parts, @shop.project.sheets[@sheet].board)
+  for offset in 1..parts.size {
+    at = (@selected + offset) % parts.size
+    if parts[at].spot is none and board.is_made_of(parts[at].design.material) { return at }
   }
 
   none
@@ -205,7 +207,7 @@ pub fn App.ask_to_finish_sheet(edit self) {
     @dialog == old @dialog
   }
 
-  kept = @shop.to_keep_from(@sheet) catch refusal { return @tell(refusal.message) }
+  kept = @shop.to_keep_from(@sheet) catch refusal { return @tell(refusal.message()) }
   @dialog = :finish(kept.size)
 }
 

@@ -61,6 +61,7 @@ test "each sheet has its own steps, or all of its own knots" {
   var project = stool()
   first_sheet = of(project, :inches).split_text("\n\n")[2..6].join("\n\n")
   project.add_sheet(Board { material: "oak", length: 20 * inch, width: 7 * inch })
+  project.redesign(2, Design { ..project.parts[2].design, material: "oak" })
   _ = project.place(2, 1)
   project.add_sheet(Board { material: "ash", length: 2 * inch, width: 2 * inch })
   project.add_parts(

@@ -8,7 +8,7 @@ import server/scenarios {
   write_file,
 }
 import ./forms
-import ./projects { scattered_shop }
+import ./projects { older_file, scattered_shop }
 
 const one_shelf = "s\r\r\rashelf\r30\r11\r\r\r\r\r"
 
@@ -125,6 +125,33 @@ test "a damaged file is left alone" with scenarios {
     result = run_command("--shop shop", has_terminal: true)
     expect result.exit_code == 1 and result.stderr.contains("can't read shop.json")
     expect read_file("shop/shop.json") == "shopping list"
+  })
+}
+
+test "an older shop is rewritten only by a change, and then has to keep to its materials"
+    with scenarios {
+  scenarios.run(main, autostart: false, () => {
+    write_file(shop_file, older_file)
+    printed = run_command("--shop shop --print")
+    expect printed.exit_code == 0 and printed.stdout.contains("part B back")
+    expect read_file(shop_file) == older_file
+
+    program = start_command("--shop shop", has_terminal: true)
+    press(program, "", "A is birch")
+    press(program, "\t", "B is lauan")
+    wait(1s)
+    expect read_file(shop_file) == older_file
+    program.type_text("mq")
+    expect program.wait_for_exit(2s) == 0
+
+    saved = read_file(shop_file) else panic("it's saved")
+    (before_a, some(after_a)) =
+      saved.cut_text(`"length","material":"birch"`) else panic("A is birch")
+    edited = before_a + `"length","material":"oak"` + after_a
+    write_file(shop_file, edited)
+    refused = run_command(each("--shop shop", "--shop shop --print"), has_terminal: true)
+    expect refused.exit_code == 1 and refused.stderr.contains("a sheet of another material")
+    expect read_file(shop_file) == edited
   })
 }
 

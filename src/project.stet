@@ -35,13 +35,25 @@ pub data Sheet {
   cut_with: Saw? = none,
 }
 
-pub table Refusal | message: Str {
-  across_grain    | "That would turn the part across its grain."
-  too_big         | "The part doesn't fit on this sheet that way."
-  not_placed      | "That part isn't on a sheet yet."
-  already_cut     | "That sheet has been cut, so it and its parts can't change."
-  blocked         | "First move the parts that are marked !"
-  nothing_to_cut  | "There are no parts on this sheet."
+pub type Refusal =
+  | across_grain
+  | too_big
+  | other_material(part: Text, sheet: Text)
+  | not_placed
+  | already_cut
+  | blocked
+  | nothing_to_cut
+
+pub fn Refusal.message(self) -> Text {
+  match self {
+    :across_grain => "That would turn the part across its grain."
+    :too_big => "The part doesn't fit on this sheet that way."
+    :other_material(part, sheet) => "That part is {part}, and this sheet is {sheet}."
+    :not_placed => "That part isn't on a sheet yet."
+    :already_cut => "That sheet has been cut, so it and its parts can't change."
+    :blocked => "First move the parts that are marked !"
+    :nothing_to_cut => "There are no parts on this sheet."
+  }
 }
 
 pub type Project {
@@ -62,6 +74,13 @@ pub type Project {
     }
   },
     "a part is off its sheet"
+  // **A part only ever lies on a sheet of its own material.**
+  claim every part in @parts {
+    if part.spot is some(spot) and @sheets.get(spot.sheet) is some(sheet) {
+      sheet.board.is_made_of(part.design.material)
+    }
+  },
+    "a part is on a sheet of another material"
   // The steps name parts by their labels, so no two have the same one.
   // allow(slow-guard): a project of 5,000 parts is read in about 10 ms.
   claim labels_differ(@parts), "two parts have the same letter"
@@ -79,7 +98,7 @@ pub type Project {
       }
     }
   }
-  // **A part keeps the label, the size and the grain that were entered, however it's moved.**
+  // **A part keeps the label and the design that were entered, however it's moved.**
   claim every method except [redesign, remove_part] {
     every at, part in old @parts {
       at < @parts.size and @parts[at].label == part.label and @parts[at].design == part.design
@@ -125,6 +144,9 @@ fn Design.rect(self, spot: Spot) -> Rect {
 }
 
 pub fn Board.rect(self) -> Rect { Rect.at(0, 0, @length, @width) }
+
+// Two materials are the same if they differ only in the case of A to Z.
+pub fn Board.is_made_of(self, material: Str) -> Bool { @material.equals_no_case_ascii(material) }
 
 pub fn Sheet.is_cut(self) -> Bool { @cut_with is not none }
 
@@ -231,7 +253,7 @@ pub fn Project.add_parts(edit self, design: Design, count: Size) {
   }
 }
 
-// The part keeps its place only if its new size and grain still suit it.
+// The part keeps its place only if its new size, grain and material still suit it.
 pub fn Project.redesign(edit self, part: Size, design: Design) {
   claim if succeeds {
     @parts == (old @parts).with_item_at(part, Part {
@@ -247,7 +269,8 @@ pub fn Project.redesign(edit self, part: Size, design: Design) {
   var changed = Part { label: @parts[part].label, design }
   if @parts[part].spot is some(spot)
       and design.allows(spot.is_turned)
-      and design.fits(spot, @sheets[spot.sheet].board) {
+      and design.fits(spot, @sheets[spot.sheet].board)
+      and @sheets[spot.sheet].board.is_made_of(design.material) {
     changed.spot = spot
   }
 
@@ -349,9 +372,11 @@ pub fn Project.place(edit self, part: Size, sheet: Size) -> Landing {
         == was.parts.with_item_at(part, Part { ..was.parts[part], spot: @parts[part].spot })
   }
 
-  // It's refused only if a cut sheet would change, or the part doesn't fit even on a bare one.
+  // It's refused only if the sheet is of another material, a cut sheet would change, or the part
+  // doesn't fit even on a bare one.
   claim if fails {
-    was.sheets[sheet].is_cut()
+    not was.sheets[sheet].board.is_made_of(was.parts[part].design.material)
+      or was.sheets[sheet].is_cut()
       or (was.parts[part].spot is some(from) and was.sheets[from.sheet].is_cut())
       or every spot: Spot {
         not (was.parts[part].design.allows(spot.is_turned)
@@ -375,10 +400,14 @@ pub fn Project.place(edit self, part: Size, sheet: Size) -> Landing {
     }
   }
 
-  design = @parts[part].design
+  (design, board) = (@parts[part].design, @sheets[sheet].board)
+  if not board.is_made_of(design.material) {
+    fail Refusal.other_material(design.material, board.material)
+  }
+
   corners = [false, true]
     .map(is_turned => Spot { sheet, x: 0, y: 0, is_turned })
-    .filter(spot => design.allows(spot.is_turned) and design.fits(spot, @sheets[sheet].board))
+    .filter(spot => design.allows(spot.is_turned) and design.fits(spot, board))
   fallback = corners.first() else fail Refusal.too_big
 
   if @spot_for_cutting(part, sheet) is some(spot) {
@@ -456,6 +485,7 @@ fn Project.put(edit self, part: Size, spot: Spot) {
   proved require part < @parts.size and spot.sheet < @sheets.size
   proved require @parts[part].design.allows(spot.is_turned)
   proved require @parts[part].design.fits(spot, @sheets[spot.sheet].board)
+  proved require @sheets[spot.sheet].board.is_made_of(@parts[part].design.material)
 
   @check_movable(part)
   @check_uncut(spot.sheet)

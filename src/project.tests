@@ -66,6 +66,14 @@ test "a part that's turned at the edge stays on the sheet" {
   expect project.turn(1) fails :too_big
 }
 
+test "materials are the same only if they differ in nothing but the case of A to Z" {
+  board = Board { material: "Okoumé [b]", length: 1, width: 1 }
+  expect board.is_made_of(each("Okoumé [b]", "okoumé [b]", "OKOUMé [B]"))
+  for other in ["OKOUMÉ [B]", "Okoume [b]", "Okoumé  [b]", `Okoumé {b}`, "Okoumé", ""] {
+    expect not board.is_made_of(other)
+  }
+}
+
 test "a part that's lifted leaves its sheet" {
   var project = project_of([design(30, 10)])
   _ = project.place(0, 0)

@@ -27,6 +27,7 @@ test "a file that breaks a rule is refused" {
     (`"is_turned":false`, `"is_turned":true`),
     (`"sheet":0`, `"sheet":1`),
     (`"x":0`, `"x":` + "{67 * inch}"),
+    (`"length","material":"birch"`, `"length","material":"oak"`),
     (`"kerf":1016`, `"kerf":0`),
     (`"rack"`, `"rock"`),
   )

@@ -150,6 +150,29 @@ test "with no room at all, Enter puts the part in the corner, and says so" {
   expect screen.places() == ["0, 0", "0, 0"] and screen.app.notice.starts_with("No room.")
 }
 
+test "Enter skips parts of other materials, and refuses one that's selected" {
+  var screen = after("sbirch\r\r\ra\r20\r10\r\r\r\ra\r20\r10\r\r\rlauan\ra\r20\r10\r\r\rBIRCH\r")
+  screen.press("\t\r\r\r")
+  expect screen.places() == ["0, 0", "none", "20 1/8, 0"]
+  expect screen.text.contains("No more parts of this material.")
+
+  before = copy screen.app.shop
+  screen.press("{shift_tab}\r")
+  expect screen.app.shop == before
+  expect screen.text.contains("That part is lauan, and this sheet is birch.")
+
+  screen.press("\te\r\r\r\rBirch\r")
+  expect screen.places()[2] == "20 1/8, 0" and screen.part_materials() == "birch lauan Birch"
+  screen.press("e\r\r\r\roak\r")
+  expect screen.places()[2] == "none" and screen.text.contains("took the part off its sheet")
+}
+
+test "a part that Enter won't bring to another material stays where it was" {
+  screen = after("{laid_out}soak\r\r\r\r")
+  expect screen.app.shop.project.parts == after(laid_out).app.shop.project.parts
+  expect screen.app.notice == "That part is plywood, and this sheet is oak."
+}
+
 test "a key that can't act says why, until the next key" {
   expect after(each("\r", "r", right)).text.contains("no parts yet")
   expect after("{three_shelves}\r").text.contains("no sheets yet")
@@ -433,8 +456,8 @@ test "a second project finds the first one's leftovers" {
 
 // Three sheets that differ, each with a part that differs.
 const three_sheets = "soak\r60\r30\ratop\r20\r10\r\r\r\r\r"
-  + "sash\r70\r40\raside\r21\r11\r\r\r\r\r"
-  + "selm\r80\r50\raback\r22\r12\r\r\r\r\r"
+  + "sash\r70\r40\raside\r21\r11\r\r\rash\r\r"
+  + "selm\r80\r50\raback\r22\r12\r\r\relm\r\r"
 
 fn Screen.materials(self) -> Text {
   @app.shop.project.sheets.map(sheet => sheet.board.material).join(" ")
@@ -554,6 +577,9 @@ const phrases: List<Text> = [
   "r",
   "\x7f",
   "e\r50\r\ra\r\r",
+  "e\r\r\r\rOAK\r",
+  "a\r30\r20\r\r\roak\r",
+  "soak\r\r\r",
   "x",
   "X",
   "[",
