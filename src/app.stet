@@ -2,14 +2,9 @@
 // keys or the screen.
 import ./forms { Form }
 import ./measure { Length, Units, inch, millimeter }
-import ./project { Board, Landing, Part, Project, Refusal, usual_material }
+import ./project { Board, Landing, Part, Project, Refusal, usual_board, usual_material }
 import ./shop { Shop, can_be_finished, in_stock, left_by_cutting }
 import ./snap { Direction }
-
-table usual_board(units: Units) -> Board {
-  :inches      => Board { material: usual_material, length: 96 * inch, width: 48 * inch }
-  :millimeters => Board { material: usual_material, length: 2440 * millimeter, width: 1220 * millimeter }
-}
 
 table nudge_step(units: Units) -> Length {
   :inches      => inch / 4
@@ -271,7 +266,7 @@ pub fn App.ask_for_parts(edit self) {
 
 pub fn App.ask_for_sheet(edit self) {
   usual = @shop.project.sheets.last_where(sheet => not sheet.is_from_rack)?.board
-    else usual_board(@shop.units)
+    else usual_board(@shop.units, usual_material)
   @dialog = :form(forms.add_sheet(usual, @shop.units))
 }
 

@@ -5,7 +5,7 @@ import json { Json }
 import ./bench { Outline, are_distinct, area, area_of_parts }
 import ./geometry { Position, Rect }
 import ./knots { are_to_blame, has_no_knot }
-import ./measure { Length }
+import ./measure { Length, Units, inch, millimeter }
 import ./placing { Newcomer, can_join }
 import ./planner { Order, Plan, Saw }
 import ./snap { Direction, Stride, Surroundings }
@@ -26,6 +26,13 @@ pub data Part { label: Text, design: Design, spot: Spot? = none }
 
 // A piece of plywood. Its length is the side that runs along the grain, even if that's the shorter.
 pub data Board { material: Text, length: Length, width: Length }
+
+pub fn usual_board(units: Units, material: Str) -> Board {
+  match units {
+    :inches => Board { material, length: 96 * inch, width: 48 * inch }
+    :millimeters => Board { material, length: 2440 * millimeter, width: 1220 * millimeter }
+  }
+}
 
 pub data Sheet {
   board: Board,
@@ -143,10 +150,21 @@ fn Design.rect(self, spot: Spot) -> Rect {
   Rect.at(spot.x, spot.y, along, across)
 }
 
+pub fn Design.area(self) -> Size { @length * @width }
+
+pub fn Board.area(self) -> Size { @length * @width }
+
 pub fn Board.rect(self) -> Rect { Rect.at(0, 0, @length, @width) }
 
 // Two materials are the same if they differ only in the case of A to Z.
 pub fn Board.is_made_of(self, material: Str) -> Bool { @material.equals_no_case_ascii(material) }
+
+// Returns whether a part could be cut from this board, if nothing else were on it.
+pub fn Board.can_hold(self, design: Design) -> Bool {
+  @is_made_of(design.material) and [false, true].any(is_turned => {
+    design.allows(is_turned) and design.fits(Spot { sheet: 0, x: 0, y: 0, is_turned }, self)
+  })
+}
 
 pub fn Sheet.is_cut(self) -> Bool { @cut_with is not none }
 
@@ -432,6 +450,20 @@ pub fn Project.place(edit self, part: Size, sheet: Size) -> Landing {
 
   @put(part, fallback)
   :no_room
+}
+
+// Puts an unplaced part where `place` would, but only if the sheet can then be cut. Returns whether
+// it did.
+pub fn Project.place_for_cutting(edit self, part: Size, sheet: Size) -> Bool {
+  require part < @parts.size and @parts[part].spot is none and sheet < @sheets.size
+
+  if @sheets[sheet].is_cut() or not @sheets[sheet].board.can_hold(@parts[part].design) {
+    return false
+  }
+
+  spot = @spot_for_cutting(part, sheet) else return false
+  @parts[part].spot = spot
+  true
 }
 
 fn Project.spot_for_cutting(self, part: Size, sheet: Size) -> Spot? {
