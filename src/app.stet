@@ -1,10 +1,12 @@
 // The state of the interface, and what the woodworker can do to it. This module knows nothing about
 // keys or the screen.
+import ./filling
 import ./forms { Form }
 import ./measure { Length, Units, inch, millimeter }
 import ./project { Board, Landing, Part, Project, Refusal, usual_board, usual_material }
 import ./shop { Shop, can_be_finished, in_stock, left_by_cutting }
 import ./snap { Direction }
+import ./wording
 
 table nudge_step(units: Units) -> Length {
   :inches      => inch / 4
@@ -142,7 +144,7 @@ pub fn App.place(edit self) {
   current = @selected_part() else return @tell(no_parts)
   if not @has_sheet() { return @tell(no_sheets) }
   if current.is_on(@sheet) {
-    if @shop.project.parts.all(part => part.spot is not none) { return @tell(all_placed) }
+    if @shop.project.unplaced().is_empty() { return @tell(all_placed) }
     @selected = @next_unplaced() else return @tell("No more parts of this material.")
   }
 
@@ -165,6 +167,23 @@ fn App.next_unplaced(self) -> Size? {
   }
 
   none
+}
+
+// Places every part that it can, as one change, and goes to the first that it placed.
+pub fn App.fill(edit self) {
+  if @shop.project.parts.is_empty() { return @tell(no_parts) }
+  if @shop.project.unplaced().is_empty() { return @tell(all_placed) }
+
+  (had_leftovers, had_sheets) = (@shop.rack.size, @shop.project.sheets.size)
+  var placed = List<Size>()
+  @change((edit shop) => placed = filling.fill(edit shop))
+  if placed.first() is some(first) and @shop.project.parts[first].spot is some(spot) {
+    (@selected, @sheet) = (first, spot.sheet)
+  }
+
+  taken = had_leftovers - @shop.rack.size
+  added = @shop.project.sheets.size - had_sheets - taken
+  @tell(wording.filled(placed.size, taken, added, too_big: @shop.project.unplaced()))
 }
 
 pub fn App.slide(edit self, direction: Direction, is_nudge: Bool) {

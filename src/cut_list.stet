@@ -19,7 +19,7 @@ pub fn of(project: Project, units: Units) -> Text {
     lines.append(sheet_lines(project, sheet, units))
   }
 
-  unplaced = project.parts.filter(part => part.spot is none)
+  unplaced = project.unplaced()
   if not unplaced.is_empty() { lines.extend(["", "Not on any sheet:"]) }
   for part in unplaced {
     lines.push("  {part.label} {part.design.name}, {wording.part_size(part, units)}")

@@ -14,6 +14,7 @@ const help = """
   with Shift       nudge                w  use a leftover
   r                turn it              X  remove the sheet
   Backspace        take it off          b  set the blade
+  f                fill the sheets with every unplaced part
 
   [ ]              other sheets         m  inches or millimeters
   c                show the cuts        u  undo

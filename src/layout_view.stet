@@ -21,7 +21,7 @@ const slide_keys: List<(Direction, Key, Char, Char)> = [
   (:right, :right, 'l', 'L'),
 ]
 
-pub const hint = "a add parts · s add sheet · Enter place · arrows slide · c cuts · ? all keys"
+pub const hint = "a add parts · s sheet · Enter place · f fill · arrows slide · c cuts · ? keys"
 
 // `plan` is for the sheet that's shown, if there is one.
 pub fn show(edit app: App, plan: Plan?) {
@@ -69,6 +69,7 @@ fn handle_keys(edit app: App) {
   if ui.is_pressed(:tab) { app.select_by(1) }
   if ui.is_pressed(:tab, mods: :shift) { app.select_by(-1) }
   if ui.is_pressed(:enter) { app.place() }
+  if ui.is_pressed(:char('f')) { app.fill() }
   if ui.is_pressed(:backspace) { app.lift() }
   if ui.is_pressed(:char('r')) { app.turn() }
   if ui.is_pressed(:char('a')) { app.ask_for_parts() }

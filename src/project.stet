@@ -211,6 +211,8 @@ pub fn Project.outlines(self, sheet: Size) -> List<Outline> {
   outlines
 }
 
+pub fn Project.unplaced(self) -> List<Part> { @parts.filter(part => part.spot is none) }
+
 pub fn Project.saw_for(self, sheet: Size) -> Saw { @sheets[sheet].cut_with else @saw }
 
 pub fn Project.plan(self, sheet: Size) -> Plan {

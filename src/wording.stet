@@ -38,6 +38,20 @@ pub fn knot(parts: Knot, project: Project) -> Text {
   }
 }
 
+const max_named = 5
+
+// What filling the sheets did.
+pub fn filled(placed: Size, leftovers: Size, new_sheets: Size, too_big: [Part]) -> Text {
+  done = "Placed {placed.with_noun("part", "parts")}."
+    + " Took {leftovers.with_noun("leftover", "leftovers")}"
+    + " and added {new_sheets.with_noun("sheet", "sheets")}."
+  if too_big.is_empty() { return done }
+
+  named = too_big.first_items(max_named).map(part => part.label).join(", ")
+  rest = if too_big.size > max_named { " and {too_big.size - max_named} more" } else { "" }
+  "{done} Too big: {named}{rest}."
+}
+
 pub fn rect_size(rect: Rect, units: Units) -> Text {
   measure.show_size(rect.x.size(), rect.y.size(), units)
 }
