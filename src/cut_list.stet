@@ -1,4 +1,4 @@
-// The page to take to the saw: each sheet's picture, its steps and their fence settings.
+// The page to take to the saw: what to buy, and each sheet's picture, steps and fence settings.
 import printf
 import extra/tui { Frame }
 import ./bench { Bench }
@@ -6,7 +6,7 @@ import ./diagram { Diagram }
 import ./measure { Units }
 import ./pieces_picture
 import ./planner { Saw }
-import ./project { Project }
+import ./project { Board, Project }
 import ./wording
 
 const picture_size = (73, 25)
@@ -14,6 +14,14 @@ const picture_size = (73, 25)
 pub fn of(project: Project, units: Units) -> Text {
   var lines: List<Text> = [project.name]
   if project.parts.is_empty() { lines.extend(["", "There are no parts."]) }
+
+  orders = to_buy(project)
+  if not orders.is_empty() { lines.extend(["", "To buy:"]) }
+  for (board, count) in orders {
+    size = measure.show_size(board.length, board.width, units)
+    lines.push("  {count.with_noun("sheet", "sheets")} of {board.material}, {size}")
+  }
+
   for sheet in 0..project.sheets.size {
     lines.extend(["", wording.sheet_title(project, sheet, units)])
     lines.append(sheet_lines(project, sheet, units))
@@ -22,10 +30,27 @@ pub fn of(project: Project, units: Units) -> Text {
   unplaced = project.unplaced()
   if not unplaced.is_empty() { lines.extend(["", "Not on any sheet:"]) }
   for part in unplaced {
-    lines.push("  {part.label} {part.design.name}, {wording.part_size(part, units)}")
+    lines.push(
+      "  {part.label} {part.design.name}, {wording.part_size(part, units)}, {part.design.material}"
+    )
   }
 
   lines.map(line => printf.replace_control_chars(line) + "\n").join("")
+}
+
+// Returns the first sheet of each material and size that has to be bought, and how many there are.
+fn to_buy(project: Project) -> List<(Board, Size)> {
+  var orders = List<(Board, Size)>()
+  for at, sheet in project.sheets {
+    if sheet.is_cut() or sheet.is_from_rack { continue }
+    if not project.parts.any(part => part.is_on(at)) { continue }
+    match orders.find_where(((board, _)) => board.is_like(sheet.board)) {
+      some(line) => orders[line].1 += 1
+      none => orders.push((sheet.board, 1))
+    }
+  }
+
+  orders
 }
 
 fn sheet_lines(project: Project, sheet: Size, units: Units) -> List<Text> {

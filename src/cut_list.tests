@@ -18,6 +18,9 @@ test "the list has the picture, every step, the areas and the parts that were le
   expect of(stool(), :inches) == """
     Stool
 
+    To buy:
+      1 sheet of birch, 48" × 8"
+
     Sheet 1 of 1: birch 48" × 8"
     Blade 1/8". The grain runs from left to right.
     ┌───────────────────────┬───────────────────────┬───────────────────────┐
@@ -45,7 +48,7 @@ test "the list has the picture, every step, the areas and the parts that were le
     parts 224 + leftovers 126 + scrap 28 7/64 + sawdust 5 57/64 = 384 sq in
 
     Not on any sheet:
-      C leg, 16" × 7"
+      C leg, 16" × 7", birch
 
     """
 }
@@ -59,7 +62,7 @@ test "a sheet that can't be cut has no steps" {
 
 test "each sheet has its own steps, or all of its own knots" {
   var project = stool()
-  first_sheet = of(project, :inches).split_text("\n\n")[2..6].join("\n\n")
+  first_sheet = of(project, :inches).split_text("\n\n")[3..7].join("\n\n")
   project.add_sheet(Board { material: "oak", length: 20 * inch, width: 7 * inch })
   project.redesign(2, Design { ..project.parts[2].design, material: "oak" })
   _ = project.place(2, 1)
@@ -78,9 +81,45 @@ test "each sheet has its own steps, or all of its own knots" {
     == `3 of 3: ash 2" × 2"` + "\nCan't be cut: D and E overlap.\nCan't be cut: F and G overlap.\n"
 }
 
+test "there's a line to buy for each material and size, in the order and spelling of its first sheet" {
+  var project = Project.new("Desk", Saw { kerf: inch / 8, min_leftover: 6 * inch })
+  for sheet, (material, length, width, state) in [
+    ("OAK", 96, 48, "empty"),
+    ("BIRCH", 96, 48, "cut"),
+    ("ash", 96, 48, "leftover"),
+    ("Birch", 96, 48, "new"),
+    ("oak", 96, 48, "new"),
+    ("birch", 48, 96, "new"),
+    ("birch", 96, 24, "new"),
+    ("birch", 96, 48, "new"),
+    ("birch", 60, 48, "new"),
+  ] {
+    board = Board { material, length: length * inch, width: width * inch }
+    project.add_sheet(board, is_from_rack: state == "leftover")
+    project.add_parts(Design { name: "top", length: inch, width: inch, grain: :any, material }, 1)
+    if state != "empty" { _ = project.place(sheet, sheet) }
+    if state == "cut" { project.mark_cut(sheet) }
+  }
+
+  expect of(project, :inches).split_text("\n\n")[1] == """
+    To buy:
+      2 sheets of Birch, 96" × 48"
+      1 sheet of oak, 96" × 48"
+      1 sheet of birch, 48" × 96"
+      1 sheet of birch, 96" × 24"
+      1 sheet of birch, 60" × 48"
+    """
+}
+
 test "a name can't send commands to a terminal or a printer" {
   var project = stool()
   project.name = "\x1b[2J"
+  project.add_sheet(Board { material: "\x1b[2J", length: inch, width: inch })
+  project.add_parts(
+    Design { name: "pad", length: 1, width: 1, grain: :any, material: "\x1b[2J" },
+    2,
+  )
+  _ = project.place(3, 1)
   expect not of(project, :inches).contains("\x1b")
 }
 
@@ -110,5 +149,8 @@ test "a cut sheet's list doesn't change with the saw" (seed: u64, later: Saw) {
   uncut = of(shop.project, shop.units)
   shop.finish_sheet(0)
   shop.project.saw = later
-  expect of(shop.project, shop.units) == uncut.replace("Sheet 1 of 1", "Sheet 1 of 1 (cut)")
+  to_buy = uncut.split_text("\n\n")[1]
+  expect to_buy.starts_with("To buy:")
+  expect of(shop.project, shop.units)
+    == uncut.replace("{to_buy}\n\nSheet 1 of 1", "Sheet 1 of 1 (cut)")
 }

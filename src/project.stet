@@ -159,6 +159,10 @@ pub fn Board.rect(self) -> Rect { Rect.at(0, 0, @length, @width) }
 // Two materials are the same if they differ only in the case of A to Z.
 pub fn Board.is_made_of(self, material: Str) -> Bool { @material.equals_no_case_ascii(material) }
 
+pub fn Board.is_like(self, other: Board) -> Bool {
+  @is_made_of(other.material) and @length == other.length and @width == other.width
+}
+
 // Returns whether a part could be cut from this board, if nothing else were on it.
 pub fn Board.can_hold(self, design: Design) -> Bool {
   @is_made_of(design.material) and [false, true].any(is_turned => {

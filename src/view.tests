@@ -469,6 +469,15 @@ fn Screen.sheet_numbers(self) -> List<Int> {
   @app.shop.project.parts.map(part => if part.spot is some(spot) { spot.sheet + 1 } else { 0 })
 }
 
+fn Screen.printed(self) -> Text { cut_list.of(@app.shop.project, @app.shop.units) }
+
+// Returns the lines under the heading that follows the project's name.
+fn Screen.to_buy(self) -> List<Text> {
+  paragraph = copy @printed().split_text("\n\n")[1]
+  expect paragraph.starts_with("To buy:\n")
+  paragraph.lines()[1..].map(line => copy line.trim())
+}
+
 const cabinet = parts_of(4, "30", "11", "birch")
   + parts_of(2, "72", "11 1/4")
   + parts_of(1, "72", "31 1/2", "lauan")
@@ -483,11 +492,13 @@ test "f lays out a project by material, largest part first, and one undo takes i
   expect screen.sheet_numbers() == [2, 2, 2, 2, 2, 2, 1]
   expect screen.places()
     == ["0, 22 3/4", "30 1/8, 22 3/4", "60 1/4, 22 3/4", "0, 33 7/8", "0, 0", "0, 11 3/8", "0, 0"]
+  expect screen.to_buy() == [`1 sheet of lauan, 96" × 48"`, `1 sheet of birch, 96" × 48"`]
 
   screen.press("f")
   expect screen.app.notice == "Every part has a place."
   screen.press("u")
   expect screen.app.shop == before and screen.boards().is_empty()
+  expect not screen.printed().contains("To buy:")
 }
 
 fn with_leftovers(grain: Str) -> Text {
@@ -504,6 +515,7 @@ test "f takes the smallest leftover that can hold a part" {
   expect screen.boards() == [`plywood 23 5/8" × 11"`, `birch 96" × 48"`]
   expect screen.sheet_numbers() == [1, 2] and screen.places() == ["0, 0 turned", "0, 0"]
   expect screen.app.shop.rack == before.rack[..1]
+  expect screen.to_buy() == [`1 sheet of birch, 96" × 48"`]
   screen.press("u")
   expect screen.app.shop == before and before.rack.size == 2
 
@@ -525,6 +537,7 @@ test "f passes over sheets that are cut or blocked, and moves no part" {
   expect screen.sheet_numbers() == [1, 2, 2, 3, 3, 3] and screen.boards().size == 3
   expect screen.places() == ["0, 0", "0, 0", "19 7/8, 0", "56, 0", "0, 0", "0, 10 1/8"]
   expect (screen.app.selected, screen.app.sheet) == (5, 2)
+  expect screen.to_buy() == [`2 sheets of plywood, 96" × 48"`]
 }
 
 const baltic =
@@ -535,6 +548,8 @@ test "a new sheet is like the last of its material, and a part that's too big ad
   expect screen.text.contains("Placed 2 parts. Took 0 leftovers and added 1 sheet. Too big: C.")
   expect screen.boards() == [`baltic 60" × 60"`, `oak 96" × 48"`, `baltic 60" × 60"`]
   expect screen.sheet_numbers() == [1, 3, 0]
+  expect screen.to_buy() == [`2 sheets of baltic, 60" × 60"`]
+  expect screen.printed().ends_with("Not on any sheet:\n" + `  C shelf, 72" × 10", baltic` + "\n")
 
   screen.press("\t]f")
   expect screen.app.notice == "Placed 0 parts. Took 0 leftovers and added 0 sheets. Too big: C."
@@ -559,6 +574,7 @@ test "in millimeters, f adds sheets of 2440 by 1220" {
   screen = after("m{parts_of(5, "1200", "600")}f")
   expect screen.boards() == ["plywood 2440mm × 1220mm", "plywood 2440mm × 1220mm"]
   expect screen.sheet_numbers() == [1, 1, 1, 1, 2]
+  expect screen.to_buy() == ["2 sheets of plywood, 2440mm × 1220mm"]
 }
 
 test "300 shelves fill 25 sheets that can all be cut" {

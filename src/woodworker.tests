@@ -160,16 +160,18 @@ fn Workbench.follow_step(edit self, lines: [Str], kerf: Int) {
   expect waiting.map(piece => copy piece).sorted() == @to_cut.keys().sorted()
 }
 
-// Follows the list for a project whose parts are all on its one sheet, which takes some cutting.
+// Follows the list for a project whose parts are all on its one sheet, which she has to buy,
+// and which takes some cutting.
 pub fn follow(list: Str, parts: [Part]) -> Outcome {
   paragraphs = list.split_text("\n\n")
-  heading = paragraphs[1]
-  (length, width) = read_size(between(heading, ": birch ", "\n"))
+  heading = paragraphs[2]
+  (length, width) = read_size(split(paragraphs[1], "To buy:\n  1 sheet of birch, ").1)
+  expect read_size(between(heading, ": birch ", "\n")) == (length, width)
   kerf = read_length(between(heading, "Blade ", ". "))
 
   var bench = Workbench { parts, to_cut: Map() }
   bench.to_cut["1"] = Wood { left: 0, right: length, top: 0, bottom: width }
-  for done, step in paragraphs[2..paragraphs.size - 1] {
+  for done, step in paragraphs[3..paragraphs.size - 1] {
     expect step.starts_with("{done + 1}. ")
     bench.follow_step(step.lines(), kerf)
   }
