@@ -1,9 +1,13 @@
 #!/usr/bin/env python3
-"""Runs the built program, $PROGRAM, on sheets that hold as many parts as one form can add."""
+"""Runs the built program, $PROGRAM, on sheets that hold as many parts as one form can add.
+
+It also times f, which has to fill 300 parts within two seconds.
+"""
 import fcntl
 import json
 import os
 import pty
+import random
 import struct
 import subprocess
 import termios
@@ -14,8 +18,11 @@ KERF = INCH // 8
 COUNT = 999
 
 
-def save_shop(name, rects):
-    """Saves a shop with one sheet, and a part for each (x, y, length, width)."""
+def save_shop(name, rects, unplaced=()):
+    """Saves a shop with one sheet, and a part on it for each (x, y, length, width).
+
+    The file is of the older kind, so all of its parts are read as birch, like the sheet.
+    """
     parts = [
         {
             "label": f"P{number}",
@@ -23,6 +30,13 @@ def save_shop(name, rects):
             "spot": {"sheet": 0, "x": x, "y": y, "is_turned": False},
         }
         for number, (x, y, length, width) in enumerate(rects)
+    ]
+    parts += [
+        {
+            "label": f"P{len(rects) + number}",
+            "design": {"name": "tile", "length": length, "width": width, "grain": "any"},
+        }
+        for number, (length, width) in enumerate(unplaced)
     ]
     board = {"material": "birch", "length": 300 * INCH, "width": 300 * INCH}
     saw = {"kerf": KERF, "min_leftover": 6 * INCH}
@@ -37,7 +51,7 @@ def printed(name):
     return subprocess.run(command, check=True, capture_output=True, encoding="utf-8").stdout
 
 
-def type_keys(name, keys):
+def type_keys(name, keys, first_text=None):
     """Returns how many seconds the keys took in all."""
     keyboard, terminal = pty.openpty()
     fcntl.ioctl(terminal, termios.TIOCSWINSZ, struct.pack("4H", 50, 160, 0, 0))
@@ -45,7 +59,7 @@ def type_keys(name, keys):
     program = subprocess.Popen(command, stdin=terminal, stdout=terminal)
     os.close(terminal)
     screen = b""
-    while name.encode() not in screen:
+    while (first_text or name).encode() not in screen:
         screen += os.read(keyboard, 65536)
 
     start = time.monotonic()
@@ -133,3 +147,29 @@ for count, columns in [(100, 6), (COUNT, 20)]:
     seconds = type_keys("traps", b"\x7f\r")
     assert printed("traps").count(": part P") == len(traps(count, columns))
     assert count > 100 or seconds < 1
+
+# The ticket's shelves, typed into a new shop, and as many as one form can add.
+for count, sheets in [(300, 25), (COUNT, 84)]:
+    name = f"shelves{count}"
+    seconds = type_keys(name, f"a\r30\r11\r\r{count}\rbirch\rf".encode(), first_text="My project")
+    assert f'To buy:\n  {sheets} sheets of birch, 96" × 48"\n' in printed(name)
+    assert printed(name).count(": part ") == count
+    assert count > 300 or seconds < 2
+
+
+def slivers(count):
+    """Parts of one area and every shape, which leave many gaps that can't be used."""
+    lengths = [int(2 ** random.uniform(2, 10)) for _ in range(count)]
+    return [(length * INCH // 16, 4096 // length * INCH // 16) for length in lengths]
+
+
+random.seed(1)
+last_arm, *open_traps = traps(200, 9)
+for name, rects, unplaced in [
+    ("slivers", [], slivers(300)),
+    ("one-each", [], [(200 * INCH, 200 * INCH)] * 300),
+    ("arms", open_traps, [last_arm[2:]] * (300 - len(open_traps))),
+]:
+    save_shop(name, rects, unplaced)
+    assert type_keys(name, b"f") < 2
+    assert printed(name).count(": part P") == 300
