@@ -171,6 +171,11 @@ fn App.next_unplaced(self) -> Size? {
 
 // Places every part that it can, as one change, and goes to the first that it placed.
 pub fn App.fill(edit self) {
+  // **It moves no part that had a place, and every sheet that it puts a part on can be cut.**
+  claim filling.moves_no_part((old @shop).project, @shop.project)
+  claim filling.blocks_no_sheet((old @shop).project, @shop.project)
+  claim filling.wastes_no_sheet((old @shop).project, @shop.project)
+
   if @shop.project.parts.is_empty() { return @tell(no_parts) }
   if @shop.project.unplaced().is_empty() { return @tell(all_placed) }
 

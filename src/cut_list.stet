@@ -38,10 +38,29 @@ pub fn of(project: Project, units: Units) -> Text {
   lines.map(line => printf.replace_control_chars(line) + "\n").join("")
 }
 
+spec fn has_to_be_bought(project: Project, sheet: Int) -> Bool {
+  project.sheets.get(sheet) is some(found)
+    and found.cut_with is none
+    and not found.is_from_rack
+    and any part in project.parts { part.spot is some(spot) and spot.sheet == sheet }
+}
+
 // Returns the first sheet of each material and size that has to be bought, and how many there are.
 fn to_buy(project: Project) -> List<(Board, Size)> {
+  // **She buys as many sheets as the parts lie on, and no kind is left out.**
+  claim result.sum(((_, count)) => count)
+    == range_list(0, project.sheets.size).count(at => has_to_be_bought(project, at))
+  claim every at, sheet in project.sheets {
+    if has_to_be_bought(project, at) {
+      any order in result { order.0.is_like(sheet.board) }
+    }
+  }
+
   var orders = List<(Board, Size)>()
   for at, sheet in project.sheets {
+    invariant orders.sum(((_, count)) => count)
+      == range_list(0, at).count(earlier => has_to_be_bought(project, earlier))
+
     if sheet.is_cut() or sheet.is_from_rack { continue }
     if not project.parts.any(part => part.is_on(at)) { continue }
     match orders.find_where(((board, _)) => board.is_like(sheet.board)) {

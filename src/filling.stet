@@ -1,12 +1,64 @@
 // Lays out all of a project's unplaced parts, and takes leftovers and adds sheets as they need
 // them.
-import ./project { Board, Design, Project, usual_board }
-import ./shop { Shop }
+import ./project { Board, Design, Part, Project, Sheet, can_take, is_cuttable, usual_board }
+import ./shop { Shop, in_stock }
+
+// Every part that had a place is where it was.
+pub spec fn moves_no_part(before: Project, after: Project) -> Bool {
+  after.parts.size == before.parts.size
+    and before.sheets.is_prefix_of(after.sheets)
+    and every at, part in before.parts {
+      after.parts[at]
+        == if part.spot is none { Part { ..part, spot: after.parts[at].spot } } else { part }
+    }
+}
+
+// Every sheet that has gained a part is uncut, and can be cut.
+pub spec fn blocks_no_sheet(before: Project, after: Project) -> Bool {
+  every at, part in after.parts {
+    if part.spot is some(spot) and before.parts.get(at) != part {
+      not after.sheets[spot.sheet].is_cut() and is_cuttable(after.parts, spot.sheet, after.saw.kerf)
+    }
+  }
+}
+
+// Every sheet that was added holds a part.
+pub spec fn wastes_no_sheet(before: Project, after: Project) -> Bool {
+  every sheet in before.sheets.size..after.sheets.size {
+    any part in after.parts { part.is_on(sheet) }
+  }
+}
 
 // Returns the parts that it placed, in the order that it placed them.
 pub fn fill(edit shop: Shop) -> List<Size> {
+  spec was = old shop
+  claim moves_no_part(was.project, shop.project)
+  claim blocks_no_sheet(was.project, shop.project)
+  claim wastes_no_sheet(was.project, shop.project)
+  claim every board: Board { in_stock(shop, board) == in_stock(was, board) }
+  claim shop.shelved == was.shelved
+
+  // It tries every unplaced part, and returns just the ones that now have a place.
+  claim every at, part in was.project.parts {
+    if part.spot is none { find_home(_, at) called }
+  }
+
+  claim every at, part in was.project.parts {
+    result.has(at) == (part.spot is none and shop.project.parts[at].spot is not none)
+  }
+
   var placed = List<Size>()
-  for part in largest_first(shop.project) {
+  queue = largest_first(shop.project)
+  for done, part in queue {
+    invariant moves_no_part(was.project, shop.project)
+    invariant blocks_no_sheet(was.project, shop.project)
+    invariant wastes_no_sheet(was.project, shop.project)
+    invariant every board: Board { in_stock(shop, board) == in_stock(was, board) }
+    invariant every at in done..queue.size { shop.project.parts[queue[at]].spot is none }
+    invariant every at, listed in was.project.parts {
+      placed.has(at) == (listed.spot is none and shop.project.parts[at].spot is not none)
+    }
+
     if find_home(edit shop, part) { placed.push(part) }
   }
 
@@ -15,8 +67,25 @@ pub fn fill(edit shop: Shop) -> List<Size> {
 
 // Returns the parts that have no place. Those with the same area keep the list's order.
 fn largest_first(project: Project) -> List<Size> {
+  claim every at in result { at < project.parts.size and project.parts[at].spot is none }
+  claim every at, part in project.parts {
+    if part.spot is none { result.has(at) }
+  }
+
+  claim every later in 0..result.size {
+    every earlier in 0..later {
+      (first, second) = (project.parts[result[earlier]].design, project.parts[result[later]].design)
+      first.area() > second.area()
+        or (first.area() == second.area() and result[earlier] < result[later])
+    }
+  }
+
   var unplaced = List<Size>()
   for at, part in project.parts {
+    invariant every later in 0..unplaced.size {
+      unplaced[later] < at and every earlier in 0..later { unplaced[earlier] < unplaced[later] }
+    }
+
     if part.spot is none { unplaced.push(at) }
   }
 
@@ -26,8 +95,53 @@ fn largest_first(project: Project) -> List<Size> {
 // Puts a part on a sheet that the project has, or else on a leftover, or else on a new sheet.
 // Returns false, and changes nothing, if it's too big for them all.
 fn find_home(edit shop: Shop, part: Size) -> Bool {
+  require part < shop.project.parts.size and shop.project.parts[part].spot is none
+
+  spec was = old shop
+  spec wanted = was.project.parts[part].design
+  claim if not result { shop == was }
+  claim shop.project.parts == was.project.parts.with_item_at(part, Part {
+    ..was.project.parts[part],
+    spot: shop.project.parts[part].spot,
+  })
+
+  claim shop.project.saw == was.project.saw and shop.shelved == was.shelved
+  claim every board: Board { in_stock(shop, board) == in_stock(was, board) }
+  claim result == (shop.project.parts[part].spot is not none)
+  claim if shop.project.parts[part].spot is some(spot) {
+    not shop.project.sheets[spot.sheet].is_cut()
+      and is_cuttable(shop.project.parts, spot.sheet, shop.project.saw.kerf)
+  }
+
+  // **It passes over no sheet that could take the part.**
+  claim every sheet in 0..was.project.sheets.size {
+    if can_take(was.project, part, sheet) {
+      shop.project.parts[part].spot is some(spot) and spot.sheet <= sheet
+    }
+  }
+
+  // **Only then does it take a leftover, and only with none that would do does it buy a sheet.**
+  claim if shop.project.parts[part].spot is some(spot) and spot.sheet < was.project.sheets.size {
+    shop.project.sheets == was.project.sheets and shop.rack == was.rack
+  } else if smallest_leftover(was.rack, wanted) is some(at) {
+    shop.project.parts[part].is_on(was.project.sheets.size)
+      and shop.project.sheets
+        == was.project.sheets + [Sheet { board: was.rack[at], is_from_rack: true }]
+      and shop.rack == was.rack.without(at)
+  } else if board_to_buy(was, wanted.material).can_hold(wanted) {
+    shop.project.parts[part].is_on(was.project.sheets.size)
+      and shop.project.sheets
+        == was.project.sheets + [Sheet { board: board_to_buy(was, wanted.material) }]
+      and shop.rack == was.rack
+  } else {
+    not result
+  }
+
   count = shop.project.sheets.size
   for sheet in 0..count {
+    invariant shop == was
+    invariant every earlier in 0..sheet { not can_take(was.project, part, earlier) }
+
     if shop.project.place_for_cutting(part, sheet) { return true }
   }
 
@@ -45,6 +159,14 @@ fn find_home(edit shop: Shop, part: Size) -> Bool {
 
 // Returns the position of the smallest board that can hold the part, and the earliest on a tie.
 fn smallest_leftover(rack: [Board], design: Design) -> Size? {
+  claim if result is some(best) { best < rack.size and rack[best].can_hold(design) }
+  claim every at, board in rack {
+    if board.can_hold(design) {
+      result is some(best)
+        and (rack[best].area() < board.area() or (rack[best].area() == board.area() and best <= at))
+    }
+  }
+
   var best: Size? = none
   for at, board in rack {
     if not board.can_hold(design) { continue }

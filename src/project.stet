@@ -4,7 +4,7 @@ part project_v1
 import json { Json }
 import ./bench { Outline, are_distinct, area, area_of_parts }
 import ./geometry { Position, Rect }
-import ./knots { are_to_blame, has_no_knot }
+import ./knots { are_to_blame, has_no_knot, is_knot }
 import ./measure { Length, Units, inch, millimeter }
 import ./placing { Newcomer, can_join }
 import ./planner { Order, Plan, Saw }
@@ -258,6 +258,7 @@ pub fn Project.plan(self, sheet: Size) -> Plan {
 
   // So a sheet with no knot always has its cuts.
   claim if has_no_knot(@outlines(sheet), @saw_for(sheet).kerf) { result is :cuts(_) }
+  claim if is_cuttable(@parts, sheet, @saw_for(sheet).kerf) { result is :cuts(_) }
 
   planner.plan(@sheets[sheet].board.rect(), @outlines(sheet), @saw_for(sheet), @sheets[sheet].order)
 }
@@ -458,10 +459,54 @@ pub fn Project.place(edit self, part: Size, sheet: Size) -> Landing {
   :no_room
 }
 
+// The outline is that of a part on this sheet.
+spec fn lies_on(parts: [Part], sheet: Int, outline: Outline) -> Bool {
+  parts.get(outline.part) is some(part)
+    and part.spot is some(spot)
+    and (spot.sheet, spot.x, spot.y) == (sheet, outline.rect.x.start, outline.rect.y.start)
+    and (outline.rect.x.size(), outline.rect.y.size()) == part.design.extent(spot.is_turned)
+}
+
+// No group of the parts on this sheet blocks the saw.
+pub spec fn is_cuttable(parts: [Part], sheet: Int, kerf: Int) -> Bool {
+  every group: List<Outline> {
+    not (is_knot(group, kerf) and every outline in group { lies_on(parts, sheet, outline) })
+  }
+}
+
+// The sheet is uncut and of the part's material, and has a place for it that can be cut.
+pub spec fn can_take(project: Project, part: Size, sheet: Size) -> Bool {
+  not project.sheets[sheet].is_cut()
+    and project.sheets[sheet].board.is_made_of(project.parts[part].design.material)
+    and any spot: Spot { could_be_cut_at(project, part, sheet, spot) }
+}
+
 // Puts an unplaced part where `place` would, but only if the sheet can then be cut. Returns whether
 // it did.
 pub fn Project.place_for_cutting(edit self, part: Size, sheet: Size) -> Bool {
   require part < @parts.size and @parts[part].spot is none and sheet < @sheets.size
+
+  spec was = old self
+  claim result == can_take(was, part, sheet)
+  claim if not result { self == was }
+  claim if result {
+    @parts[part].is_on(sheet)
+      and @parts
+        == was.parts.with_item_at(part, Part { ..was.parts[part], spot: @parts[part].spot })
+      and is_cuttable(@parts, sheet, @saw.kerf)
+  }
+
+  // It's the place that `place` chooses.
+  claim if @parts[part].spot is some(chosen) {
+    every spot: Spot {
+      if could_be_cut_at(was, part, sheet, spot) { is_as_good(chosen, spot) }
+    }
+  }
+
+  // A bare sheet takes any part that it can hold.
+  claim if not was.sheets[sheet].is_cut() and every other in was.parts { not other.is_on(sheet) } {
+    result == was.sheets[sheet].board.can_hold(was.parts[part].design)
+  }
 
   if @sheets[sheet].is_cut() or not @sheets[sheet].board.can_hold(@parts[part].design) {
     return false
