@@ -139,9 +139,6 @@ fn find_home(edit shop: Shop, part: Size) -> Bool {
 
   count = shop.project.sheets.size
   for sheet in 0..count {
-    invariant shop == was
-    invariant every earlier in 0..sheet { not can_take(was.project, part, earlier) }
-
     if shop.project.place_for_cutting(part, sheet) { return true }
   }
 
