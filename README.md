@@ -23,13 +23,16 @@ for the next project.
     tmp/main --print           # prints the open project's cuts
 
 1. Press `s` to add a sheet, and `a` to enter parts. In a form, Enter goes on, and a blank field takes
-   the gray value. Write lengths like `23 1/2`, `23.5` or `600mm`.
-2. Enter places the selected part where the sheet can still be cut, and then the next. Tab picks
-   another. The arrows slide it until it snaps, Shift-arrows nudge it, and `r` turns it. Parts that
-   block the saw turn red.
-3. `c` steps through the cuts, with the pieces left after each. `t` tries another order, and `p`
-   writes the list to a text file in the shop's folder.
-4. When you've cut the sheet, press `d` on that screen, and `y` when it asks. That puts its leftovers
+   the gray value. Write lengths like `23 1/2`, `23.5` or `600mm`. A part has a material, and only goes
+   on sheets of that material.
+2. `f` places all of the unplaced parts, largest first. It uses the project's sheets, then the smallest
+   leftover on the rack that will do, and then adds new sheets, so you needn't add any yourself.
+3. Or Enter places the selected part where the sheet can still be cut, and then the next of that
+   material. Tab picks another. The arrows slide it until it snaps, Shift-arrows nudge it, and `r`
+   turns it. Parts that block the saw turn red.
+4. `c` steps through the cuts, with the pieces left after each. `t` tries another order, and `p`
+   writes the list to a text file in the shop's folder. The list begins with the sheets to buy.
+5. When you've cut the sheet, press `d` on that screen, and `y` when it asks. That puts its leftovers
    on the rack. In any project, `w` takes one off the rack as a sheet.
 
 `o` lists projects, `b` sets the blade, `m` switches units, `u` undoes, `?` lists the keys, and `q`
@@ -37,6 +40,10 @@ quits. A fence setting is the distance from the blade to the named edge. To cros
 set a stop block on a sled to that distance, since the fence alone can kick it back.
 
 ## Limits
+- `f` doesn't promise the fewest sheets. It gives each part the first place that will do, and never
+  goes back, so you may do better by hand.
+- A shop from before parts had materials opens as it was. Once a change is saved, that older program
+  can't open it.
 - No fence setting is refused for being too wide for your saw. The order "rips first" avoids most wide
   ones.
 - Factory edges aren't trimmed, so a part may lie right on one.
@@ -66,19 +73,37 @@ on the screen and the page, are only tested.
 **The parts:**
 - A part with a required grain direction is never turned across the grain, and no part hangs over
   its sheet.
+- A part only ever lies on a sheet of its own material, even in a project from before parts had them.
 - Moving a part never changes its size, and no two parts of a project have the same letter.
 - Short of undo, a sheet that has been cut never changes, nor do its parts. Its plan uses the blade
   that cut it.
 
-These start from the values that a form gives. Reading the form is only tested.
+These start from the values that a form gives. Reading the form, which spellings are the same material,
+and which material an older project's unplaced parts get are only tested.
 
 **Placing a part,** as Enter does:
 - If the part has a place on the sheet at which the whole sheet can be cut, it gets one: the highest,
   and of those the leftmost. It's turned only if there's no such place unturned.
-- No other part moves, and it's refused only if the part doesn't fit or a cut sheet would change.
+- No other part moves, and it's refused only if the sheet is of another material, the part doesn't fit
+  or a cut sheet would change.
 
-Where it lands when there's no such place, the notice that says so, and that Enter passes on the part
-and the sheet that you chose, are only tested.
+Where it lands when there's no such place, the notices, which part comes next, and that Enter passes on
+the part and the sheet that you chose, are only tested.
+
+**Filling the sheets,** as `f` does:
+- It moves no part that had a place, and every sheet that it puts a part on is uncut and can be cut.
+- Every sheet that it adds holds a part.
+- It tries every unplaced part, from a queue that's in order of area, and in the list's order on a tie.
+- It passes over no uncut sheet of the part's material that has a place that can be cut. Only with no
+  such sheet does it take a leftover, which is the smallest that can hold the part, and the earliest on
+  a tie. Only with no such leftover does it add a new sheet, and a part is left out only if it's too big
+  for that too.
+- The sheets to buy add up to the number that hold a part, aren't cut and didn't come from the rack,
+  and each of their materials and sizes has a line.
+
+Which sheet a new one is like, that a part lies just where Enter would put it, the notice, what's then
+selected, and each line's own count, order and words under "To buy:" are only tested. `f` is compared
+with trying each sheet and leftover by hand, on generated shops.
 
 **The rack and the projects,** for every command:
 - A sheet is marked as cut only by `y`, in the question that `d` opens. Asking changes nothing, and
@@ -108,8 +133,8 @@ lock keeps a second copy out, and what the disk holds after a failure are only t
 Claims about results cover the calls that return. It isn't proved that nothing panics.
 
 ## What's checked as it runs
-A saved file is refused if a part is turned across its grain, is off its sheet or has another's letter,
-or if a length is out of range.
+A saved file is refused if a part is turned across its grain, is off its sheet, is on a sheet of another
+material or has another's letter, or if a length is out of range.
 
 ## What's only tested
 - The printed list. A model woodworker reads only its words, follows them on generated layouts, and
@@ -117,8 +142,12 @@ or if a length is out of range.
   has to give the same steps and pieces, and neither may change with the saw once the sheet is cut.
 - Reading and showing lengths, the forms, the pictures, which parts are marked red, and the keys.
 - Where a sliding part snaps to, and that undo goes back 200 changes.
-- That a saved shop reads back, how soon it's saved, and what's kept through a kill, a power cut, a
-  failing or full disk, a file that's replaced and a second copy of the program.
+- That a saved shop reads back, even an older one, how soon it's saved, and what's kept through a kill,
+  a power cut, a failing or full disk, a file that's replaced and a second copy of the program.
 - Size: test/large.py runs sheets of 999 parts. A key takes about 10 ms on a grid of them, and up to a
   second on the worst layout that was tried. Enter has to answer within a second on a sheet of 100
   parts that's full of places that can't be cut, and takes a few milliseconds.
+- `f` has to fill 300 parts within two seconds. It takes about 10 ms on 300 shelves, and a third of a
+  second on the worst project of 300 parts that was tried. It's slower if a sheet already holds hundreds
+  more that were arranged by hand to leave places that can't be cut: 300 parts took 2 seconds among 300
+  of those, and 45 seconds among 999.
