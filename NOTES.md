@@ -1,7 +1,10 @@
 # Notes
 
 ## Open questions
-None.
+- What should a copy do with a sheet that came from the rack? The ticket keeps every sheet, but by rule
+  6 a leftover is used once. For now the copy has a new sheet of the same size in its place, so the
+  layout holds, and "To buy:" lists that size, as in `1 sheet of plywood, 23 5/8" × 11"`. It could
+  instead be a full sheet, or be left out with its parts unplaced.
 
 ## Rules that must always hold
 1. Every listed cut crosses its whole piece without touching a part.
@@ -16,6 +19,9 @@ None.
 10. A shop.json that something else has changed is left alone.
 11. A part only ever lies on a sheet of its own material.
 12. `f` moves no part that had a place, and every sheet that it puts a part on can be cut.
+13. Copying changes no project that I already have, and a later change to the copy never reaches the
+    original.
+14. A copy has every part of the original, with the same size, grain and material.
 
 ## Other rules
 - A length is a whole number of 320ths of a millimeter, up to 100 meters, which covers 64ths of an inch
@@ -46,11 +52,12 @@ None.
   1. The project's first uncut sheet on which it has a place that can be cut, even one just added.
   2. The smallest leftover on the rack, by area, and the earliest on a tie.
   3. A new sheet like the project's last of that material that didn't come from the rack, cut or not.
-     With no such sheet it's 96" × 48", or 2440 × 1220 when the units are millimeters.
+     One that stands for a leftover in a copy doesn't count. With no such sheet it's 96" × 48", or
+     2440 × 1220 when the units are millimeters.
 - A part that fits none of those stays unplaced and adds no sheet. The notice names up to five, in the
   list's order, as in "Too big: A, B, C, D, E and 3 more."
 - `f` selects the first part that it placed, and shows its sheet. One undo takes it all back. Filling
-  300 parts takes under two seconds.
+  a project of 300 parts in all takes under two seconds.
 - "To buy:" counts the sheets that hold a part, aren't cut and didn't come from the rack, by material
   and size. Each line has the order and spelling of its first such sheet. 48 × 96 isn't the same size
   as 96 × 48, since its grain runs the other way.
@@ -65,7 +72,15 @@ None.
 - The blade starts at 1/8 inch. Changing it moves no parts, so they may end up too close.
 - A leftover is useful if both of its sides reach a size that the woodworker sets, which starts at
   6 inches. Smaller pieces are listed as scrap.
-- Each project has its own blade and least size of leftover. A new one starts with the open one's.
+- Each project has its own blade and least size of leftover. A new one starts with the open one's,
+  and a copy with those that its original is set to now, even on a sheet that was cut with others.
+- A copy has the original's parts, letters, places, sheets and orders of cuts, and nothing in it is
+  marked as cut. It's offered the original's name with " copy" after it. Names may repeat.
+- A copy opens on its first part and its first sheet, and the project that was open comes next in the
+  list. The notice begins like "Copied Bookcase." One undo takes the copy away.
+- Copying leaves the rack alone. Where the original has a leftover, cut or not, the copy has a new sheet
+  of that size, and the notice adds "It has a new sheet in place of each leftover." Removing that sheet
+  or deleting the copy puts nothing on the rack, and neither `f` nor `s` takes its size for a new sheet.
 - A cut may shave off less than a blade's width. Only the wood that it removes counts as sawdust.
 - Each cut has parts on the fence's side. The search doesn't promise the fewest cuts.
 - At any step, `d` asks before it marks a sheet as cut, and says how many leftovers that keeps. Only `y`
