@@ -176,6 +176,13 @@ pub fn Part.is_on(self, sheet: Size) -> Bool { @spot is some(spot) and spot.shee
 
 pub fn Project.new(name: Str, saw: Saw) -> Project { Project { name, saw } }
 
+// Returns the same parts and layout, to build again from new sheets. A leftover can be used only
+// once, so even a sheet that came from the rack becomes a new one of its size.
+pub fn Project.duplicate(self, name: Str) -> Project {
+  sheets = @sheets.map(sheet => Sheet { board: sheet.board, order: sheet.order })
+  Project { name, saw: @saw, parts: @parts, sheets }
+}
+
 // The rectangle has the part's size, and the side that has to follow the grain lies along x.
 spec fn is_true_to(rect: Rect, design: Design) -> Bool {
   (along, across) = (rect.x.size(), rect.y.size())

@@ -45,6 +45,21 @@ pub fn Shop.start_project(edit self, name: Str) {
   @shelved.insert(0, replace(edit @project, fresh))
 }
 
+// Returns the project on a row of the list, which has the open one first and then the shelved ones.
+pub fn Shop.listed(self, row: Size) -> read Project {
+  require row <= @shelved.size
+
+  if row == 0 { @project } else { @shelved[row - 1] }
+}
+
+// Opens a copy of the project on that row of the list.
+pub fn Shop.copy_project(edit self, row: Size, name: Str) {
+  require row <= @shelved.size
+
+  fresh = @listed(row).duplicate(name)
+  @shelved.insert(0, replace(edit @project, fresh))
+}
+
 pub fn Shop.open_project(edit self, at: Size) {
   require at < @shelved.size
 

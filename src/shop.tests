@@ -120,3 +120,38 @@ test "deleting a project doesn't turn its new sheets into leftovers" {
   shop.delete_project(0)
   expect shop.rack.is_empty()
 }
+
+test "a copy opens in front of the other projects, with its original's layout and nothing cut" {
+  var shop = finished()
+  for name in ["stool", "desk"] { shop.start_project(name) }
+  before = copy shop
+  shop.copy_project(2, "again")
+  expect shop.names() == "again, desk, stool, My project"
+  expect shop.shelved == [before.project] + before.shelved and shop.rack == before.rack
+
+  var uncut = laid_out().project
+  uncut.name = "again"
+  expect shop.project == uncut
+}
+
+// The open project has a shelf on a leftover, and the other leftover is still on the rack.
+fn on_a_leftover() -> Shop {
+  var shop = finished()
+  shop.use_leftover(0)
+  _ = shop.project.place(1, 1)
+  shop
+}
+
+test "a copy has a new sheet in place of a leftover, so it can't give that back to the rack" {
+  var shop = on_a_leftover()
+  if each(false, true) { shop.finish_sheet(1) }
+  before = copy shop
+  shop.copy_project(0, "again")
+  expect shop.project.sheets[1].board == long_leftover
+  expect shop.project.parts == before.project.parts
+
+  if each(false, true) { shop.remove_sheet(1) }
+  shop.open_project(0)
+  shop.delete_project(0)
+  expect shop == before
+}
