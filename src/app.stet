@@ -273,6 +273,13 @@ pub fn App.open_project(edit self, at: Size) {
   (@selected, @sheet) = (0, 0)
 }
 
+fn App.copy_project(edit self, row: Size, name: Str) {
+  notice = wording.copied(@shop.listed(row))
+  @change((edit shop) => shop.copy_project(row, name))
+  (@selected, @sheet) = (0, 0)
+  @tell(notice)
+}
+
 pub fn App.delete_project(edit self, at: Size) {
   claim @shop.project == (old @shop).project and @shop.shelved == (old @shop).shelved.without(at)
 
@@ -318,6 +325,7 @@ pub fn App.submit(edit self, form: Form) {
     }
     :start_project => @change((edit shop) => shop.start_project(form.answer(:project_name)))
     :rename_project => @change((edit shop) => shop.project.name = form.answer(:project_name))
+    :copy_project(row) => @copy_project(row, form.answer(:project_name))
     :set_saw => {
       saw = form.saw(@shop.units)
       @change((edit shop) => shop.project.saw = saw)

@@ -141,15 +141,19 @@ fn projects_dialog(edit app: App, was_selected: Size) {
     }
 
     if ui.is_pressed(:char('n')) { app.dialog = :form(forms.start_project()) }
+    if ui.is_pressed(:char('c')) {
+      app.dialog = :form(forms.copy_project(selected, app.shop.listed(selected).name))
+    }
+
     if shelved is some(at) {
       if ui.is_pressed(:char('x')) { app.delete_project(at) }
-      footer(edit app, "Enter open · n new · x delete · ")
+      footer(edit app, "Enter open · n new · c copy · x delete · ")
     } else {
       if ui.is_pressed(:char('e')) {
         app.dialog = :form(forms.rename_project(app.shop.project.name))
       }
 
-      footer(edit app, "n new · e rename · ")
+      footer(edit app, "n new · c copy · e rename · ")
     }
   })
 }

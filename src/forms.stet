@@ -31,6 +31,7 @@ pub type Purpose =
   | set_saw
   | start_project
   | rename_project
+  | copy_project(Size)
 
 pub data Form { purpose: Purpose, title: Text, fields: List<Field>, mistake: Text = "" }
 
@@ -101,6 +102,14 @@ pub fn rename_project(name: Str) -> Form {
     purpose: :rename_project,
     title: "Rename the project",
     fields: [Field { topic: :project_name, default: name }],
+  }
+}
+
+pub fn copy_project(row: Size, name: Str) -> Form {
+  Form {
+    purpose: :copy_project(row),
+    title: "Copy the project",
+    fields: [Field { topic: :project_name, default: "{name} copy" }],
   }
 }
 

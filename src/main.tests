@@ -9,6 +9,7 @@ import server/scenarios {
 }
 import ./forms
 import ./projects { older_file, scattered_shop }
+import ./wording
 
 const one_shelf = "s\r\r\rashelf\r30\r11\r\r\r\r\r"
 
@@ -53,6 +54,36 @@ test "the work is there next time, however the program was stopped" with scenari
 
     expect first.wait_for_exit(2s) is not none
     press(open_shop(), "w", `plywood 96" × 36 7/8"`)
+  })
+}
+
+fn saved_shop() -> Shop {
+  json.decode_saved<Shop>(read_file(shop_file) else panic("it's saved"))
+}
+
+fn sizes(project: Project) -> List<Text> {
+  project.parts.map(part => "{part.label} {wording.part_size(part, :inches)}")
+}
+
+test "a copy and its original are saved apart, and the copy outlives it" with scenarios {
+  scenarios.run(main, autostart: false, () => {
+    first = open_shop()
+    press(first, "a\r20\r10\r\r3\r\r\txocWide\r", "Copied My project.")
+    wait(1s)
+    expect sizes(saved_shop().project) == [`A 20" × 10"`, `C 20" × 10"`]
+    first.type_text("e\r26\r\r\r\ra\r5\r4\r\r\r\rq")
+    expect first.wait_for_exit(2s) == 0
+
+    second = start_command("--shop shop", has_terminal: true)
+    press(second, "", "Wide")
+    expect screen(second).contains(`A part 26" × 10"`)
+    both = saved_shop()
+    expect sizes(both.project) == [`A 26" × 10"`, `C 20" × 10"`, `B 5" × 4"`]
+    expect both.shelved.size == 1 and sizes(both.shelved[0]) == [`A 20" × 10"`, `C 20" × 10"`]
+
+    press(second, "o\x1b[Bx", "Deleted My project.")
+    wait(1s)
+    expect saved_shop().project == both.project and saved_shop().shelved.is_empty()
   })
 }
 

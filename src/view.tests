@@ -640,6 +640,110 @@ test "the keys act on the project that's selected" {
   expect after("{listed}x").app.shop.shelved.map(project => project.name) == ["Desk", "My project"]
 }
 
+// Returns the rows of the list of projects, as `o` shows them.
+fn Screen.project_list(edit self) -> List<Text> {
+  @press("o")
+  rows = @text.lines().map(line => copy line)
+  @press(escape)
+  title = rows.find_where(row => row.contains("Projects")) else panic("the list is open")
+  left = rows[title].cut_text("╭ Projects").0.char_count()
+  rows[title + 1..].first_items(@app.shop.shelved.size + 1)
+    .map(row => row.char_list()[left + 1..].map(char => "{char}").join(""))
+    .map(row => copy row.cut_text("│").0.trim())
+}
+
+test "c copies a project with its layout, and opens the copy at its first part and sheet" {
+  var screen = after(
+    parts_of(4, "30", "11", "birch")
+      + parts_of(1, "72", "31 1/2", "lauan")
+      + "f{parts_of(1, "10", "10")}]ct{escape}"
+  )
+  (before, list) = (copy screen.app.shop, screen.printed())
+  screen.press("oc")
+  expect screen.text.contains("My project copy") and screen.app.shop == before
+  screen.press("\r")
+  expect screen.app.shop.project.name == "My project copy" and screen.app.dialog is none
+  expect screen.app.notice == "Copied My project." and screen.text.contains("Copied My project.")
+  expect screen.text.contains("A is birch") and screen.text.contains("Sheet 1 of 2: lauan")
+  expect screen.sheet_numbers() == [2, 2, 2, 2, 1, 0]
+  expect screen.places() == ["0, 0", "30 1/8, 0", "60 1/4, 0", "0, 11 1/8", "0, 0", "none"]
+  expect screen.app.shop.project.sheets.map(sheet => Int(sheet.order)) == [0, 1]
+  expect screen.printed() == "My project copy" + list.trim_prefix("My project")
+
+  screen.press("u")
+  expect screen.app.shop == before and (screen.app.selected, screen.app.sheet) == (5, 1)
+}
+
+test "a copy of a cut sheet has to be bought, and can be changed and cut again" {
+  var screen = after("{short_shelves}cdyc")
+  before = copy screen.app.shop
+  expect before.rack.map(board => measure.show_size(board.length, board.width, :inches))
+    == [`96" × 36 7/8"`, `23 5/8" × 11"`]
+  screen.press("ocSecond\r")
+  expect screen.app.shop.project.name == "Second" and screen.app.shop.rack == before.rack
+  expect screen.to_buy() == [`1 sheet of plywood, 96" × 48"`]
+  screen.press("\x7f")
+  expect screen.sheet_numbers() == [0, 1, 1]
+  screen.press("u")
+  expect screen.sheet_numbers() == [1, 1, 1]
+  screen.press("cdyc")
+  expect screen.app.shop.rack == before.rack + before.rack
+
+  screen.press("o{down}\r\x7f")
+  expect screen.text.contains("That sheet has been cut")
+  expect screen.app.shop.project == before.project and not screen.printed().contains("To buy:")
+}
+
+test "a copy uses the blade that its original is set to now, even where another cut it" {
+  var screen = after("{short_shelves}cdyc")
+  list = screen.printed()
+  screen.press("b1/4\r\roc\r")
+  expect screen.places() == ["0, 0", "24 1/8, 0", "48 1/4, 0"]
+  expect screen.text.contains(`blade 1/4"`) and screen.text.contains("Can't be cut")
+  marked = left_rows(screen.text).filter(row => row.ends_with("!"))
+  expect marked.map(row => copy row.cut(' ').0) == ["A", "B"]
+
+  screen.press("o{down}\r")
+  expect screen.printed() == list and list.contains(`Blade 1/8"`)
+}
+
+test "c copies a project that isn't open, with its own saw, and one undo takes the copy away" {
+  var screen = after("oeOne\rb3/32\r4\ronTwo\rb1/8\r6\ronThree\ro{down}{down}c\r")
+  expect screen.app.notice == "Copied One."
+  expect screen.project_list() == ["One copy (open)", "Three", "Two", "One"]
+  project = screen.app.shop.project
+  expect project.parts.is_empty() and project.sheets.is_empty()
+  expect project.saw == Saw { kerf: 3 * measure.inch / 32, min_leftover: 4 * measure.inch }
+  screen.press("u")
+  expect screen.project_list() == ["Three (open)", "Two", "One"]
+}
+
+test "Esc copies nothing, and a copy may have its original's name" {
+  var screen = after("ocSpare{escape}")
+  expect screen.app.dialog is none and screen.app.shop == Shop.new()
+  screen.press("u")
+  expect screen.text.contains("There's nothing to undo.")
+  screen.press("ocMy project\r")
+  expect screen.project_list() == ["My project (open)", "My project"]
+}
+
+test "the list of projects mentions c on every row" {
+  expect after("onStool\ro").text.contains("n new · c copy · e rename · Esc close")
+  expect after("onStool\ro{down}").text
+    .contains("Enter open · n new · c copy · x delete · Esc close")
+}
+
+test "a copy says to buy a sheet where its original used a leftover" {
+  var screen = after("{with_leftovers("a")}f{each("", "cdyc")}")
+  (rack, places) = (copy screen.app.shop.rack, screen.places())
+  screen.press("oc\r")
+  expect screen.text.contains("Copied Stool. It has a new sheet in place of each leftover.")
+  expect screen.to_buy() == [`1 sheet of plywood, 23 5/8" × 11"`, `1 sheet of birch, 96" × 48"`]
+  expect screen.places() == places and screen.app.shop.rack == rack
+  screen.press("X")
+  expect screen.boards() == [`birch 96" × 48"`] and screen.app.shop.rack == rack
+}
+
 // Returns the layout, the uncut sheet and then each cut, on a screen that's wide enough for every
 // line.
 fn tour(shop: Shop) -> List<Text> {
@@ -742,6 +846,8 @@ const phrases: List<Text> = [
   "m",
   "u",
   "on\r",
+  "oc\r",
+  "o{down}c\r",
   "o{down}\r",
   "o{down}x",
   "?",

@@ -52,6 +52,12 @@ pub fn filled(placed: Size, leftovers: Size, new_sheets: Size, too_big: [Part]) 
   "{done} Too big: {named}{rest}."
 }
 
+pub fn copied(original: Project) -> Text {
+  done = "Copied {original.name}."
+  if not original.sheets.any(sheet => sheet.is_from_rack) { return done }
+  "{done} It has a new sheet in place of each leftover."
+}
+
 pub fn rect_size(rect: Rect, units: Units) -> Text {
   measure.show_size(rect.x.size(), rect.y.size(), units)
 }
