@@ -296,7 +296,7 @@ pub fn App.ask_for_parts(edit self) {
 }
 
 pub fn App.ask_for_sheet(edit self) {
-  usual = @shop.project.sheets.last_where(sheet => not sheet.is_from_rack)?.board
+  usual = @shop.project.sheets.last_where(sheet => sheet.is_stock_size())?.board
     else usual_board(@shop.units, usual_material)
   @dialog = :form(forms.add_sheet(usual, @shop.units))
 }

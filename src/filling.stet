@@ -176,6 +176,6 @@ fn smallest_leftover(rack: [Board], design: Design) -> Size? {
 
 fn board_to_buy(shop: Shop, material: Str) -> Board {
   shop.project.sheets.last_where(
-    sheet => not sheet.is_from_rack and sheet.board.is_made_of(material)
+    sheet => sheet.is_stock_size() and sheet.board.is_made_of(material)
   )?.board else usual_board(shop.units, material)
 }

@@ -18,7 +18,7 @@ fn some_design(edit rng: random.Rng) -> Design {
 }
 
 // A shop that has been worked in for a while. Its sheets are a few ticks across, and may be cut,
-// blocked, empty or from the rack.
+// blocked, empty, from the rack or copied from one that was.
 fn used_shop(seed: u64, kerf: Kerf) -> Shop {
   var rng = random.new(seed), shop = Shop.new()
   shop.units = if rng.below(2) == 0 { :inches } else { :millimeters }
@@ -52,6 +52,7 @@ fn used_shop(seed: u64, kerf: Kerf) -> Shop {
     shop.project.add_parts(some_design(edit rng), 1 + rng.below(3))
   }
 
+  if rng.below(4) == 0 { shop.copy_project(0, "again") }
   shop
 }
 
@@ -85,7 +86,8 @@ fn housed(shop: Shop, part: Size) -> Shop? {
   }
 
   for sheet in shop.project.sheets {
-    if is_same(sheet.board.material, material) and not sheet.is_from_rack { board = sheet.board }
+    if sheet.is_from_rack or sheet.stands_for is some(:leftover) { continue }
+    if is_same(sheet.board.material, material) { board = sheet.board }
   }
 
   var tried = copy shop

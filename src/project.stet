@@ -34,9 +34,13 @@ pub fn usual_board(units: Units, material: Str) -> Board {
   }
 }
 
+// What a copied project's original had, where the copy has a new sheet.
+pub type Replaced = | leftover
+
 pub data Sheet {
   board: Board,
   is_from_rack: Bool = false,
+  stands_for: Replaced? = none,
   order: Order = :leftovers_first,
   // Once the sheet has been cut, this keeps its plan as it was, whatever blade is fitted later.
   cut_with: Saw? = none,
@@ -172,6 +176,9 @@ pub fn Board.can_hold(self, design: Design) -> Bool {
 
 pub fn Sheet.is_cut(self) -> Bool { @cut_with is not none }
 
+// Whether its size is one that she chose to buy, and not just what another sheet left over.
+pub fn Sheet.is_stock_size(self) -> Bool { not @is_from_rack and @stands_for is none }
+
 pub fn Part.is_on(self, sheet: Size) -> Bool { @spot is some(spot) and spot.sheet == sheet }
 
 pub fn Project.new(name: Str, saw: Saw) -> Project { Project { name, saw } }
@@ -179,7 +186,12 @@ pub fn Project.new(name: Str, saw: Saw) -> Project { Project { name, saw } }
 // Returns the same parts and layout, to build again from new sheets. A leftover can be used only
 // once, so even a sheet that came from the rack becomes a new one of its size.
 pub fn Project.duplicate(self, name: Str) -> Project {
-  sheets = @sheets.map(sheet => Sheet { board: sheet.board, order: sheet.order })
+  sheets = @sheets.map(sheet => Sheet {
+    board: sheet.board,
+    stands_for: if sheet.is_stock_size() { none } else { :leftover },
+    order: sheet.order,
+  })
+
   Project { name, saw: @saw, parts: @parts, sheets }
 }
 

@@ -22,6 +22,15 @@ test "a shop reads back as it was saved" (shop: Shop) {
   expect load("shop") == shop
 }
 
+test "a copy remembers which of its sheets stand for leftovers, and no other sheet says so" {
+  var shop = laid_out()
+  shop.finish_sheet(0)
+  shop.use_leftover(0)
+  shop.copy_project(0, "again")
+  text = json.encode(shop)
+  expect text.count("stands_for") == 1 and load_text(text) == shop
+}
+
 test "a file that breaks a rule is refused" {
   (good, bad) = each(
     (`"is_turned":false`, `"is_turned":true`),

@@ -744,6 +744,14 @@ test "a copy says to buy a sheet where its original used a leftover" {
   expect screen.boards() == [`birch 96" × 48"`] and screen.app.shop.rack == rack
 }
 
+test "f and s don't take a leftover's size for a new sheet, in a copy or in a copy of that" {
+  copied = "{short_shelves}cdycw{down}\r{parts_of(1, "20", "10")}\r{"oc\r".repeat(each(1, 2))}"
+  boards: List<Text> = [`plywood 96" × 48"`, `plywood 23 5/8" × 11"`, `plywood 96" × 48"`]
+  filled = after("{copied}{parts_of(1, "90", "40")}f")
+  expect filled.app.notice == "Placed 1 part. Took 0 leftovers and added 1 sheet."
+  expect filled.boards() == boards and after("{copied}{new_sheet}").boards() == boards
+}
+
 // Returns the layout, the uncut sheet and then each cut, on a screen that's wide enough for every
 // line.
 fn tour(shop: Shop) -> List<Text> {
