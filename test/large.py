@@ -128,6 +128,10 @@ for name, rects in [("grid", grid(COUNT)), ("staircase", list(staircase()))]:
     type_keys(name, b"\t\x7f\rucjj\x1b[Fkdy")
     assert "(cut)" in printed(name)
 
+    uncut = printed(name)[len(name):].replace(" (cut)", "")
+    type_keys(name, b"oc\r")
+    assert printed(name) == f'{name} copy\n\nTo buy:\n  1 sheet of birch, 300" × 300"{uncut}'
+
 save_shop("walled", walled_grid())
 assert "P995, P996, P997 and P998 block every cut" in printed("walled")
 type_keys("walled", b"\t\t\t\t")
