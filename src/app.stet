@@ -3,7 +3,7 @@
 import ./filling
 import ./forms { Form }
 import ./measure { Length, Units, inch, millimeter }
-import ./project { Board, Landing, Part, Project, Refusal, usual_board, usual_material }
+import ./project { Board, Landing, Part, Project, Refusal, is_copy_of, usual_board, usual_material }
 import ./shop { Shop, can_be_finished, in_stock, left_by_cutting }
 import ./snap { Direction }
 import ./wording
@@ -274,6 +274,14 @@ pub fn App.open_project(edit self, at: Size) {
 }
 
 fn App.copy_project(edit self, row: Size, name: Str) {
+  // **Copying changes no project that she already has,** nor the rack.
+  spec projects = [(old @shop).project] + (old @shop).shelved
+  claim @shop.shelved == projects and @shop.rack == (old @shop).rack
+
+  // **The copy has every part of the original, with the same size, grain and material.**
+  claim is_copy_of(@shop.project, projects[row]) and @shop.project.name == name
+  claim @selected == 0 and @sheet == 0
+
   notice = wording.copied(@shop.listed(row))
   @change((edit shop) => shop.copy_project(row, name))
   (@selected, @sheet) = (0, 0)

@@ -4,7 +4,7 @@ import json { Json }
 import ./bench { Bench }
 import ./measure { Units, inch }
 import ./planner { Saw, is_useful }
-import ./project { Board, Project, Refusal, Sheet }
+import ./project { Board, Project, Refusal, Sheet, is_copy_of }
 
 const usual_saw = Saw { kerf: inch / 8, min_leftover: 6 * inch }
 
@@ -55,6 +55,11 @@ pub fn Shop.listed(self, row: Size) -> read Project {
 // Opens a copy of the project on that row of the list.
 pub fn Shop.copy_project(edit self, row: Size, name: Str) {
   require row <= @shelved.size
+
+  claim is_copy_of(@project, ([old @project] + old @shelved)[row]) and @project.name == name
+  claim @shelved == [old @project] + old @shelved
+  claim @rack == old @rack
+  claim every board: Board { in_stock(self, board) == in_stock(old self, board) }
 
   fresh = @listed(row).duplicate(name)
   @shelved.insert(0, replace(edit @project, fresh))
