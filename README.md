@@ -34,6 +34,8 @@ for the next project.
    writes the list to a text file in the shop's folder. The list begins with the sheets to buy.
 5. When you've cut the sheet, press `d` on that screen, and `y` when it asks. That puts its leftovers
    on the rack. In any project, `w` takes one off the rack as a sheet.
+6. To build a project again, press `o`, select it and press `c`. The copy has its parts and its layout,
+   with nothing marked as cut, so you can change any of it.
 
 `o` lists projects, `b` sets the blade, `m` switches units, `u` undoes, `?` lists the keys, and `q`
 quits. A fence setting is the distance from the blade to the named edge. To crosscut a narrow strip,
@@ -44,6 +46,9 @@ set a stop block on a sled to that distance, since the fence alone can kick it b
   goes back, so you may do better by hand.
 - A shop from before parts had materials opens as it was. Once a change is saved, that older program
   can't open it.
+- A leftover can't be used twice, so a copy has a new sheet of the same size in its place, and "To buy:"
+  lists that size. To use the rack or a full sheet instead, remove it with `X` and press `f`. A program
+  from before copying can't open a shop that has such a sheet.
 - No fence setting is refused for being too wide for your saw. The order "rips first" avoids most wide
   ones.
 - Factory edges aren't trimmed, so a part may lie right on one.
@@ -51,7 +56,8 @@ set a stop block on a sled to that distance, since the fence alone can kick it b
   refused, and has to be typed as `2.5mm`.
 - No key puts an offcut from elsewhere on the rack. One that's added to shop.json by hand is taken as
   real.
-- Only undo reopens a cut sheet, so once you quit, it and its parts are fixed for good.
+- Only undo reopens a cut sheet, so once you quit, it and its parts are fixed for good. A copy
+  of the project can still be changed.
 
 ## What's proved
 **The cuts,** for every sheet, blade and layout:
@@ -104,6 +110,17 @@ the part and the sheet that you chose, are only tested.
 Which sheet a new one is like, that a part lies just where Enter would put it, the notice, what's then
 selected, and each line's own count, order and words under "To buy:" are only tested. `f` is compared
 with trying each sheet and leftover by hand, on generated shops.
+
+**Copying a project:**
+- The copy has every part of the original, in the same order, with the same letter, size, grain,
+  material and place. It has the original's blade and least size of leftover, and its sheets in order,
+  each with its order of cuts. None of them is marked as cut, or counts as from the rack.
+- It changes no project that you already have, nor the rack. The copy is open at its first part and
+  sheet, the project that was open comes next, and the others keep their order.
+- A later change to the copy never reaches the original, since a project that isn't open stays as it was.
+
+That `c` passes on the row that you chose and the name that you typed, the notice, and that `f` and `s`
+don't take a copied leftover's size for a new sheet are only tested.
 
 **The rack and the projects,** for every command:
 - A sheet is marked as cut only by `y`, in the question that `d` opens. Asking changes nothing, and
