@@ -99,17 +99,16 @@ the part and the sheet that you chose, are only tested.
 **Filling the sheets,** as `f` does:
 - It moves no part that had a place, and every sheet that it puts a part on is uncut and can be cut.
 - Every sheet that it adds holds a part.
-- It tries every unplaced part, from a queue that's in order of area, and in the list's order on a tie.
-- It passes over no uncut sheet of the part's material that has a place that can be cut. Only with no
-  such sheet does it take a leftover, which is the smallest that can hold the part, and the earliest on
-  a tie. Only with no such leftover does it add a new sheet, and a part is left out only if it's too big
-  for that too.
-- The sheets to buy add up to the number that hold a part, aren't cut and didn't come from the rack,
-  and each of their materials and sizes has a line.
+- It tries every unplaced part. Each goes on the first uncut sheet of its material that has a place for
+  it that can be cut.
+- With no such sheet, it takes the smallest leftover that can hold the part, and the earliest on a tie.
+  With no such leftover, it adds a new sheet. A part is left out only if it's too big for that too.
+- "To buy:" has the right total: the number of sheets that hold a part, aren't cut and didn't come from
+  the rack. How that total is divided among materials and sizes is only tested.
 
-Which sheet a new one is like, that a part lies just where Enter would put it, the notice, what's then
-selected, and each line's own count, order and words under "To buy:" are only tested. `f` is compared
-with trying each sheet and leftover by hand, on generated shops.
+That the largest parts go first, the size of a new sheet, that a part lies just where Enter would put
+it, the notice and what's then selected are only tested. `f` is compared with trying each sheet and
+leftover by hand, on generated shops.
 
 **Copying a project:**
 - The copy has every part of the original, in the same order, with the same letter, size, grain,
@@ -117,7 +116,8 @@ with trying each sheet and leftover by hand, on generated shops.
   each with its order of cuts. None of them is marked as cut, or counts as from the rack.
 - It changes no project that you already have, nor the rack. The copy is open at its first part and
   sheet, the project that was open comes next, and the others keep their order.
-- A later change to the copy never reaches the original, since a project that isn't open stays as it was.
+- A later change to the copy never reaches the original project. Their printed lists can still replace
+  each other, since `p` names the file after the project.
 
 That `c` passes on the row that you chose and the name that you typed, the notice, and that `f` and `s`
 don't take a copied leftover's size for a new sheet are only tested.
@@ -135,17 +135,16 @@ don't take a copied leftover's size for a new sheet are only tested.
 That a key acts on the row or the sheet that you chose is only tested.
 
 **Saving:**
-- The shop is saved only after this copy has taken the lock and read the file, or found none.
-- Each save reads the file first, and goes ahead only if it's missing or holds this copy's own work.
-  After a good save, that's just the shop that was saved, so an earlier backup is left alone. After a
-  failed one, it's the shop from before or after, until the file is next read. What another program
-  writes in the moment between a read and its save can still be lost.
+- The shop is saved only after the program has locked its folder, and read shop.json or found none.
+- A shop.json that something else has changed is left alone, even a restored backup. Each save reads the
+  file first, and goes ahead only if it's missing, or holds what this window last read, saved or has
+  since tried to save. What another program writes between that read and the save can still be lost.
 - `--print` prints a list only from a file that it has read, and creates nothing.
 - A save is one atomic, synced replacement of the file. Work counts as saved only if that succeeded,
   and whatever isn't saved is tried again as the screen closes.
 
 These trust the library's `io.save` and lock. That a read gives the shop that's in the file, that the
-lock keeps a second copy out, and what the disk holds after a failure are only tested.
+lock keeps a second window out, and what the disk holds after a failure are only tested.
 
 Claims about results cover the calls that return. It isn't proved that nothing panics.
 
