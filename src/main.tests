@@ -8,6 +8,7 @@ import server/scenarios {
   write_file,
 }
 import ./forms
+import ./project { Spot }
 import ./projects { older_file, scattered_shop }
 import ./wording
 
@@ -84,6 +85,46 @@ test "a copy and its original are saved apart, and the copy outlives it" with sc
     press(second, "o\x1b[Bx", "Deleted My project.")
     wait(1s)
     expect saved_shop().project == both.project and saved_shop().shelved.is_empty()
+  })
+}
+
+const one_side = "aside\r72\r11\r\r\r\r"
+
+test "Alt-Backspace leaves a form open, and the part behind it alone" with scenarios {
+  scenarios.run(main, autostart: false, () => {
+    program = open_shop()
+    press(program, "{one_side}fadvider", "dvider")
+    program.type_text("\x1b\x7f")
+    wait(1s)
+    expect screen(program).contains("Add parts")
+
+    program.type_text("\x17divider\r20\r10\r\r\r\rq")
+    expect program.wait_for_exit(2s) == 0
+    project = saved_shop().project
+    expect project.parts.map(part => part.design.name) == ["side", "divider"]
+    expect sizes(project) == [`A 72" × 11"`, `B 20" × 10"`]
+    expect project.parts.map(part => part.spot)
+      == [Spot { sheet: 0, x: 0, y: 0, is_turned: false }, none]
+  })
+}
+
+test "a letter with Alt is neither Esc nor a command" with scenarios {
+  scenarios.run(main, autostart: false, () => {
+    program = open_shop()
+    program.type_text("{one_side}ashelf\x1bf\x1bb\x1bx")
+    wait(1s)
+    expect screen(program).contains("Add parts")
+    program.type_text("\x1b")
+    wait(100ms)
+    expect not screen(program).contains("Add parts")
+
+    program.type_text("\x1bx\x1bf\x1bq")
+    expect program.wait_for_exit(1s) is none
+    expect sizes(saved_shop().project) == [`A 72" × 11"`] and saved_shop().project.sheets.is_empty()
+
+    program.type_text("fcd\x1by")
+    wait(1s)
+    expect screen(program).contains("Done cutting?") and saved_shop().rack.is_empty()
   })
 }
 
