@@ -128,6 +128,49 @@ test "a letter with Alt is neither Esc nor a command" with scenarios {
   })
 }
 
+// Returns what terminals send for each key with Alt. For an arrow and the like, some put Esc before
+// the key's sequence, and others put a number in it.
+fn alt_keys() -> List<Text> {
+  var keys = List.filled_by(128, code => "\x1b{Char(u8(code))}") + ["\x1bé", "\x1b\x1b[Z"]
+  for letter in "ABCDFH".chars {
+    keys.extend(["\x1b\x1b[{letter}", "\x1b\x1bO{letter}", "\x1b[1;3{letter}", "\x1b[1;4{letter}"])
+  }
+
+  for number in 1..=6 { keys.extend(["\x1b\x1b[{number}~", "\x1b[{number};3~"]) }
+  keys
+}
+
+// It has a second project, leftovers on the rack, and two sheets of which the last is uncut.
+const busy_shop = "{one_side}fcdyconStool\rs\r\r\rsoak\r\r\r{one_side}\r{one_side}\t"
+
+test "no key with Alt changes the shop, or opens or closes anything" with scenarios {
+  scenarios.run(main, autostart: false, () => {
+    (keys, title) = each(
+      ("", "arrows slide"),
+      ("c", "Pieces left"),
+      ("cd", "Done cutting?"),
+      ("w", "Leftovers"),
+      ("o", "Projects"),
+      ("o\x1b[B", "Projects"),
+      ("?", "Keys"),
+      ("adoor\r20\r12", "Add parts"),
+      ("e\r20\r12\r\r", "Change the part"),
+      ("oeBench", "Rename the project"),
+    )
+    program = open_shop()
+    press(program, busy_shop + keys, title)
+    wait(1s)
+    (shop, shown) = (read_file(shop_file), screen(program))
+    is_form = shown.contains("Enter next or finish")
+
+    for key in alt_keys() {
+      program.type_text(key)
+      expect program.wait_for_exit(300ms) is none and read_file(shop_file) == shop
+      if is_form { expect screen(program).contains(title) } else { expect screen(program) == shown }
+    }
+  })
+}
+
 test "changes are saved promptly, even while keys keep coming" with scenarios {
   scenarios.run(main, autostart: false, () => {
     program = open_shop()
