@@ -22,6 +22,7 @@
 13. Copying changes no project that I already have, and a later change to the copy never reaches the
     original.
 14. A copy has every part of the original, with the same size, grain and material.
+15. A key with Alt never changes my shop or throws away a form.
 
 ## Other rules
 - A length is a whole number of 320ths of a millimeter, up to 100 meters, which covers 64ths of an inch
@@ -92,6 +93,7 @@
   typed scrolls.
 - In a picture, a caption that would touch another moves to a free row of its shape, is shortened to
   its label, or is left out. The selected part's label is always there.
+- A key with Alt opens and closes nothing, even Alt-Esc.
 - Undo goes back 200 changes, and not past the start of the run.
 - Changes are saved within about 200 ms. A save that fails is tried again, even if its change is undone.
   If saving still fails at the end, the file's text is printed.

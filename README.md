@@ -41,6 +41,9 @@ for the next project.
 quits. A fence setting is the distance from the blade to the named edge. To crosscut a narrow strip,
 set a stop block on a sled to that distance, since the fence alone can kick it back.
 
+A key with Alt is never a command, though in a form it may edit the field or move its cursor. A terminal
+sends Alt as Esc, so a key that comes within about 50 ms of Esc counts as Alt, and the Esc does nothing.
+
 ## Limits
 - `f` doesn't promise the fewest sheets. It gives each part the first place that will do, and never
   goes back, so you may do better by hand.

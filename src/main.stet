@@ -12,6 +12,7 @@ import extra/term_ui as ui
 import ./app { App }
 import ./cut_list
 import ./dialogs
+import ./keyboard
 import ./project { Project }
 import ./shop { Shop }
 import ./storage
@@ -195,13 +196,15 @@ fn run_on_screen(folder: Path) -> ui.Ending {
 // Takes over the terminal, runs the view until it ends, and then puts the terminal back.
 fn show(folder: Path, edit state: State) -> ui.Ending {
   // With the mouse off, a fence setting can be selected and copied.
-  options = ui.Options { uses_mouse: false, uses_alt: false }
-  (ending, received) = terminal.full_screen(time_to_stop, screen => with ScreenIo = screen.io() {
-    ui.run(edit state, options, (edit draft, edit provider) => with ui.View = edit provider {
-      autosave(folder, edit draft)
-      view.show(edit draft.app)
-      if ui.is_pressed(:char('p')) { save_cut_list(folder, edit draft.app) }
-    })
+  options = ui.Options { uses_mouse: false }
+  (ending, received) = terminal.full_screen(time_to_stop, screen => {
+    with ScreenIo = screen.io(), ScreenIo = keyboard.WithoutAltEscape {} {
+      ui.run(edit state, options, (edit draft, edit provider) => with ui.View = edit provider {
+        autosave(folder, edit draft)
+        view.show(edit draft.app)
+        if ui.is_pressed(:char('p')) { save_cut_list(folder, edit draft.app) }
+      })
+    }
   })
 
   // If a signal stopped the program, it exits by that signal once main has returned.

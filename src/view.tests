@@ -22,7 +22,7 @@ fn Screen.new() -> Screen {
 }
 
 fn Screen.press(edit self, keys: Str) {
-  @session.send_keys(keys, uses_alt: false)
+  @session.send_keys(keys)
   frame = @session.render((edit provider) => with ui.View = edit provider { show(edit @app) })
   @text = frame.text()
 }
