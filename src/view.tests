@@ -418,6 +418,35 @@ test "m switches to millimeters" {
   expect after("m{new_sheet}").text.contains("plywood 2440mm × 1220mm")
 }
 
+const needs_unit = `add " or mm to a fraction`
+
+test "in millimeters, a blade of 1/8 is refused until it has its unit" {
+  var screen = after("mb1/8\r\r")
+  expect screen.text.contains("Width of the blade's cut: {needs_unit}")
+  screen.press(`"` + "\r\r")
+  expect screen.app.dialog is none
+  expect measure.show(screen.app.shop.project.saw.kerf, :millimeters) == "3.175mm"
+
+  screen.press("{parts_of(4, "609", "300")}f")
+  expect screen.places() == ["0, 0", "612.175mm, 0", "1224.35mm, 0", "0, 303.175mm"]
+}
+
+test "in millimeters, a mixed number is refused unless it has a unit" {
+  expect after("m{parts_of(1, each("23 1/2", "23-1/2"), "10")}").text
+    .contains("Length: {needs_unit}")
+  expect after("ms\r\r48 1/2\r").text.contains("Width, across the grain: {needs_unit}")
+
+  (typed, shown) = each((`23 1/2"`, "596.9mm"), ("23 1/2mm", "23.5mm"), ("23.5", "23.5mm"))
+  expect after("m{parts_of(1, typed, "10")}").text.contains("A part {shown} × 10mm")
+  expect after("mm{parts_of(1, "23 1/2", "10")}").text.contains(`A part 23 1/2" × 10"`)
+}
+
+test "the hint for a length that can't be read has a fraction only in inches" {
+  keys = parts_of(1, each("30x", "30xmm", `30x"`, "24 - 1/8"), "10")
+  expect after(keys).text.contains("Length: write it like 23 1/2, 23.5 or 600mm")
+  expect after("m{keys}").text.contains(`Length: write it like 600, 23.5 or 24"`)
+}
+
 test "u undoes each change in turn" {
   expect after("{laid_out}cdyu").app.shop == after(laid_out).app.shop
   var screen = after("{laid_out}cuuuuu")
