@@ -32,6 +32,19 @@ test "every field that takes a length refuses a loose hyphen" {
     .saw(:inches) fails BadAnswer { .. }
 }
 
+test "in millimeters, every field that takes a length refuses a fraction with no unit" {
+  fraction = each("1/8", "23 1/2", "23-1/2")
+  (first, second) = each((fraction, "1"), ("1", fraction))
+  (usual, saw) = (Board { material: "oak", length: 1, width: 1 }, Saw { kerf: 1, min_leftover: 1 })
+  design = add_parts("oak").filled(["", "1", "1"]).design(:millimeters)
+  part = each(add_parts("oak"), edit_part(0, design, :millimeters))
+  expect part.filled(["", first, second]).design(:millimeters) fails BadAnswer { .. }
+  expect add_sheet(usual, :millimeters)
+    .filled(["", first, second])
+    .board(:millimeters) fails BadAnswer { .. }
+  expect set_saw(saw, :millimeters).filled([first, second]).saw(:millimeters) fails BadAnswer { .. }
+}
+
 test "a form that's left blank changes nothing" (
   design: Design,
   board: Board,

@@ -27,6 +27,11 @@ const suffixes = [("mm", Units.millimeters), ("in", Units.inches), (`"`, Units.i
 // Reads a length such as `23 1/2`, `23-1/2`, `23.5`, `3/4"` or `600mm`. A bare number is in
 // `units`.
 pub fn parse(text: Str, units: Units) -> Length {
+  // **A fraction is taken as millimeters only if she wrote mm.**
+  claim every parse_number(number, read_as) returned _ {
+    if read_as is :millimeters and number.has('/') { text.trim().ends_with("mm") }
+  }
+
   trimmed = text.trim()
   for (suffix, named) in suffixes {
     if trimmed.strip_suffix(suffix) is some(number) { return parse_number(number.trim(), named) }

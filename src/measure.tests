@@ -21,8 +21,19 @@ fn texts_of(alphabet: Str, size: Size) -> List<Text> {
   [""] + alphabet.char_list().flat_map(first => shorter.map(rest => "{first}{rest}"))
 }
 
-fn reading(text: Str) -> Text {
-  "{parse(text, :inches)}" catch bad { bad.name }
+fn reading(text: Str, units: Units = :inches) -> Text {
+  "{parse(text, units)}" catch bad { bad.name }
+}
+
+test "switching to millimeters never gives a fraction another size" {
+  unit = each("", " ", "mm", " mm ", "in", `"`)
+  for number in texts_of("02 -/.", 6).filter(text => text.has('/')) {
+    text = number + unit
+    in_inches = reading(text)
+    needs_unit = unit.is_blank() and in_inches != "unreadable"
+    expected = if needs_unit { "bare_fraction" } else { in_inches }
+    expect "{text} is {reading(text, :millimeters)}" == "{text} is {expected}"
+  }
 }
 
 test "a hyphen stands for a space if it's the only one and digits touch it, or else is refused" {
