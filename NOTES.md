@@ -23,12 +23,15 @@
     original.
 14. A copy has every part of the original, with the same size, grain and material.
 15. A key with Alt never changes my shop or throws away a form.
+16. A fraction is never taken as millimeters unless I wrote mm.
 
 ## Other rules
 - A length is a whole number of 320ths of a millimeter, up to 100 meters, which covers 64ths of an inch
   and tenths of a millimeter.
 - In a length, a hyphen is accepted only singly, with a digit touching each side, as in `24-1/8`.
   `24 - 1/8` is refused as unreadable.
+- In millimeters, a fraction or mixed number with no unit is refused with `add " or mm to a fraction`,
+  whatever its size. The hint for an unreadable length then has no fraction in it.
 - A length that isn't a whole number of 64ths is shown in millimeters, even when the units are inches.
 - The grain runs from left to right, along a sheet's length. A leftover keeps that direction even if
   it's wider than it's long. A new part's grain runs along its length unless you say otherwise.

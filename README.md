@@ -23,8 +23,9 @@ for the next project.
     tmp/main --print           # prints the open project's cuts
 
 1. Press `s` to add a sheet, and `a` to enter parts. In a form, Enter goes on, and a blank field takes
-   the gray value. Write lengths like `23 1/2`, `23.5` or `600mm`. A part has a material, and only goes
-   on sheets of that material.
+   the gray value. Write lengths like `23 1/2"`, `23.5` or `600mm`. A number with no unit is in the units
+   that are in use, but in millimeters a fraction has to have `"` or `mm`. A part has a material, and
+   only goes on sheets of that material.
 2. `f` places all of the unplaced parts, largest first. It uses the project's sheets, then the smallest
    leftover on the rack that will do, and then adds new sheets, so you needn't add any yourself.
 3. Or Enter places the selected part where the sheet can still be cut, and then the next of that
@@ -89,6 +90,12 @@ on the screen and the page, are only tested.
 
 These start from the values that a form gives. Reading the form, which spellings are the same material,
 and which material an older project's unplaced parts get are only tested.
+
+**Reading a length:**
+- A fraction or mixed number is read as millimeters only if it ends in `mm`.
+
+That it's then refused in the right words, that every field reads its length this way, and the number
+that comes out are only tested.
 
 **Placing a part,** as Enter does:
 - If the part has a place on the sheet at which the whole sheet can be cut, it gets one: the highest,

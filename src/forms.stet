@@ -120,7 +120,9 @@ pub fn Form.answer(self, topic: Topic) -> Text {
 }
 
 pub fn Form.length(self, topic: Topic, units: Units) -> Length {
-  measure.parse(@answer(topic), units) catch bad { fail BadAnswer { topic, reason: bad.message } }
+  measure.parse(@answer(topic), units) catch bad {
+    fail BadAnswer { topic, reason: measure.hint(bad, units) }
+  }
 }
 
 pub fn Form.design(self, units: Units) -> Design {

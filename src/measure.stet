@@ -15,17 +15,21 @@ pub table Units | ticks: Length {
   millimeters   | millimeter
 }
 
-pub table BadLength | message: Str {
-  unreadable        | `write it like 23 1/2, 23.5 or 600mm`
-  too_fine          | "use 64ths of an inch or tenths of a millimeter"
-  zero              | "it has to be more than 0"
-  too_long          | "it can't be over 100 meters"
+pub type BadLength = unreadable | bare_fraction | too_fine | zero | too_long
+
+pub table hint(bad: BadLength, units: Units) -> Str {
+  :unreadable    | :inches      => `write it like 23 1/2, 23.5 or 600mm`
+  :unreadable    | :millimeters => `write it like 600, 23.5 or 24"`
+  :bare_fraction | _            => `add " or mm to a fraction`
+  :too_fine      | _            => "use 64ths of an inch or tenths of a millimeter"
+  :zero          | _            => "it has to be more than 0"
+  :too_long      | _            => "it can't be over 100 meters"
 }
 
 const suffixes = [("mm", Units.millimeters), ("in", Units.inches), (`"`, Units.inches)]
 
 // Reads a length such as `23 1/2`, `23-1/2`, `23.5`, `3/4"` or `600mm`. A bare number is in
-// `units`.
+// `units`. In millimeters a bare fraction is refused, since it's likely to mean inches.
 pub fn parse(text: Str, units: Units) -> Length {
   // **A fraction is taken as millimeters only if she wrote mm.**
   claim every parse_number(number, read_as) returned _ {
@@ -37,6 +41,8 @@ pub fn parse(text: Str, units: Units) -> Length {
     if trimmed.strip_suffix(suffix) is some(number) { return parse_number(number.trim(), named) }
   }
 
+  is_fraction = trimmed.has('/') and parse_ratio(trimmed) is not none
+  if is_fraction and units is :millimeters { fail BadLength.bare_fraction }
   parse_number(trimmed, units)
 }
 
