@@ -446,6 +446,60 @@ test "work that can't be saved is printed at the end" with scenarios {
   })
 }
 
+// Renames the project in shop.json as another program would, and returns the file's new text.
+fn rename_outside(name: Str) -> Text {
+  var shop = saved_shop()
+  shop.project.name = name
+  text = json.encode(shop)
+  write_file(shop_file, text)
+  text
+}
+
+fn files_in_shop() -> List<Text> {
+  var paths = List<Text>()
+  main_host().edit_disk((edit disk) => paths = disk.files.keys())
+  paths.filter_map(path => path.strip_prefix("shop/").map(name => copy name)).sorted()
+}
+
+test "work that can't be saved goes to a new file, which opens in place of shop.json"
+    with scenarios {
+  scenarios.run(main, autostart: false, () => {
+    first = open_shop()
+    first.type_text(one_side)
+    wait(1s)
+    synced = rename_outside("Synced")
+    press(first, "ashelf\r30\r11\r\r\r\r", "Not saved")
+    first.signal(:hup)
+    expect first.wait_for_exit(2s) is not none and read_file(shop_file) == synced
+    expect files_in_shop() == ["shop unsaved 1.json", "shop.json"]
+    kept = read_file("shop/shop unsaved 1.json") else panic("it's listed")
+
+    second = start_command("--shop shop", has_terminal: true)
+    press(second, "", "Synced")
+    _ = rename_outside("Synced again")
+    second.type_text("adoor\r20\r12\r\r\r\rq")
+    expect second.wait_for_exit(2s) == 1 and second.stdout().contains(`"name":"door"`)
+    expect second.stderr().contains("shop unsaved 2.json")
+    expect read_file("shop/shop unsaved 1.json") == kept
+
+    write_file(shop_file, kept)
+    press(open_shop(), "", "B shelf")
+    expect sizes(saved_shop().project) == [`A 72" × 11"`, `B 30" × 11"`]
+  })
+}
+
+test "with nothing unsaved, there's no such file" with scenarios {
+  scenarios.run(main, autostart: false, () => {
+    program = open_shop()
+    program.type_text(one_side)
+    wait(1s)
+    synced = rename_outside("Synced")
+    program.type_text("q")
+    expect program.wait_for_exit(2s) == 0 and read_file(shop_file) == synced
+    expect files_in_shop() == ["shop.json"]
+  })
+}
+
 test "it says so if there's no terminal" with scenarios {
   scenarios.run(main, autostart: false, () => {
     result = run_command("--shop shop")
