@@ -443,6 +443,8 @@ test "work that can't be saved is printed at the end" with scenarios {
     main_host().edit_disk((edit disk) => disk.free_bytes = 0)
     program.type_text("{one_shelf}q")
     expect program.wait_for_exit(2s) == 1 and program.stdout().contains(`"name":"shelf"`)
+    expect program.stderr().contains("can't be written to a new file either")
+    expect files_in_shop().is_empty()
   })
 }
 
@@ -456,8 +458,7 @@ fn rename_outside(name: Str) -> Text {
 }
 
 fn files_in_shop() -> List<Text> {
-  var paths = List<Text>()
-  main_host().edit_disk((edit disk) => paths = disk.files.keys())
+  paths = main_host().edit_disk((edit disk) => disk.files.keys())
   paths.filter_map(path => path.strip_prefix("shop/").map(name => copy name)).sorted()
 }
 
@@ -488,15 +489,94 @@ test "work that can't be saved goes to a new file, which opens in place of shop.
   })
 }
 
+// Each way to end the program, and its exit code if all is saved and if not.
+table Exit     | usual: Int | unsaved: Int {
+  q            | 0          | 1
+  ctrl_c       | 130        | 1
+  closed_input | 130        | 1
+  hangup       | 129        | 129
+  interrupt    | 130        | 130
+  quit         | 131        | 131
+  terminate    | 143        | 143
+}
+
+fn end_by(program: HostProcess, exit: Exit) -> Int? {
+  match exit {
+    :q => program.type_text("q")
+    :ctrl_c => program.type_text("\x03")
+    :closed_input => program.close_input()
+    :hangup => program.signal(:hup)
+    :interrupt => program.signal(:int)
+    :quit => program.signal(:quit)
+    :terminate => program.signal(:term)
+  }
+
+  program.wait_for_exit(2s)
+}
+
+// Returns a run whose shop has a side, and has been saved.
+fn with_saved_side() -> HostProcess {
+  program = open_shop()
+  program.type_text(one_side)
+  wait(1s)
+  program
+}
+
 test "with nothing unsaved, there's no such file" with scenarios {
   scenarios.run(main, autostart: false, () => {
-    program = open_shop()
-    program.type_text(one_side)
-    wait(1s)
+    (program, exit) = (with_saved_side(), each(Exit.all))
     synced = rename_outside("Synced")
-    program.type_text("q")
-    expect program.wait_for_exit(2s) == 0 and read_file(shop_file) == synced
+    expect end_by(program, exit) == exit.usual and read_file(shop_file) == synced
     expect files_in_shop() == ["shop.json"]
+  })
+}
+
+test "whatever stops a save and however it ends, her work is in the folder and replaces nothing"
+    with scenarios {
+  scenarios.run(main, autostart: false, () => {
+    (program, exit) = (with_saved_side(), each(Exit.all))
+    var work = saved_shop()
+    work.units = :millimeters
+
+    match each("changed", "damaged", "denied") {
+      "changed" => _ = rename_outside("Synced")
+      "damaged" => write_file(shop_file, "shopping list")
+      else => main_host().edit_disk((edit disk) => disk.denied = [shop_file])
+    }
+
+    for number in [1, 2, 4] {
+      write_file("shop/shop unsaved {number}.json", "take {number}")
+    }
+
+    var expected = main_host().edit_disk((edit disk) => copy disk.files)
+    expected["shop/shop unsaved 3.json"] = json.encode(work).into_bytes()
+
+    press(program, "m", "millimeters")
+    expect end_by(program, exit) == exit.unsaved
+    expect program.stdout().contains(json.encode(work))
+    expect program.stderr().contains("shop/shop unsaved 3.json")
+    main_host().power_loss()
+    expect main_host().edit_disk((edit disk) => copy disk.files) == expected
+  })
+}
+
+test "whatever fails, that file is whole or isn't there, and is named only if it's kept"
+    with scenarios {
+  scenarios.run(main, autostart: false, () => {
+    program = with_saved_side()
+    var work = saved_shop()
+    work.units = :millimeters
+    synced = rename_outside("Synced")
+    press(program, "m", "Not saved")
+    exit_code = simulate(() => {
+      program.type_text("q")
+      program.wait_for_exit(1h)
+    })
+
+    main_host().power_loss()
+    expect exit_code is some(code) and code != 0 and read_file(shop_file) == synced
+    kept = read_file("shop/shop unsaved 1.json")
+    if kept is not none or program.stderr().contains("kept in") { expect kept == json.encode(work) }
   })
 }
 

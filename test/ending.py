@@ -1,0 +1,70 @@
+#!/usr/bin/env python3
+"""Ends the built program, $PROGRAM, in ways that a simulated terminal can't, and looks for her work."""
+import fcntl
+import json
+import os
+import pty
+import signal
+import struct
+import subprocess
+import termios
+import time
+
+
+class Window:
+    """A terminal with the program in it, whose shop has a side that has been saved."""
+
+    def __init__(self, folder):
+        self.keyboard, terminal = pty.openpty()
+        fcntl.ioctl(terminal, termios.TIOCSWINSZ, struct.pack("4H", 24, 80, 0, 0))
+        self.program = subprocess.Popen(
+            [os.environ["PROGRAM"], "--shop", folder],
+            stdin=terminal,
+            stdout=terminal,
+            stderr=terminal,
+            start_new_session=True,
+            preexec_fn=lambda: fcntl.ioctl(0, termios.TIOCSCTTY, 0),
+        )
+        os.close(terminal)
+        self.press("", "My project")
+        self.press("aside\r72\r11\r\r\r\r", "A side")
+        while not os.path.exists(f"{folder}/shop.json"):
+            time.sleep(0.01)
+
+    def press(self, keys, expected):
+        os.write(self.keyboard, keys.encode())
+        screen = b""
+        while expected.encode() not in screen:
+            screen += os.read(self.keyboard, 65536)
+
+    def close(self):
+        os.close(self.keyboard)
+        assert self.program.wait() == -signal.SIGHUP
+
+    def close_and_keep_signaling(self):
+        """A shell passes the hangup on, and she may press Ctrl-C more than once."""
+        os.close(self.keyboard)
+        while self.program.poll() is None:
+            self.program.send_signal(signal.SIGHUP)
+            time.sleep(0.0001)
+
+
+def parts_in(path):
+    with open(path) as file:
+        return [part["design"]["name"] for part in json.load(file)["project"]["parts"]]
+
+
+signal.alarm(60)  # This ends the script if something that it waits for never comes.
+for end in [Window.close, Window.close_and_keep_signaling]:
+    folder = end.__name__
+    window = Window(folder)
+    with open(f"{folder}/shop.json", "w") as file:
+        file.write("shopping list")
+
+    # A name that's taken by a folder or a link isn't free either.
+    os.mkdir(f"{folder}/shop unsaved 1.json")
+    os.symlink("../elsewhere", f"{folder}/shop unsaved 2.json")
+    window.press("ashelf\r30\r11\r\r\r\r", "B shelf")
+    end(window)
+    assert parts_in(f"{folder}/shop unsaved 3.json") == ["side", "shelf"]
+    assert len(os.listdir(folder)) == 4 and not os.path.exists("elsewhere")
