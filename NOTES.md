@@ -24,6 +24,8 @@
 14. A copy has every part of the original, with the same size, grain and material.
 15. A key with Alt never changes my shop or throws away a form.
 16. A fraction is never taken as millimeters unless I wrote mm.
+17. When the program ends, my work is in the shop's folder, unless it was killed outright or can't
+    write there.
 
 ## Other rules
 - A length is a whole number of 320ths of a millimeter, up to 100 meters, which covers 64ths of an inch
@@ -98,8 +100,10 @@
   its label, or is left out. The selected part's label is always there.
 - A key with Alt opens and closes nothing, even Alt-Esc.
 - Undo goes back 200 changes, and not past the start of the run.
-- Changes are saved within about 200 ms. A save that fails is tried again, even if its change is undone.
-  If saving still fails at the end, the file's text is printed.
+- Changes are saved within about 200 ms, unless the program is suspended. A save that fails is tried
+  again, even if its change is undone.
+- If saving still fails at the end, the shop goes to "shop unsaved N.json" and its text is printed. The
+  exit is then 1, or by the signal that ended the program. Another Ctrl-C or signal doesn't stop that save.
 - Where the folder has no shop.json, or doesn't exist, `--print` prints nothing, says "there's no shop
   in FOLDER" on standard error, exits with 1 and creates nothing. The screen begins a new shop there.
 - Only one copy of the program can have a shop open, though `--print` still works. A damaged

@@ -45,7 +45,24 @@ set a stop block on a sled to that distance, since the fence alone can kick it b
 A key with Alt is never a command, though in a form it may edit the field or move its cursor. A terminal
 sends Alt as Esc, so a key that comes within about 50 ms of Esc counts as Alt, and the Esc does nothing.
 
+## Getting back work that wasn't saved
+If the screen says "Not saved", as when something else has changed shop.json, you can go on working.
+When the program ends, by `q`, Ctrl-C, a signal or a closed window, it writes the whole shop to a new
+file in the shop's folder: "shop unsaved 1.json", or the lowest number that's free. It also prints the
+text, and says where the file is, or that it couldn't be written.
+
+To get the work back, quit the program and copy that file over shop.json. That replaces whatever
+shop.json holds, so move it aside first if you want it too:
+
+    cd ~/plywood-shop
+    mv shop.json "shop from elsewhere.json"
+    cp "shop unsaved 1.json" shop.json
+
+`kill -9` or a power cut leaves no such file. Nor does a signal other than SIGHUP, SIGINT, SIGQUIT and
+SIGTERM, or one that comes while the terminal is frozen and stays so for five seconds.
+
 ## Limits
+- A change made just before Ctrl-Z isn't saved until the program goes on.
 - `f` doesn't promise the fewest sheets. It gives each part the first place that will do, and never
   goes back, so you may do better by hand.
 - A shop from before parts had materials opens as it was. Once a change is saved, that older program
@@ -152,9 +169,12 @@ That a key acts on the row or the sheet that you chose is only tested.
 - `--print` prints a list only from a file that it has read, and creates nothing.
 - A save is one atomic, synced replacement of the file. Work counts as saved only if that succeeded,
   and whatever isn't saved is tried again as the screen closes.
+- If that last try fails, and only then, the program tries to write the whole shop to a new file, in a
+  way that replaces none.
 
-These trust the library's `io.save` and lock. That a read gives the shop that's in the file, that the
-lock keeps a second window out, and what the disk holds after a failure are only tested.
+These trust the library's `io.save`, `io.save_new` and lock. That a read gives the shop that's in the
+file, that the lock keeps a second window out, that each way of ending closes the screen, the new file's
+name, and what the disk holds after a failure are only tested.
 
 Claims about results cover the calls that return. It isn't proved that nothing panics.
 

@@ -6,6 +6,7 @@ import io
 import json
 import screen_io { ScreenIo }
 import settings
+import sockets
 import system
 import terminal
 import extra/term_ui as ui
@@ -33,6 +34,7 @@ claim never uses storage.save except [save_changes]
 claim never uses files except [
   storage.load,
   storage.save,
+  storage.save_aside,
   storage.claim_folder,
   storage.save_cut_list,
 ]
@@ -184,13 +186,17 @@ fn run_on_screen(folder: Path) -> ui.Ending {
   }
 
   var state = State.new(load(folder))
-  shown = show(folder, edit state) catch e {
-    finish_saving(folder, edit state)
-    fail Failure { message: "can't use the terminal: {e}" }
-  }
 
-  finish_saving(folder, edit state)
-  shown
+  // The screen answers these while it's up. After that, they mustn't cut the last save short.
+  sockets.ignore_signals([:int, :term, :hup, :quit], () => {
+    shown = show(folder, edit state) catch e {
+      finish_saving(folder, edit state)
+      fail Failure { message: "can't use the terminal: {e}" }
+    }
+
+    finish_saving(folder, edit state)
+    shown
+  })
 }
 
 // Takes over the terminal, runs the view until it ends, and then puts the terminal back.
@@ -213,10 +219,29 @@ fn show(folder: Path, edit state: State) -> ui.Ending {
 }
 
 fn finish_saving(folder: Path, edit state: State) {
-  save_changes(folder, edit state) catch e {
-    Console.print(json.encode(state.app.shop))
-    fail Failure { message: "can't save, so the text for shop.json is printed above: {e}" }
+  // **Work that can't be saved goes to a new file,** and no other work does.
+  claim after save_changes(_, _) failed _ { storage.save_aside called }
+  claim before storage.save_aside(_, shop) {
+    save_changes failed _ and shop == (old state).app.shop
   }
+
+  save_changes(folder, edit state) catch e {
+    // The file comes first, since the terminal may have gone.
+    outcome = keep_unsaved(folder, state.app.shop)
+    Console.print(json.encode(state.app.shop))
+    fail Failure {
+      message: "can't save, so the text for shop.json is printed above, and {outcome}: {e}",
+    }
+  }
+}
+
+// Returns words that say where the work is kept, or why it isn't.
+fn keep_unsaved(folder: Path, shop: Shop) -> LogLine {
+  path = storage.save_aside(folder, shop) catch e {
+    return "can't be written to a new file either ({e})"
+  }
+
+  "kept in {path.display()}"
 }
 
 fn run(options: Options) -> u8 {

@@ -28,6 +28,24 @@ pub fn save(folder: Path, shop: Shop) {
   io.save("{folder}/shop.json", json.encode(shop))
 }
 
+// Writes the shop to a new file beside shop.json, with the lowest number that's free, and returns
+// where it is.
+pub fn save_aside(folder: Path, shop: Shop) -> Path {
+  // **It replaces no file,** and the new one is written whole, with text that spells this shop.
+  claim never uses files except [files.read, io.save_new]
+  claim before io.save_new(_, text) { json.spells(text, shop) }
+  claim if succeeds { io.save_new returned _ }
+
+  text = json.encode(shop)
+  var number = 0
+  loop {
+    number += 1
+    path: Path = "{folder}/shop unsaved {number}.json"
+    io.save_new(path, text) catch io.Error { reason: :exists, .. } { continue }
+    return path
+  }
+}
+
 // Keeps other copies of the program out for as long as the result is held. Two of them could each
 // use the same leftover, and would save over each other's work.
 pub fn claim_folder(folder: Path) -> io.Lock {

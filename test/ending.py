@@ -10,6 +10,8 @@ import subprocess
 import termios
 import time
 
+LEAVE_SCREEN = "\x1b[?1049l"
+
 
 class Window:
     """A terminal with the program in it, whose shop has a side that has been saved."""
@@ -42,10 +44,22 @@ class Window:
         assert self.program.wait() == -signal.SIGHUP
 
     def close_and_keep_signaling(self):
-        """A shell passes the hangup on, and she may press Ctrl-C more than once."""
+        """A shell passes the hangup on."""
         os.close(self.keyboard)
         while self.program.poll() is None:
             self.program.send_signal(signal.SIGHUP)
+            time.sleep(0.0001)
+
+    def quit_and_close(self):
+        self.press("q", LEAVE_SCREEN)
+        os.close(self.keyboard)
+        self.program.wait()
+
+    def press_ctrl_c_twice(self):
+        """Once the screen has gone, the terminal turns that key into a signal."""
+        self.press("\x03", LEAVE_SCREEN)
+        while self.program.poll() is None:
+            self.program.send_signal(signal.SIGINT)
             time.sleep(0.0001)
 
 
@@ -55,7 +69,12 @@ def parts_in(path):
 
 
 signal.alarm(60)  # This ends the script if something that it waits for never comes.
-for end in [Window.close, Window.close_and_keep_signaling]:
+for end in [
+    Window.close,
+    Window.close_and_keep_signaling,
+    Window.quit_and_close,
+    Window.press_ctrl_c_twice,
+]:
     folder = end.__name__
     window = Window(folder)
     with open(f"{folder}/shop.json", "w") as file:
