@@ -580,6 +580,32 @@ test "whatever fails, that file is whole or isn't there, and is named only if it
   })
 }
 
+fn delete_shop_file() {
+  main_host().edit_disk((edit disk) => { _ = disk.files.swap_remove(shop_file) })
+}
+
+test "a shop.json that has gone missing is written again at the end" with scenarios {
+  scenarios.run(main, autostart: false, () => {
+    first = with_saved_side()
+    saved = read_file(shop_file)
+    delete_shop_file()
+    expect end_by(first, :q) == 0 and read_file(shop_file) == saved
+
+    second = open_shop()
+    press(second, "", "A side")
+    delete_shop_file()
+    expect end_by(second, :hangup) is not none and read_file(shop_file) == saved
+    expect files_in_shop() == ["shop.json"]
+  })
+}
+
+test "a new shop that was never changed writes no file" with scenarios {
+  scenarios.run(main, autostart: false, () => {
+    exit = each(Exit.all)
+    expect end_by(open_shop(), exit) == exit.usual and files_in_shop().is_empty()
+  })
+}
+
 test "it says so if there's no terminal" with scenarios {
   scenarios.run(main, autostart: false, () => {
     result = run_command("--shop shop")
