@@ -435,6 +435,15 @@ test "what others write is never saved over, and nothing else stops a save" (mis
       expect state.is_saved() and storage.load("shop") == state.app.shop
     }
   }
+
+  // Her work ends up in the folder, unless it had been saved and something else then replaced it.
+  Disk.syncs_before_failure = none
+  had_changes = not state.is_saved()
+  finish_saving("shop", edit state) catch _ {}
+  work = json.encode(state.app.shop).into_bytes()
+  expect Fs.files.get(shop_file) == (foreign else work)
+  expect Fs.files.get("shop/shop unsaved 1.json")
+    == if foreign is not none and had_changes { some(work) } else { none }
 }
 
 test "work that can't be saved is printed at the end" with scenarios {
@@ -596,6 +605,33 @@ test "a shop.json that has gone missing is written again at the end" with scenar
     delete_shop_file()
     expect end_by(second, :hangup) is not none and read_file(shop_file) == saved
     expect files_in_shop() == ["shop.json"]
+  })
+}
+
+test "however it ends, a missing shop is written again, or else is work that can't be saved"
+    with scenarios {
+  scenarios.run(main, autostart: false, () => {
+    work = json.encode(scattered_shop(1))
+    write_file(shop_file, work)
+    (program, exit) = (open_shop(), each(Exit.all))
+    delete_shop_file()
+
+    match each("nothing else", "shop.json can't be written", "nothing can be written") {
+      "nothing else" => {
+        expect end_by(program, exit) == exit.usual
+        expect files_in_shop() == ["shop.json"] and read_file(shop_file) == work
+      }
+      "shop.json can't be written" => {
+        main_host().edit_disk((edit disk) => disk.failing_syncs = 1)
+        expect end_by(program, exit) == exit.unsaved and program.stdout().contains(work)
+        expect read_file("shop/shop unsaved 1.json") == work
+      }
+      else => {
+        main_host().edit_disk((edit disk) => disk.free_bytes = 0)
+        expect end_by(program, exit) == exit.unsaved and program.stdout().contains(work)
+        expect program.stderr().contains("either") and files_in_shop().is_empty()
+      }
+    }
   })
 }
 

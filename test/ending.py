@@ -4,6 +4,7 @@ import fcntl
 import json
 import os
 import pty
+import shutil
 import signal
 import struct
 import subprocess
@@ -87,3 +88,13 @@ for end in [
     end(window)
     assert parts_in(f"{folder}/shop unsaved 3.json") == ["side", "shelf"]
     assert len(os.listdir(folder)) == 4 and not os.path.exists("elsewhere")
+
+# The whole folder is deleted, with or without a change after that.
+for keys, parts in [("", ["side"]), ("ashelf\r30\r11\r\r\r\r", ["side", "shelf"])]:
+    folder = f"deleted{len(parts)}"
+    window = Window(folder)
+    time.sleep(1)  # The save has to be over.
+    shutil.rmtree(folder)
+    window.press(keys, "B shelf" if keys else "")
+    window.close()
+    assert os.listdir(folder) == ["shop.json"] and parts_in(f"{folder}/shop.json") == parts
