@@ -109,6 +109,8 @@
 - Only one copy of the program can have a shop open, though `--print` still works. A damaged
   shop.json is refused and left alone.
 - If something else changes shop.json while the shop is open, the file is left alone, and saving fails
-  until the program is started again. One that has gone missing is written afresh, and a change to its
-  spacing alone doesn't count.
+  until the program is started again. A change to its spacing alone doesn't count.
+- A shop.json that this run has read or saved, and that has gone missing, is written afresh at the next
+  change or as the program ends. If its folder has gone too, saving fails until the end, when that's
+  made again. A new shop that was never changed writes no file.
 - `p` writes "PROJECT cuts.txt", and replaces an earlier list of that name.

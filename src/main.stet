@@ -33,6 +33,8 @@ claim never uses storage.save except [save_changes]
 
 claim never uses files except [
   storage.load,
+  storage.may_be_missing,
+  storage.restore_folder,
   storage.save,
   storage.save_aside,
   storage.claim_folder,
@@ -218,14 +220,32 @@ fn show(folder: Path, edit state: State) -> ui.Ending {
   ending
 }
 
-fn finish_saving(folder: Path, edit state: State) {
-  // **Work that can't be saved goes to a new file,** and no other work does.
-  claim after save_changes(_, _) failed _ { storage.save_aside called }
-  claim before storage.save_aside(_, shop) {
-    save_changes failed _ and shop == (old state).app.shop
+fn save_last(folder: Path, edit state: State) {
+  claim state.app.shop == (old state).app.shop
+  claim save_changes called or storage.restore_folder failed _
+  claim if succeeds { state.is_saved() }
+
+  // **A shop that was read or saved is written again, unless its file is still there.**
+  claim if succeeds and not (old state).own.is_empty() {
+    storage.may_be_missing returned false
+      or any storage.save(_, written) returned _ { written == state.app.shop }
   }
 
-  save_changes(folder, edit state) catch e {
+  is_new_and_unchanged = state.own.is_empty() and state.is_saved()
+  if not is_new_and_unchanged and storage.may_be_missing(folder) {
+    state.saved = none
+    storage.restore_folder(folder)
+  }
+
+  save_changes(folder, edit state)
+}
+
+fn finish_saving(folder: Path, edit state: State) {
+  // **Work that can't be saved goes to a new file,** and no other work does.
+  claim save_last returned _ or storage.save_aside called
+  claim before storage.save_aside(_, shop) { save_last failed _ and shop == (old state).app.shop }
+
+  save_last(folder, edit state) catch e {
     // The file comes first, since the terminal may have gone.
     outcome = keep_unsaved(folder, state.app.shop)
     Console.print(json.encode(state.app.shop))

@@ -19,6 +19,18 @@ pub fn load(folder: Path) -> Shop? {
   json.decode_saved<Shop>(saved)
 }
 
+// Returns false if shop.json is there, or if the program isn't allowed to look at what's there.
+pub fn may_be_missing(folder: Path) -> Bool {
+  claim never uses files except [files.read]
+
+  found = io.stat("{folder}/shop.json") catch e { return e.reason is not :denied }
+  found is none
+}
+
+pub fn restore_folder(folder: Path) {
+  if not io.exists(folder) { io.make_folders(folder) }
+}
+
 pub fn save(folder: Path, shop: Shop) {
   // **The file is replaced whole by text that spells this shop, and synced.**
   claim never uses files except [io.save]
