@@ -662,6 +662,44 @@ test "p writes the same cut list that --print prints" with scenarios {
   })
 }
 
+// Returns the name and the text of each printed list.
+fn printed_lists() -> List<(Text, Text)> {
+  files_in_shop()
+    .filter(name => name.ends_with(" cuts.txt"))
+    .map(name => (copy name, read_file("shop/{name}") else panic("it's listed")))
+}
+
+test "printing a copy leaves its original's list, however long their names are" with scenarios {
+  scenarios.run(main, autostart: false, () => {
+    name = "Книжный шкаф для гостиной, левая секция с дверцами и полками"
+    program = open_shop()
+    program.type_text("oe{name}\ra\r24\r11\r\r\r\rfpoc\re\r26\r\r\r\rppq")
+    expect program.wait_for_exit(2s) == 0
+
+    lists = printed_lists()
+    expect lists.size == 2 and lists.all(((file, _)) => file.starts_with("Книжный шкаф"))
+    for (title, size) in [("{name}\n", `24" × 11"`), ("{name} copy\n", `26" × 11"`)] {
+      expect lists.any(((_, text)) => text.starts_with(title) and text.contains(size))
+    }
+  })
+}
+
+test "names that differ only in a slash or in their last letter get their own lists"
+    with scenarios {
+  scenarios.run(main, autostart: false, () => {
+    long = "x".repeat(299)
+    (first, second) = each(("Shelf 3/4", "Shelf 3-4"), (long + "a", long + "b"))
+    program = open_shop()
+    program.type_text("oe{first}\rpon{second}\rpq")
+    expect program.wait_for_exit(2s) == 0
+    expect printed_lists().map(((_, text)) => copy text.cut('\n').0).sorted()
+      == [copy first, second].sorted()
+    if second == "Shelf 3-4" {
+      expect read_file("shop/Shelf 3-4 cuts.txt") is some(text) and text.starts_with(second)
+    }
+  })
+}
+
 test "--print says that there's no shop in a folder that's missing or empty" with scenarios {
   scenarios.run(main, autostart: false, () => {
     has_folder = each(false, true)
