@@ -118,3 +118,39 @@ test "after a power cut, a sheet is either uncut or has its leftovers on the rac
   found = load("shop")
   expect found == after or (found == before and not is_saved)
 }
+
+// Every name of up to two of these comes after the start, so many differ by very little.
+const name_endings: List<Text> = ["", "a", "я", "-", "/", "\\", " ", "\x00"]
+
+test "no project's list replaces another's, and a plain name keeps its file" (
+  start: Text,
+  fill: u8,
+) {
+  // In half of the runs the names are about 100 bytes long.
+  padded = start.first_bytes(20) + "x".repeat(if fill < 128 { fill } else { 80 + fill % 20 })
+  io.make_folders("shop")
+  var files = Map<Text, Text>()
+  for first in name_endings {
+    for second in name_endings {
+      name = padded + first + second
+      file = list_file(name)
+      files[name] = file
+
+      // She could even name a project after another one's file.
+      after_file = copy file.trim_suffix(" cuts.txt")
+      files[after_file] = list_file(after_file)
+    }
+  }
+
+  for name, file in files {
+    expect io.read_text("shop/{file}") == name and list_file(name) == file
+    beginning = name.first_bytes(100).replace("/", "-").replace("\\", "-").replace("\x00", "-")
+    expect file.starts_with(beginning) and file.ends_with(" cuts.txt")
+    if beginning == name { expect file == "{name} cuts.txt" }
+  }
+}
+
+// Prints a list that holds just the project's name, and returns the name of its file.
+fn list_file(project_name: Str) -> Text {
+  save_cut_list("shop", project_name, project_name).display().trim_prefix("shop/")
+}
