@@ -113,4 +113,8 @@
 - A shop.json that this run has read or saved, and that has gone missing, is written afresh at the next
   change or as the program ends. If its folder has gone too, saving fails until the end, when that's
   made again. A new shop that was never changed writes no file.
-- `p` writes "PROJECT cuts.txt", and replaces an earlier list of that name.
+- `p` writes "PROJECT cuts.txt", and replaces an earlier list of that name. Projects whose names differ
+  get different files, and projects of one name share one.
+- If a name is over 100 bytes or has a slash, a backslash or a NUL, its file has the first 100 bytes with
+  a hyphen for each of those, a space, and the whole name's SHA-256 in hex. Underscores before that bring
+  it to at least 101 bytes, so that it's never the file of a name that fits.

@@ -72,6 +72,9 @@ SIGTERM, or one that comes while the terminal is frozen and stays so for five se
 - A leftover can't be used twice, so a copy has a new sheet of the same size in its place, and "To buy:"
   lists that size. To use the rack or a full sheet instead, remove it with `X` and press `f`. A program
   from before copying can't open a shop that has such a sheet.
+- Projects of one name share a printed list, as do names that differ only in case, on a disk that ignores
+  it. If a name is very long or has a slash, its file's name has a long code to tell it from others. A list
+  that an older program printed for such a name has no code, and isn't updated.
 - No fence setting is refused for being too wide for your saw. The order "rips first" avoids most wide
   ones.
 - Factory edges aren't trimmed, so a part may lie right on one.
@@ -145,8 +148,8 @@ leftover by hand, on generated shops.
   each with its order of cuts. None of them is marked as cut, or counts as from the rack.
 - It changes no project that you already have, nor the rack. The copy is open at its first part and
   sheet, the project that was open comes next, and the others keep their order.
-- A later change to the copy never reaches the original project. Their printed lists can still replace
-  each other, since `p` names the file after the project.
+- A later change to the copy never reaches the original project. If you give both the same name, their
+  printed lists replace each other, since `p` names the file after the project.
 
 That `c` passes on the row that you chose and the name that you typed, the notice, and that `f` and `s`
 don't take a copied leftover's size for a new sheet are only tested.
@@ -189,7 +192,9 @@ material or has another's letter, or if a length is out of range.
 - The printed list. A model woodworker reads only its words, follows them on generated layouts, and
   has to end up with every part, the listed areas and the leftovers that go on the rack. The screen
   has to give the same steps and pieces, and neither may change with the saw once the sheet is cut.
-- Reading and showing lengths, the forms, the pictures, which parts are marked red, and the keys.
+- Reading and showing lengths, the forms, the pictures, which parts are marked red, and the keys. Every
+  ASCII key, arrow and editing key is tried with Alt, on both screens and in each kind of dialog.
+- That projects whose names differ get different files for their lists.
 - Where a sliding part snaps to, and that undo goes back 200 changes.
 - That a saved shop reads back, even an older one, how soon it's saved, and what's kept through a kill,
   a power cut, a failing or full disk, a file that's replaced and a second copy of the program.

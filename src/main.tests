@@ -652,13 +652,22 @@ test "it says so if there's no terminal" with scenarios {
 test "p writes the same cut list that --print prints" with scenarios {
   scenarios.run(main, autostart: false, () => {
     program = open_shop()
-    press(program, "{one_shelf}oe3/4 top\rp", "ready to print: shop/3-4 top cuts.txt")
+    (name, file) = each(
+      ("3-4 top", "3-4 top cuts.txt"),
+      (
+        "3/4 top",
+        "3-4 top {"_".repeat(29)}"
+          + "07041014d83ee18da29d33cdd2ddabaab0d24e60b14fcc78ecd73382819f97d2 cuts.txt",
+      ),
+    )
+    press(program, "{one_shelf}oe{name}\rp", "ready to print: shop/{file.first_bytes(7)}")
+    expect screen(program).words().list().join("").contains(file.replace(" ", ""))
     program.type_text("q")
     expect program.wait_for_exit(2s) == 0
 
     printed = run_command("--shop shop --print")
     expect printed.exit_code == 0 and printed.stdout.contains(`Fence at 30"`)
-    expect read_file("shop/3-4 top cuts.txt") == printed.stdout
+    expect read_file("shop/{file}") == printed.stdout
   })
 }
 

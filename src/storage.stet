@@ -1,7 +1,12 @@
 // Keeps the shop in one file, so that a project and the rack are always saved together.
+import codec
 import io
 import json
+import sha256
 import ./shop { Shop }
+
+// The most bytes of a project's name that go into the name of its cut list.
+const max_whole_name = 100
 
 // Returns none if there's no file. One that can't be read is a failure, because saving a new shop
 // over it would erase the old one.
@@ -67,8 +72,20 @@ pub fn claim_folder(folder: Path) -> io.Lock {
 
 // Writes a project's cut list beside the shop, and returns where it is.
 pub fn save_cut_list(folder: Path, project_name: Str, text: Str) -> Path {
-  name = project_name.first_bytes(100).replace("/", "-").replace("\\", "-")
-  path: Path = "{folder}/{name} cuts.txt"
+  path: Path = "{folder}/{file_stem(project_name)} cuts.txt"
   io.save(path, text)
   path
+}
+
+// A name that can't go whole into a file's name gets a digest of itself, to tell it from others
+// that begin alike. That's padded to be longer than any whole name, so no project can be called
+// that.
+fn file_stem(project_name: Str) -> Text {
+  start = project_name.first_bytes(max_whole_name)
+    .replace("/", "-")
+    .replace("\\", "-")
+    .replace("\x00", "-")
+  if start == project_name { return start }
+  digest = codec.hex(sha256.sha256(project_name))
+  "{start} ".pad_end(max_whole_name + 1 - digest.size, '_') + digest
 }
