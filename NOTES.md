@@ -1,11 +1,5 @@
 # Notes
 
-## Open questions
-- What should a copy do with a sheet that came from the rack? The ticket keeps every sheet, but by rule
-  6 a leftover is used once. For now the copy has a new sheet of the same size in its place, so the
-  layout holds, and "To buy:" lists that size, as in `1 sheet of plywood, 23 5/8" × 11"`. It could
-  instead be a full sheet, or be left out with its parts unplaced.
-
 ## Rules that must always hold
 1. Every listed cut crosses its whole piece without touching a part.
 2. Following the fence settings gives me every part, at exactly the size I entered.
