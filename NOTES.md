@@ -92,7 +92,7 @@
   typed scrolls.
 - In a picture, a caption that would touch another moves to a free row of its shape, is shortened to
   its label, or is left out. The selected part's label is always there.
-- A key with Alt opens and closes nothing, even Alt-Esc.
+- A key with Alt opens and closes nothing, even Alt-Esc, which is two Escs that are sent together.
 - Undo goes back 200 changes, and not past the start of the run.
 - Changes are saved within about 200 ms, unless the program is suspended. A save that fails is tried
   again, even if its change is undone.

@@ -60,8 +60,8 @@ shop.json holds, so move it aside first if you want it too:
 
 If shop.json is deleted while the shop is open, it's written again by the time the program ends.
 
-`kill -9` or a power cut leaves no "shop unsaved" file. Nor does a signal other than SIGHUP, SIGINT, SIGQUIT and
-SIGTERM, or one that comes while the terminal is frozen and stays so for five seconds.
+`kill -9` or a power cut leaves no "shop unsaved" file. Nor does a signal other than SIGHUP, SIGINT,
+SIGQUIT and SIGTERM, or one that comes while the terminal is frozen and stays so for five seconds.
 
 ## Limits
 - A change made just before Ctrl-Z isn't saved until the program goes on.
@@ -174,13 +174,14 @@ That a key acts on the row or the sheet that you chose is only tested.
 - `--print` prints a list only from a file that it has read, and creates nothing.
 - A save is one atomic, synced replacement of the file. Work counts as saved only if that succeeded,
   and whatever isn't saved is tried again as the screen closes.
-- A shop that this run has read or saved is also saved then if shop.json is found to be missing.
+- If the program then finds that the shop.json it knew is missing, it tries to save, even with no change.
 - If that last try fails, and only then, the program tries to write the whole shop to a new file, in a
   way that replaces none.
 
 These trust the library's `io.save`, `io.save_new` and lock. That a read gives the shop that's in the
-file, that the lock keeps a second window out, that each way of ending closes the screen, that a
-missing file is noticed, the new file's name, and what the disk holds after a failure are only tested.
+file, that the lock keeps a second window out, and what the disk holds after a failure are only tested.
+So are that each way of ending closes the screen, that the program remembers having read or saved
+shop.json and notices that it has gone, and the new file's name.
 
 Claims about results cover the calls that return. It isn't proved that nothing panics.
 

@@ -220,6 +220,7 @@ fn show(folder: Path, edit state: State) -> ui.Ending {
   ending
 }
 
+// Saves what has changed, or the whole shop if its file has gone missing.
 fn save_last(folder: Path, edit state: State) {
   claim state.app.shop == (old state).app.shop
   claim save_changes called or storage.restore_folder failed _

@@ -32,6 +32,7 @@ pub fn may_be_missing(folder: Path) -> Bool {
   found is none
 }
 
+// Makes the folder again if it has been deleted.
 pub fn restore_folder(folder: Path) {
   if not io.exists(folder) { io.make_folders(folder) }
 }
