@@ -1,6 +1,6 @@
 import ./measure { inch }
 import ./project { Board, Design }
-import ./projects { scattered_shop }
+import ./sample_shops { scattered_shop }
 import ./woodworker
 
 fn stool() -> Project {

@@ -64,7 +64,8 @@ fn entered(take shop: Shop, part: Size, sheet: Size) -> Shop? {
   if shop.project.plan(sheet) is :cuts(_) { shop } else { none }
 }
 
-// Tries each home for a part by hand, in the order that the ticket lists them.
+// Tries each home for a part by hand: the project's sheets, then the leftovers from the smallest
+// up, and then a new sheet.
 fn housed(shop: Shop, part: Size) -> Shop? {
   (material, last) = (shop.project.parts[part].design.material, shop.project.sheets.size)
   for sheet in 0..last {

@@ -9,7 +9,7 @@ import server/scenarios {
 }
 import ./forms
 import ./project { Spot }
-import ./projects { older_file, scattered_shop }
+import ./sample_shops { older_file, scattered_shop }
 import ./wording
 
 const one_shelf = "s\r\r\rashelf\r30\r11\r\r\r\r\r"

@@ -1,4 +1,4 @@
-import ./projects { scattered_shop }
+import ./sample_shops { scattered_shop }
 
 test "the picture labels each piece as the steps name it, and marks the latest cut" (seed: u64) {
   project = scattered_shop(seed).project

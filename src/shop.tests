@@ -1,29 +1,12 @@
 import ./project { Design }
+import ./sample_shops { shelf_shop }
 
 const kerf = inch / 8
 const long_leftover = Board { material: "birch", length: 96 * inch, width: 37 * inch - kerf }
 const short_leftover = Board { material: "birch", length: 6 * inch, width: 11 * inch }
 
-// A shop with one shelf laid out on a full sheet. It leaves a strip that's just long enough to
-// keep.
-fn laid_out() -> Shop {
-  var shop = Shop.new()
-  shop.project.add_sheet(Board { material: "birch", length: 96 * inch, width: 48 * inch })
-  shelf = Design {
-    name: "shelf",
-    length: 90 * inch - kerf,
-    width: 11 * inch,
-    grain: :any,
-    material: "birch",
-  }
-
-  shop.project.add_parts(shelf, 2)
-  _ = shop.project.place(0, 0)
-  shop
-}
-
 fn finished() -> Shop {
-  var shop = laid_out()
+  var shop = shelf_shop()
   shop.finish_sheet(0)
   shop
 }
@@ -35,7 +18,7 @@ test "a sheet's leftovers go on the rack once, with their material and grain" {
 }
 
 test "a sheet that's empty or blocked can't be finished" {
-  var shop = laid_out()
+  var shop = shelf_shop()
   _ = shop.project.place(1, 0)
   shop.project.slide(1, :up, :nudge(1))
   expect shop.finish_sheet(0) fails :blocked
@@ -72,7 +55,7 @@ test "a leftover that's taken and not cut goes back on the rack" {
 }
 
 test "removing a new sheet leaves the rack alone, and later sheets keep their parts" {
-  var shop = laid_out()
+  var shop = shelf_shop()
   shop.project.add_sheet(long_leftover)
   _ = shop.project.place(1, 1)
   shop.remove_sheet(0)
@@ -115,7 +98,7 @@ test "opening or deleting a project leaves the others as they were" {
 }
 
 test "deleting a project doesn't turn its new sheets into leftovers" {
-  var shop = laid_out()
+  var shop = shelf_shop()
   shop.start_project("stool")
   shop.delete_project(0)
   expect shop.rack.is_empty()
@@ -129,7 +112,7 @@ test "a copy opens in front of the other projects, with its original's layout an
   expect shop.names() == "again, desk, stool, My project"
   expect shop.shelved == [before.project] + before.shelved and shop.rack == before.rack
 
-  var uncut = laid_out().project
+  var uncut = shelf_shop().project
   uncut.name = "again"
   expect shop.project == uncut
 }

@@ -1,19 +1,14 @@
 import system { FakeDisk }
 import ./measure { inch }
 import ./project { Board, Design }
-import ./projects { older_file }
+import ./sample_shops { older_file, shelf_shop }
 
 with Fs, Disk, FileInfo, FileControl = FakeDisk.new()
 
-fn laid_out() -> Shop {
-  var shop = Shop.new()
-  shop.project.add_sheet(Board { material: "birch", length: 96 * inch, width: 48 * inch })
-  shop.project.add_parts(
-    Design { name: "top", length: 30 * inch, width: inch, grain: :length, material: "birch" },
-    1,
-  )
-  _ = shop.project.place(0, 0)
-  shop
+fn load_text(text: Str) -> Shop {
+  io.make_folders("shop")
+  io.save("shop/shop.json", text)
+  load("shop") else panic("the file is there")
 }
 
 test "a shop reads back as it was saved" (shop: Shop) {
@@ -23,7 +18,7 @@ test "a shop reads back as it was saved" (shop: Shop) {
 }
 
 test "a copy remembers which of its sheets stand for leftovers, and no other sheet says so" {
-  var shop = laid_out()
+  var shop = shelf_shop()
   shop.finish_sheet(0)
   shop.use_leftover(0)
   shop.copy_project(0, "again")
@@ -40,7 +35,9 @@ test "a file that breaks a rule is refused" {
     (`"kerf":1016`, `"kerf":0`),
     (`"rack"`, `"rock"`),
   )
-  text = json.encode(laid_out())
+
+  // This shelf would fit if it were turned, so each change breaks just one rule.
+  text = json.encode(shelf_shop(30 * inch, grain: :length))
   expect text.contains(good)
   io.make_folders("shop")
   io.save("shop/shop.json", text.replace(good, bad))
@@ -48,21 +45,15 @@ test "a file that breaks a rule is refused" {
 }
 
 test "a file in which two parts of a project have the same letter is refused" {
-  var shop = laid_out()
+  var shop = shelf_shop()
   shop.project.add_parts(
     Design { name: "leg", length: 16 * inch, width: inch, grain: :any, material: "birch" },
-    2,
+    1,
   )
   if each(false, true) { shop.start_project("Stool") }
   io.make_folders("shop")
   io.save("shop/shop.json", json.encode(shop).replace(`"label":"C"`, `"label":"A"`))
   expect load("shop") fails json.Error { .. }
-}
-
-fn load_text(text: Str) -> Shop {
-  io.make_folders("shop")
-  io.save("shop/shop.json", text)
-  load("shop") else panic("the file is there")
 }
 
 test "in an older file, a part has the material of its sheet, or of the first, or plywood" {
@@ -93,19 +84,19 @@ test "a leftover that was added to the file by hand is taken as real" {
   offcut = Board { material: "oak", length: 20 * inch, width: 9 * inch }
   by_hand = `"rack":[{"material":"oak","length":162560,"width":73152}]`
   io.make_folders("shop")
-  io.save("shop/shop.json", json.encode(laid_out()).replace(`"rack":[]`, by_hand))
+  io.save("shop/shop.json", json.encode(shelf_shop()).replace(`"rack":[]`, by_hand))
   expect load("shop")?.rack == [offcut]
 }
 
 test "a file that can't be read isn't taken for a new shop" {
   io.make_folders("shop")
-  save("shop", laid_out())
+  save("shop", shelf_shop())
   Fs.denied = ["shop/shop.json"]
   expect load("shop") fails io.Error { reason: :denied, .. }
 }
 
 test "after a power cut, a sheet is either uncut or has its leftovers on the rack" {
-  before = laid_out()
+  before = shelf_shop()
   var after = copy before
   after.finish_sheet(0)
   io.make_folders("shop")
@@ -117,6 +108,11 @@ test "after a power cut, a sheet is either uncut or has its leftovers on the rac
   Disk.restart(each(0..10))
   found = load("shop")
   expect found == after or (found == before and not is_saved)
+}
+
+// Prints a list that holds just the project's name, and returns the name of its file.
+fn list_file(project_name: Str) -> Text {
+  save_cut_list("shop", project_name, project_name).display().trim_prefix("shop/")
 }
 
 // Every name of up to two of these comes after the start, so many differ by very little.
@@ -148,9 +144,4 @@ test "no project's list replaces another's, and a plain name keeps its file" (
     expect file.starts_with(beginning) and file.ends_with(" cuts.txt")
     if beginning == name { expect file == "{name} cuts.txt" }
   }
-}
-
-// Prints a list that holds just the project's name, and returns the name of its file.
-fn list_file(project_name: Str) -> Text {
-  save_cut_list("shop", project_name, project_name).display().trim_prefix("shop/")
 }

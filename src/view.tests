@@ -2,7 +2,7 @@
 import ./cut_list
 import ./measure
 import ./planner { Saw }
-import ./projects { scattered_shop }
+import ./sample_shops { scattered_shop }
 import ./shop { Shop }
 import ./wording
 

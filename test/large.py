@@ -152,7 +152,7 @@ for count, columns in [(100, 6), (COUNT, 20)]:
     assert printed("traps").count(": part P") == len(traps(count, columns))
     assert count > 100 or seconds < 1
 
-# The ticket's shelves, typed into a new shop, and as many as one form can add.
+# Shelves that are typed into a new shop: the 300 that f is timed on, and as many as one form can add.
 for count, sheets in [(300, 25), (COUNT, 84)]:
     name = f"shelves{count}"
     seconds = type_keys(name, f"a\r30\r11\r\r{count}\rbirch\rf".encode(), first_text="My project")

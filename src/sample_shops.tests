@@ -1,10 +1,21 @@
-// Shops for the tests of what's printed and shown.
+// Shops that the tests share.
 import random
-import ./measure { inch, millimeter }
+import ./measure { Length, inch, millimeter }
 import ./planner { Saw }
 import ./project { Board, Design, Grain }
 import ./shop { Shop }
 import ./snap { Direction }
+
+// A shop with two shelves, of which A is laid out on a full sheet of birch. At its usual length, it
+// leaves a strip that's just long enough to keep.
+pub fn shelf_shop(length: Length = 90 * inch - inch / 8, grain: Grain = :any) -> Shop {
+  var shop = Shop.new()
+  shop.project.add_sheet(Board { material: "birch", length: 96 * inch, width: 48 * inch })
+  shelf = Design { name: "shelf", length, width: 11 * inch, grain, material: "birch" }
+  shop.project.add_parts(shelf, 2)
+  _ = shop.project.place(0, 0)
+  shop
+}
 
 // A shop whose project has one sheet, with one to eight parts pushed about on it. It can be cut.
 pub fn scattered_shop(seed: u64) -> Shop {
