@@ -8,11 +8,15 @@ import server/scenarios {
   write_file,
 }
 import ./forms
+import ./keys {
+  change_part, copy_project, cut_sheet, down, new_sheet, one_door, one_shelf, one_side, parts_of,
+  placed_shelf, rename_project, sheet_of, start_project,
+}
 import ./project { Spot }
 import ./sample_shops { older_file, scattered_shop }
 import ./wording
 
-const one_shelf = "s\r\r\rashelf\r30\r11\r\r\r\r\r"
+const shop_file = "shop/shop.json"
 
 fn screen(program: HostProcess) -> Text {
   var pane = tui.Pane.new(80, 24, 0)
@@ -26,8 +30,10 @@ fn press(program: HostProcess, keys: Str, expected: Str) {
   expect becomes_true(2s, () => screen(program).contains(expected))
 }
 
+fn start_program() -> HostProcess { start_command("--shop shop", has_terminal: true) }
+
 fn open_shop() -> HostProcess {
-  program = start_command("--shop shop", has_terminal: true)
+  program = start_program()
   press(program, "", "My project")
   program
 }
@@ -35,7 +41,7 @@ fn open_shop() -> HostProcess {
 test "the work is there next time, however the program was stopped" with scenarios {
   scenarios.run(main, autostart: false, () => {
     first = open_shop()
-    press(first, "{one_shelf}cdy", "2 leftovers went on the rack")
+    press(first, "{placed_shelf}cdy", "2 leftovers went on the rack")
     match each("q", "Ctrl-C", "SIGTERM", "SIGHUP", "power cut") {
       "q" => {
         first.type_text("q")
@@ -69,26 +75,24 @@ fn sizes(project: Project) -> List<Text> {
 test "a copy and its original are saved apart, and the copy outlives it" with scenarios {
   scenarios.run(main, autostart: false, () => {
     first = open_shop()
-    press(first, "a\r20\r10\r\r3\r\r\txocWide\r", "Copied My project.")
+    press(first, "{parts_of(3, "20", "10")}\tx{copy_project("Wide")}", "Copied My project.")
     wait(1s)
     expect sizes(saved_shop().project) == [`A 20" × 10"`, `C 20" × 10"`]
-    first.type_text("e\r26\r\r\r\ra\r5\r4\r\r\r\rq")
+    first.type_text("{change_part(length: "26")}{parts_of(1, "5", "4")}q")
     expect first.wait_for_exit(2s) == 0
 
-    second = start_command("--shop shop", has_terminal: true)
+    second = start_program()
     press(second, "", "Wide")
     expect screen(second).contains(`A part 26" × 10"`)
     both = saved_shop()
     expect sizes(both.project) == [`A 26" × 10"`, `C 20" × 10"`, `B 5" × 4"`]
     expect both.shelved.size == 1 and sizes(both.shelved[0]) == [`A 20" × 10"`, `C 20" × 10"`]
 
-    press(second, "o\x1b[Bx", "Deleted My project.")
+    press(second, "o{down}x", "Deleted My project.")
     wait(1s)
     expect saved_shop().project == both.project and saved_shop().shelved.is_empty()
   })
 }
-
-const one_side = "aside\r72\r11\r\r\r\r"
 
 test "Alt-Backspace leaves a form open, and the part behind it alone" with scenarios {
   scenarios.run(main, autostart: false, () => {
@@ -141,7 +145,16 @@ fn alt_keys() -> List<Text> {
 }
 
 // It has a second project, leftovers on the rack, and two sheets of which the last is uncut.
-const busy_shop = "{one_side}fcdyconStool\rs\r\r\rsoak\r\r\r{one_side}\r{one_side}\t"
+const busy_shop = one_side
+  + "f"
+  + cut_sheet
+  + start_project("Stool")
+  + new_sheet
+  + sheet_of("oak")
+  + one_side
+  + "\r"
+  + one_side
+  + "\t"
 
 test "no key with Alt changes the shop, or opens or closes anything" with scenarios {
   scenarios.run(main, autostart: false, () => {
@@ -151,7 +164,7 @@ test "no key with Alt changes the shop, or opens or closes anything" with scenar
       ("cd", "Done cutting?"),
       ("w", "Leftovers"),
       ("o", "Projects"),
-      ("o\x1b[B", "Projects"),
+      ("o{down}", "Projects"),
       ("?", "Keys"),
       ("adoor\r20\r12", "Add parts"),
       ("e\r20\r12\r\r", "Change the part"),
@@ -174,14 +187,14 @@ test "no key with Alt changes the shop, or opens or closes anything" with scenar
 test "changes are saved promptly, even while keys keep coming" with scenarios {
   scenarios.run(main, autostart: false, () => {
     program = open_shop()
-    program.type_text(one_shelf)
+    program.type_text(placed_shelf)
     for _ in 0..6 {
       program.type_text("L")
       wait(50ms)
     }
 
     main_host().power_loss()
-    expect read_file("shop/shop.json") is some(saved) and saved.contains("shelf")
+    expect read_file(shop_file) is some(saved) and saved.contains("shelf")
   })
 }
 
@@ -194,17 +207,17 @@ test "whatever fails, the file holds her work as it was after some key" with sce
   at_last = json.encode(shop)
 
   scenarios.run(main, autostart: false, () => {
-    write_file("shop/shop.json", at_first)
+    write_file(shop_file, at_first)
     program = open_shop()
     exit_code = simulate(() => {
-      program.type_text("cdyc")
+      program.type_text(cut_sheet)
       wait(300ms)  // The first change is saved as she works, and the second as she quits.
       program.type_text("w\rq")
       program.wait_for_exit(1h)
     })
 
     main_host().power_loss()
-    kept = read_file("shop/shop.json") else panic("the file is still there")
+    kept = read_file(shop_file) else panic("the file is still there")
     expect exit_code is not none and [at_first, once_cut, at_last].has(kept)
     if exit_code == 0 { expect kept == at_last }
   })
@@ -213,13 +226,13 @@ test "whatever fails, the file holds her work as it was after some key" with sce
 test "a second copy can't open the same shop" with scenarios {
   scenarios.run(main, autostart: false, () => {
     first = open_shop()
-    second = start_command("--shop shop", has_terminal: true)
-    press(first, one_shelf, "Can be cut")
+    second = start_program()
+    press(first, placed_shelf, "Can be cut")
     expect second.wait_for_exit(2s) == 1 and screen(second).contains("open in another window")
 
     wait(1s)
     expect run_command("--shop shop --print").stdout.contains("part A shelf")
-    third = start_command("--shop shop", has_terminal: true)
+    third = start_program()
     expect third.wait_for_exit(2s) == 1
   })
 }
@@ -228,7 +241,7 @@ test "the shop is in the home folder unless one is named" with scenarios {
   scenarios.run(main, autostart: false, settings: ["HOME=/home/ann"], () => {
     program = start_command("", has_terminal: true)
     press(program, "", "My project")
-    program.type_text("{one_shelf}q")
+    program.type_text("{placed_shelf}q")
     expect program.wait_for_exit(2s) == 0
     expect read_file("/home/ann/plywood-shop/shop.json") is some(saved) and saved.contains("shelf")
   })
@@ -236,10 +249,10 @@ test "the shop is in the home folder unless one is named" with scenarios {
 
 test "a damaged file is left alone" with scenarios {
   scenarios.run(main, autostart: false, () => {
-    write_file("shop/shop.json", "shopping list")
+    write_file(shop_file, "shopping list")
     result = run_command("--shop shop", has_terminal: true)
     expect result.exit_code == 1 and result.stderr.contains("can't read shop.json")
-    expect read_file("shop/shop.json") == "shopping list"
+    expect read_file(shop_file) == "shopping list"
   })
 }
 
@@ -251,7 +264,7 @@ test "an older shop is rewritten only by a change, and then has to keep to its m
     expect printed.exit_code == 0 and printed.stdout.contains("part B back")
     expect read_file(shop_file) == older_file
 
-    program = start_command("--shop shop", has_terminal: true)
+    program = start_program()
     press(program, "", "A is birch")
     press(program, "\t", "B is lauan")
     wait(1s)
@@ -274,10 +287,10 @@ test "a full disk is reported until there's room" with scenarios {
   scenarios.run(main, autostart: false, () => {
     program = open_shop()
     main_host().edit_disk((edit disk) => disk.free_bytes = 0)
-    press(program, one_shelf, "Not saved")
+    press(program, placed_shelf, "Not saved")
     main_host().edit_disk((edit disk) => disk.free_bytes = 1 << 20)
     expect becomes_true(2s, () => not screen(program).contains("Not saved"))
-    expect read_file("shop/shop.json") is some(saved) and saved.contains("shelf")
+    expect read_file(shop_file) is some(saved) and saved.contains("shelf")
   })
 }
 
@@ -285,9 +298,9 @@ test "a full disk is reported until there's room" with scenarios {
 test "an undo is saved, even if the change that it undoes seemed not to be" with scenarios {
   scenarios.run(main, autostart: false, () => {
     program = open_shop()
-    press(program, one_shelf, "Can be cut")
+    press(program, placed_shelf, "Can be cut")
     wait(1s)
-    with_shelf = read_file("shop/shop.json")
+    with_shelf = read_file(shop_file)
 
     good_syncs = each(0, 1)
     main_host().edit_disk((edit disk) => disk.syncs_before_failure = good_syncs)
@@ -295,41 +308,41 @@ test "an undo is saved, even if the change that it undoes seemed not to be" with
     press(program, "u", "A shelf")
     main_host().edit_disk((edit disk) => disk.syncs_before_failure = none)
     program.type_text("q")
-    expect program.wait_for_exit(2s) == 0 and read_file("shop/shop.json") == with_shelf
+    expect program.wait_for_exit(2s) == 0 and read_file(shop_file) == with_shelf
   })
 }
 
 test "a file that was replaced while the shop was open isn't saved over" with scenarios {
   scenarios.run(main, autostart: false, () => {
     program = open_shop()
-    press(program, one_shelf, "Can be cut")
+    press(program, placed_shelf, "Can be cut")
     wait(1s)
 
     from_elsewhere = json.encode(scattered_shop(1))
-    write_file("shop/shop.json", from_elsewhere)
+    write_file(shop_file, from_elsewhere)
     press(program, "m", "millimeters")
     wait(1s)
-    expect read_file("shop/shop.json") == from_elsewhere
+    expect read_file(shop_file) == from_elsewhere
     expect screen(program).contains("Not saved: shop.json was changed outside this window")
 
     program.type_text("q")
     expect program.wait_for_exit(2s) == 1 and program.stdout().contains(`"name":"shelf"`)
-    expect read_file("shop/shop.json") == from_elsewhere
+    expect read_file(shop_file) == from_elsewhere
   })
 }
 
 test "nor is a backup from earlier in the same run" with scenarios {
   scenarios.run(main, autostart: false, () => {
     program = open_shop()
-    press(program, "s\r\r\r", "Sheet 1 of 1")
+    press(program, new_sheet, "Sheet 1 of 1")
     wait(1s)
     backup = read_file(shop_file) else panic("the sheet is saved")
-    press(program, "ashelf\r30\r11\r\r\r\r", "A shelf")
+    press(program, one_shelf, "A shelf")
     wait(1s)
     expect read_file(shop_file) is some(saved) and saved.contains("shelf")
 
     write_file(shop_file, backup)
-    press(program, "adoor\r20\r12\r\r\r\r", "Not saved")
+    press(program, one_door, "Not saved")
     program.type_text("q")
     expect program.wait_for_exit(2s) == 1 and read_file(shop_file) == backup
     expect program.stdout().contains(`"name":"shelf"`)
@@ -340,7 +353,7 @@ test "nor is a backup from earlier in the same run" with scenarios {
 test "nor is a shop with nothing in it" with scenarios {
   scenarios.run(main, autostart: false, () => {
     program = open_shop()
-    if each(true, false) { press(program, one_shelf, "Can be cut") }
+    if each(true, false) { press(program, placed_shelf, "Can be cut") }
     wait(1s)
 
     emptied = json.encode(Shop.new())
@@ -354,7 +367,7 @@ test "nor is a shop with nothing in it" with scenarios {
 test "nor is a backup that's restored while saves are failing" with scenarios {
   scenarios.run(main, autostart: false, () => {
     program = open_shop()
-    press(program, one_shelf, "Can be cut")
+    press(program, placed_shelf, "Can be cut")
     wait(1s)
     backup = read_file(shop_file) else panic("the shelf is saved")
 
@@ -383,8 +396,6 @@ type Mishap =
   | fail_before_rename
   | fail_after_rename
   | mend_disk
-
-const shop_file = "shop/shop.json"
 
 test "what others write is never saved over, and nothing else stops a save" (mishaps: List<Mishap>)
     with Fs, Disk, FileInfo, FileControl = FakeDisk.new() {
@@ -450,7 +461,7 @@ test "work that can't be saved is printed at the end" with scenarios {
   scenarios.run(main, autostart: false, () => {
     program = open_shop()
     main_host().edit_disk((edit disk) => disk.free_bytes = 0)
-    program.type_text("{one_shelf}q")
+    program.type_text("{placed_shelf}q")
     expect program.wait_for_exit(2s) == 1 and program.stdout().contains(`"name":"shelf"`)
     expect program.stderr().contains("can't be written to a new file either")
     expect files_in_shop().is_empty()
@@ -478,16 +489,16 @@ test "work that can't be saved goes to a new file, which opens in place of shop.
     first.type_text(one_side)
     wait(1s)
     synced = rename_outside("Synced")
-    press(first, "ashelf\r30\r11\r\r\r\r", "Not saved")
+    press(first, one_shelf, "Not saved")
     first.signal(:hup)
     expect first.wait_for_exit(2s) is not none and read_file(shop_file) == synced
     expect files_in_shop() == ["shop unsaved 1.json", "shop.json"]
     kept = read_file("shop/shop unsaved 1.json") else panic("it's listed")
 
-    second = start_command("--shop shop", has_terminal: true)
+    second = start_program()
     press(second, "", "Synced")
     _ = rename_outside("Synced again")
-    second.type_text("adoor\r20\r12\r\r\r\rq")
+    second.type_text("{one_door}q")
     expect second.wait_for_exit(2s) == 1 and second.stdout().contains(`"name":"door"`)
     expect second.stderr().contains("shop unsaved 2.json")
     expect read_file("shop/shop unsaved 1.json") == kept
@@ -660,7 +671,11 @@ test "p writes the same cut list that --print prints" with scenarios {
           + "07041014d83ee18da29d33cdd2ddabaab0d24e60b14fcc78ecd73382819f97d2 cuts.txt",
       ),
     )
-    press(program, "{one_shelf}oe{name}\rp", "ready to print: shop/{file.first_bytes(7)}")
+    press(
+      program,
+      "{placed_shelf}{rename_project(name)}p",
+      "ready to print: shop/{file.first_bytes(7)}",
+    )
     expect screen(program).words().list().join("").contains(file.replace(" ", ""))
     program.type_text("q")
     expect program.wait_for_exit(2s) == 0
@@ -682,7 +697,14 @@ test "printing a copy leaves its original's list, however long their names are" 
   scenarios.run(main, autostart: false, () => {
     name = "Книжный шкаф для гостиной, левая секция с дверцами и полками"
     program = open_shop()
-    program.type_text("oe{name}\ra\r24\r11\r\r\r\rfpoc\re\r26\r\r\r\rppq")
+    program.type_text(
+      rename_project(name)
+        + parts_of(1, "24", "11")
+        + "fp"
+        + copy_project()
+        + change_part(length: "26")
+        + "ppq"
+    )
     expect program.wait_for_exit(2s) == 0
 
     lists = printed_lists()
@@ -699,7 +721,7 @@ test "names that differ only in a slash or in their last letter get their own li
     long = "x".repeat(299)
     (first, second) = each(("Shelf 3/4", "Shelf 3-4"), (long + "a", long + "b"))
     program = open_shop()
-    program.type_text("oe{first}\rpon{second}\rpq")
+    program.type_text("{rename_project(first)}p{start_project(second)}pq")
     expect program.wait_for_exit(2s) == 0
     expect printed_lists().map(((_, text)) => copy text.cut('\n').0).sorted()
       == [copy first, second].sorted()

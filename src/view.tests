@@ -1,18 +1,15 @@
 // A Session runs the view with no terminal.
 import ./cut_list
+import ./keys {
+  backspace, change_part, copy_project, cut_sheet, down, end, escape, laid_out, new_sheet,
+  page_down, parts_of, pinwheel, rename_project, right, set_blade, sheet_of, shift_right, shift_tab,
+  short_shelves, start_project, three_shelves, with_leftovers,
+}
 import ./measure
 import ./planner { Saw }
 import ./sample_shops { scattered_shop }
 import ./shop { Shop }
 import ./wording
-
-const right = "\x1b[C"
-const shift_right = "\x1b[1;2C"
-const end = "\x1b[F"
-const page_down = "\x1b[6~"
-const down = "\x1b[B"
-const escape = "\x1b"
-const shift_tab = "\x1b[Z"
 
 // The program on a screen of 80 by 24.
 type Screen { app: App, session: ui.Session, text: Text = "" }
@@ -43,11 +40,16 @@ test "parts are entered in a form, and listed" {
 test "a part is listed with the grain that was entered" {
   (letter, words) =
     each(("l", "grain along its length"), ("w", "grain along its width"), ("a", "any grain"))
-  expect after("a\r30\r11\r{letter}\r\r\r").text.contains(" · {words} · ")
+  expect after(parts_of(1, "30", "11", grain: letter)).text.contains(" · {words} · ")
 }
 
 test "the selected part's material is shown, however long its description is" {
-  var screen = after("{new_sheet}ashelf\r30 11/16\r11 1/2\r\r\r\r\ra\r9\r9\r\r\r1/4 lauan\r")
+  var screen = after(
+    new_sheet
+      + parts_of(1, "30 11/16", "11 1/2", name: "shelf")
+      + "\r"
+      + parts_of(1, "9", "9", "1/4 lauan")
+  )
   expect screen.text.contains("B is 1/4 lauan")
   screen.press("\tLJ")
   expect screen.text.contains("A is plywood") and not screen.text.contains("lauan")
@@ -59,30 +61,31 @@ fn Screen.part_materials(self) -> Text {
 }
 
 test "a new part is offered the last part's material, or the shown sheet's, or plywood" {
-  (blank, two_sheets) = ("a\r9\r9\r\r\r\r", "soak\r\r\rsash\r\r\r")
+  (blank, two_sheets) = (parts_of(1, "9", "9"), "{sheet_of("oak")}{sheet_of("ash")}")
   expect after(blank).part_materials() == "plywood"
   expect after("{two_sheets}{blank}").part_materials() == "ash"
   expect after("{two_sheets}[{blank}").part_materials() == "oak"
-  expect after("{two_sheets}{blank}a\r9\r9\r\r\relm\r\t{blank}").part_materials() == "ash elm elm"
+  expect after("{two_sheets}{blank}{parts_of(1, "9", "9", "elm")}\t{blank}").part_materials()
+    == "ash elm elm"
 }
 
 test "a wrong answer is explained, and can be corrected" {
-  var screen = after("ashelf\r30x\r11\r\r\r\r")
+  var screen = after(parts_of(1, "30x", "11", name: "shelf"))
   expect screen.text.contains("Length: write it like") and screen.app.shop.project.parts.is_empty()
-  screen.press("\x7f\r\r\r\r\r")
+  screen.press("{backspace}\r\r\r\r\r")
   expect screen.app.shop.project.parts.size == 1
-  expect after("a\r1\r1\rx\r\r\r").text.contains("type l, w or a")
+  expect after(parts_of(1, "1", "1", grain: "x")).text.contains("type l, w or a")
   expect after("a\r1\r1\r\r{each("0", "1000", "two")}\r\r").text.contains("from 1 to 999")
 }
 
 test "a length with a hyphen that could be a minus sign is refused" {
-  screen = after("ashelf\r{each("24 - 1/8", "24 -1/8", "24- 1/8", "24--1/8")}\r11\r\r\r\r")
+  screen = after(parts_of(1, each("24 - 1/8", "24 -1/8", "24- 1/8", "24--1/8"), "11"))
   expect screen.app.dialog is some(:form(_)) and screen.app.shop.project.parts.is_empty()
   expect screen.text.contains("Length: write it like")
 }
 
 test "a hyphen or a space joins a whole number to its fraction" {
-  screen = after("ashelf\r{each("24-1/8", `24-1/8"`, "24 1/8")}\r11\r\r\r\r")
+  screen = after(parts_of(1, each("24-1/8", `24-1/8"`, "24 1/8"), "11", name: "shelf"))
   expect screen.text.contains(`A shelf 24 1/8" × 11"`)
 }
 
@@ -92,14 +95,10 @@ test "Esc closes a form without adding anything" {
 }
 
 test "Tab goes round the parts" {
-  expect after("a\r1\r1\r\r3\r\r\t").app.selected == 1
-  expect after("a\r1\r1\r\r3\r\r{shift_tab}").app.selected == 2
+  expect after("{parts_of(3, "1", "1")}\t").app.selected == 1
+  expect after("{parts_of(3, "1", "1")}{shift_tab}").app.selected == 2
   expect after("\t").app.selected == 0
 }
-
-const new_sheet = "s\r\r\r"
-const pinwheel = "aarm\r30\r10\ra\r4\r\r\r\rr\rjjjhh\rrjh"
-const three_shelves = "ashelf\r30\r11\r\r3\r\r"
 
 test "Enter lays out one part after another" {
   screen = after("{new_sheet}{three_shelves}\r\r\r")
@@ -109,7 +108,7 @@ test "Enter lays out one part after another" {
 
 // Adds parts to a new sheet, selects A, and presses Enter for each.
 fn entered(parts: [(Int, Int, Str)]) -> Screen {
-  forms = parts.map(((length, width, grain)) => "a\r{length}\r{width}\r{grain}\r\r\r")
+  forms = parts.map(((length, width, grain)) => parts_of(1, "{length}", "{width}", grain: grain))
   after("{new_sheet}{forms.join("")}\t{"\r".repeat(parts.size)}")
 }
 
@@ -142,7 +141,7 @@ test "if no place can be cut, Enter takes the first that's free, and says so" {
   expect screen.text.contains(no_place)
 
   // The sheet is now blocked wherever the next part goes.
-  screen.press("a\r2\r2\r\r\r\r\r")
+  screen.press("{parts_of(1, "2", "2")}\r")
   expect screen.places()[4] == "90 1/4, 0" and screen.text.contains(no_place)
 }
 
@@ -152,7 +151,12 @@ test "with no room at all, Enter puts the part in the corner, and says so" {
 }
 
 test "Enter skips parts of other materials, and refuses one that's selected" {
-  var screen = after("sbirch\r\r\ra\r20\r10\r\r\r\ra\r20\r10\r\r\rlauan\ra\r20\r10\r\r\rBIRCH\r")
+  var screen = after(
+    sheet_of("birch")
+      + parts_of(1, "20", "10")
+      + parts_of(1, "20", "10", "lauan")
+      + parts_of(1, "20", "10", "BIRCH")
+  )
   screen.press("\t\r\r\r")
   expect screen.places() == ["0, 0", "none", "20 1/8, 0"]
   expect screen.text.contains("No more parts of this material.")
@@ -162,14 +166,14 @@ test "Enter skips parts of other materials, and refuses one that's selected" {
   expect screen.app.shop == before
   expect screen.text.contains("That part is lauan, and this sheet is birch.")
 
-  screen.press("\te\r\r\r\rBirch\r")
+  screen.press("\t{change_part(material: "Birch")}")
   expect screen.places()[2] == "20 1/8, 0" and screen.part_materials() == "birch lauan Birch"
-  screen.press("e\r\r\r\roak\r")
+  screen.press(change_part(material: "oak"))
   expect screen.places()[2] == "none" and screen.text.contains("took the part off its sheet")
 }
 
 test "a part that Enter won't bring to another material stays where it was" {
-  screen = after("{laid_out}soak\r\r\r\r")
+  screen = after("{laid_out}{sheet_of("oak")}\r")
   expect screen.app.shop.project.parts == after(laid_out).app.shop.project.parts
   expect screen.app.notice == "That part is plywood, and this sheet is oak."
 }
@@ -196,13 +200,19 @@ fn Screen.right_pane(self) -> Text {
 }
 
 test "the captions of parts that overlap don't run together" {
-  pane = after("{new_sheet}aside\r72 1/2\r23 1/4\r\r2\r\r\r\ratop\r64\r22\r\r\r\r\r").right_pane()
+  pane = after(
+    new_sheet
+      + parts_of(2, "72 1/2", "23 1/4", name: "side")
+      + "\r\r"
+      + parts_of(1, "64", "22", name: "top")
+      + "\r"
+  ).right_pane()
   expect pane.contains(" C top ") and pane.contains(` 64" × 22" `) and pane.contains(" A side ")
 }
 
 test "the letters of narrow parts don't join up into another part's" {
   // A to T are on the sheet, and AB is only in the list.
-  pane = after("{new_sheet}aleg\r3\r3\r\r28\r\r{"\r".repeat(20)}").right_pane()
+  pane = after("{new_sheet}{parts_of(28, "3", "3", name: "leg")}{"\r".repeat(20)}").right_pane()
   expect pane.contains("T") and not pane.contains("AB")
 }
 
@@ -222,7 +232,7 @@ fn left_rows(screen: Str) -> List<Text> {
 
 test "just the parts that block the saw are marked, wherever the list has scrolled" {
   // Thirty tiles fill three rows and a bit. B is nudged into A, and then AC into AB.
-  var screen = after("{new_sheet}atile\r10\r10\r\r30\r\r{"\r".repeat(30)}\t\tH")
+  var screen = after("{new_sheet}{parts_of(30, "10", "10", name: "tile")}{"\r".repeat(30)}\t\tH")
   marked = left_rows(screen.text).filter(row => row.ends_with("!"))
   expect marked.map(row => copy row.cut(' ').0) == ["A", "B"]
 
@@ -237,11 +247,9 @@ test "a part moves to the sheet that's shown, and never slides out of sight" {
   expect screen.text.contains("Sheet 1 of 2") and screen.text.contains(`sheet 1 at 0", 0"`)
   screen.press("]\r")
   expect screen.text.contains(`sheet 2 at 0", 0"`)
-  screen.press("\x7f")
+  screen.press(backspace)
   expect screen.text.contains("not placed")
 }
-
-const laid_out = new_sheet + three_shelves + "\r\r\r"
 
 test "the cuts are shown one at a time, with the pieces that are left" {
   var screen = after("{laid_out}c")
@@ -261,7 +269,7 @@ test "the cuts are shown one at a time, with the pieces that are left" {
 
 // Cut short with no mark, 30 11/16 would read as 30 1 or as 30.
 test "a narrow screen never shows part of a length as if it were all of it" {
-  var screen = after("{new_sheet}ashelf\r30 11/16\r11 1/2\r\r\r\r\r")
+  var screen = after("{new_sheet}{parts_of(1, "30 11/16", "11 1/2", name: "shelf")}\r")
   columns = each(16..80)
   screen.session.resize((columns, 24))
   screen.press("")
@@ -274,7 +282,8 @@ test "a narrow screen never shows part of a length as if it were all of it" {
 }
 
 test "nor does it cut short the blade's width, or a form's gray value, with no mark" {
-  var screen = after("{new_sheet}ashelf\r30 11/16\r11\r\r\r\r\rb3/32\r\r")
+  var screen =
+    after("{new_sheet}{parts_of(1, "30 11/16", "11", name: "shelf")}\r{set_blade("3/32")}")
   screen.session.resize((33, 24))
   screen.press("")
   expect screen.text.contains("blade 3/…")
@@ -293,8 +302,10 @@ fn Screen.numbers(self) -> List<Text> {
 
 test "every number on every narrow screen is whole, or ends in an ellipsis" {
   // In millimeters a length has no spaces, and these begin unlike any piece's number.
-  var screen = after("ms\r987.6\r876.5\ra\r765.4\r654.3\r\r\r\r\rb8.7\r76.5\r")
-  screen.press(each("", "c", "c{end}", "cd", "cdycw", "e", "s", "b"))
+  var screen = after(
+    "m{sheet_of(length: "987.6", width: "876.5")}{parts_of(1, "765.4", "654.3")}\r{set_blade("8.7", "76.5")}"
+  )
+  screen.press(each("", "c", "c{end}", "cd", "{cut_sheet}w", "e", "s", "b"))
   screen.session.resize((200, 60))
   screen.press("")
   whole = screen.numbers()
@@ -309,7 +320,7 @@ test "every number on every narrow screen is whole, or ends in an ellipsis" {
 
 test "the grain's direction and the blade are given for a sheet of any shape" {
   (length, width) = each((96, 48), (60, 60), (12, 48))
-  expect after("s\r{length}\r{width}\r").text.contains(`↔ grain · blade 1/8"`)
+  expect after(sheet_of(length: "{length}", width: "{width}")).text.contains(`↔ grain · blade 1/8"`)
 }
 
 test "t tries another order" {
@@ -322,13 +333,12 @@ test "a sheet that can't be cut has no cuts to show" {
 }
 
 test "a long list of pieces scrolls" {
-  var screen = after("{new_sheet}aleg\r3\r3\r\r20\r\r{"\r".repeat(20)}c{end}")
+  var screen = after("{new_sheet}{parts_of(20, "3", "3", name: "leg")}{"\r".repeat(20)}c{end}")
   expect not screen.text.contains("part A leg")
   screen.press(page_down.repeat(3))
   expect screen.text.contains("part A leg")
 }
 
-const short_shelves = new_sheet + "ashelf\r24\r11\r\r3\r\r\r\r\r"
 const question = "Mark sheet 1 as cut, and put 2 leftovers on the rack?"
 
 test "d asks first, and only y goes ahead" {
@@ -359,7 +369,7 @@ test "no other key does anything while d is asking" {
   expect text.contains("Mark sheet 2 as cut")
   letters =
     List.filled_by(95, at => "{Char(u8(' ' + at))}").filter(key => key != "y" and key != "n")
-  for key in letters + ["\r", "\t", "\x7f", right, down, end, page_down] {
+  for key in letters + ["\r", "\t", backspace, right, down, end, page_down] {
     screen.press(key)
     expect screen.app.shop == shop and screen.text == text
   }
@@ -385,13 +395,13 @@ test "d keeps the leftovers once, and w takes one off the rack" {
 }
 
 test "a leftover can be thrown away" {
-  expect after("{laid_out}cdycwxx\r").text.contains("The rack is empty")
+  expect after("{laid_out}{cut_sheet}wxx\r").text.contains("The rack is empty")
 }
 
 test "e changes a part, and a blank answer keeps what it had" {
-  expect after("{laid_out}e\r29\r\r\r\r").text
+  expect after("{laid_out}{change_part(length: "29")}").text
     .contains(`C shelf 29" × 11" · grain along its length · sheet 1`)
-  expect after("{laid_out}e\r\r\rw\r\r").text.contains("took the part off its sheet")
+  expect after("{laid_out}{change_part(grain: "w")}").text.contains("took the part off its sheet")
 }
 
 test "x deletes a part, and the selection stays on the list" {
@@ -400,16 +410,16 @@ test "x deletes a part, and the selection stays on the list" {
 }
 
 test "a wider blade no longer fits between the parts" {
-  expect after("{laid_out}b1/4\r\r").text.contains("A and B are closer than the blade")
+  expect after("{laid_out}{set_blade("1/4")}").text.contains("A and B are closer than the blade")
 }
 
 test "only enough parts are marked that the rest could be cut" {
-  marked = left_rows(after("{laid_out}b1/4\r\r").text).filter(row => row.ends_with("!"))
+  marked = left_rows(after("{laid_out}{set_blade("1/4")}").text).filter(row => row.ends_with("!"))
   expect marked.map(row => copy row.cut(' ').0) == ["A", "B"]
 }
 
 test "a blade that would have to be rounded is refused" {
-  screen = after("b0.098\r\r")
+  screen = after(set_blade("0.098"))
   expect screen.text.contains("use 64ths of an inch") and screen.app.shop == Shop.new()
 }
 
@@ -421,7 +431,7 @@ test "m switches to millimeters" {
 const needs_unit = `add " or mm to a fraction`
 
 test "in millimeters, a blade of 1/8 is refused until it has its unit" {
-  var screen = after("mb1/8\r\r")
+  var screen = after("m{set_blade("1/8")}")
   expect screen.text.contains("Width of the blade's cut: {needs_unit}")
   screen.press(`"` + "\r\r")
   expect screen.app.dialog is none
@@ -434,7 +444,8 @@ test "in millimeters, a blade of 1/8 is refused until it has its unit" {
 test "in millimeters, a mixed number is refused unless it has a unit" {
   expect after("m{parts_of(1, each("23 1/2", "23-1/2"), "10")}").text
     .contains("Length: {needs_unit}")
-  expect after("ms\r\r48 1/2\r").text.contains("Width, across the grain: {needs_unit}")
+  expect after("m{sheet_of(width: "48 1/2")}").text
+    .contains("Width, across the grain: {needs_unit}")
 
   (typed, shown) = each((`23 1/2"`, "596.9mm"), ("23 1/2mm", "23.5mm"), ("23.5", "23.5mm"))
   expect after("m{parts_of(1, typed, "10")}").text.contains("A part {shown} × 10mm")
@@ -474,7 +485,7 @@ test "undo goes back 200 changes, and no further" {
 test "? lists the keys" { expect after("?").text.contains("inches or millimeters") }
 
 test "a second project finds the first one's leftovers" {
-  var screen = after("oeBookcase\r{laid_out}cdyconStool\rw\r")
+  var screen = after("{rename_project("Bookcase")}{laid_out}{cut_sheet}{start_project("Stool")}w\r")
   expect screen.text.contains("Stool") and screen.text.contains(`1 of 1: plywood 96" × 36 7/8"`)
   screen.press("o{down}\r")
   expect screen.text.contains("Bookcase") and screen.text.contains("A shelf")
@@ -482,11 +493,6 @@ test "a second project finds the first one's leftovers" {
   expect screen.text.contains("Deleted Stool") and screen.app.shop.rack.size == 1
   screen.press("x")
   expect screen.text.contains("Bookcase (open)")
-}
-
-// The keys that add parts. A blank material takes the one that's offered.
-fn parts_of(count: Int, length: Str, width: Str, material: Str = "", grain: Str = "") -> Text {
-  "a\r{length}\r{width}\r{grain}\r{count}\r{material}\r"
 }
 
 fn Screen.boards(self) -> List<Text> {
@@ -530,12 +536,6 @@ test "f lays out a project by material, largest part first, and one undo takes i
   expect not screen.printed().contains("To buy:")
 }
 
-fn with_leftovers(grain: Str) -> Text {
-  "{short_shelves}cdyconStool\r"
-    + parts_of(1, "10", "20", "Plywood", grain)
-    + parts_of(1, "9", "9", "birch")
-}
-
 test "f takes the smallest leftover that can hold a part" {
   var screen = after(with_leftovers("a"))
   before = copy screen.app.shop
@@ -554,7 +554,7 @@ test "f takes the smallest leftover that can hold a part" {
 }
 
 // The first sheet is cut, the second is blocked, and the third has a part on its right.
-const half_done = "{new_sheet}{parts_of(1, "90", "44")}\rcdyc"
+const half_done = "{new_sheet}{parts_of(1, "90", "44")}\r{cut_sheet}"
   + "{new_sheet}{parts_of(2, "20", "10")}\r\rH"
   + "{new_sheet}{parts_of(1, "40", "10")}\rl"
   + parts_of(1, "5", "3")
@@ -569,8 +569,10 @@ test "f passes over sheets that are cut or blocked, and moves no part" {
   expect screen.to_buy() == [`2 sheets of plywood, 96" × 48"`]
 }
 
-const baltic =
-  "sbaltic\r60\r60\rsoak\r96\r48\r{parts_of(2, "50", "40", "baltic")}ashelf\r72\r10\r\r\r\r"
+const baltic = sheet_of("baltic", "60", "60")
+  + sheet_of("oak", "96", "48")
+  + parts_of(2, "50", "40", "baltic")
+  + parts_of(1, "72", "10", name: "shelf")
 
 test "a new sheet is like the last of its material, and a part that's too big adds none" {
   var screen = after("{baltic}f")
@@ -627,9 +629,9 @@ test "the hint line and ? mention f, and fit on the screen" {
 }
 
 // Three sheets that differ, each with a part that differs.
-const three_sheets = "soak\r60\r30\ratop\r20\r10\r\r\r\r\r"
-  + "sash\r70\r40\raside\r21\r11\r\r\rash\r\r"
-  + "selm\r80\r50\raback\r22\r12\r\r\relm\r\r"
+const three_sheets = "{sheet_of("oak", "60", "30")}{parts_of(1, "20", "10", name: "top")}\r"
+  + "{sheet_of("ash", "70", "40")}{parts_of(1, "21", "11", "ash", name: "side")}\r"
+  + "{sheet_of("elm", "80", "50")}{parts_of(1, "22", "12", "elm", name: "back")}\r"
 
 fn Screen.materials(self) -> Text {
   @app.shop.project.sheets.map(sheet => sheet.board.material).join(" ")
@@ -664,7 +666,7 @@ test "the keys act on the leftover that's selected" {
 }
 
 test "the keys act on the project that's selected" {
-  listed = "onStool\ronDesk\ronBed\ro{down}{down}"
+  listed = "{start_project("Stool")}{start_project("Desk")}{start_project("Bed")}o{down}{down}"
   expect after("{listed}\r").app.shop.project.name == "Stool"
   expect after("{listed}x").app.shop.shelved.map(project => project.name) == ["Desk", "My project"]
 }
@@ -704,29 +706,29 @@ test "c copies a project with its layout, and opens the copy at its first part a
 }
 
 test "a copy of a cut sheet has to be bought, and can be changed and cut again" {
-  var screen = after("{short_shelves}cdyc")
+  var screen = after("{short_shelves}{cut_sheet}")
   before = copy screen.app.shop
   expect before.rack.map(board => measure.show_size(board.length, board.width, :inches))
     == [`96" × 36 7/8"`, `23 5/8" × 11"`]
-  screen.press("ocSecond\r")
+  screen.press(copy_project("Second"))
   expect screen.app.shop.project.name == "Second" and screen.app.shop.rack == before.rack
   expect screen.to_buy() == [`1 sheet of plywood, 96" × 48"`]
-  screen.press("\x7f")
+  screen.press(backspace)
   expect screen.sheet_numbers() == [0, 1, 1]
   screen.press("u")
   expect screen.sheet_numbers() == [1, 1, 1]
-  screen.press("cdyc")
+  screen.press(cut_sheet)
   expect screen.app.shop.rack == before.rack + before.rack
 
-  screen.press("o{down}\r\x7f")
+  screen.press("o{down}\r{backspace}")
   expect screen.text.contains("That sheet has been cut")
   expect screen.app.shop.project == before.project and not screen.printed().contains("To buy:")
 }
 
 test "a copy uses the blade that its original is set to now, even where another cut it" {
-  var screen = after("{short_shelves}cdyc")
+  var screen = after("{short_shelves}{cut_sheet}")
   list = screen.printed()
-  screen.press("b1/4\r\roc\r")
+  screen.press("{set_blade("1/4")}{copy_project()}")
   expect screen.places() == ["0, 0", "24 1/8, 0", "48 1/4, 0"]
   expect screen.text.contains(`blade 1/4"`) and screen.text.contains("Can't be cut")
   marked = left_rows(screen.text).filter(row => row.ends_with("!"))
@@ -737,7 +739,17 @@ test "a copy uses the blade that its original is set to now, even where another 
 }
 
 test "c copies a project that isn't open, with its own saw, and one undo takes the copy away" {
-  var screen = after("oeOne\rb3/32\r4\ronTwo\rb1/8\r6\ronThree\ro{down}{down}c\r")
+  var screen = after(
+    rename_project("One")
+      + set_blade("3/32", "4")
+      + start_project("Two")
+      + set_blade("1/8", "6")
+      + start_project("Three")
+      + "o"
+      + down
+      + down
+      + "c\r"
+  )
   expect screen.app.notice == "Copied One."
   expect screen.project_list() == ["One copy (open)", "Three", "Two", "One"]
   project = screen.app.shop.project
@@ -752,20 +764,20 @@ test "Esc copies nothing, and a copy may have its original's name" {
   expect screen.app.dialog is none and screen.app.shop == Shop.new()
   screen.press("u")
   expect screen.text.contains("There's nothing to undo.")
-  screen.press("ocMy project\r")
+  screen.press(copy_project("My project"))
   expect screen.project_list() == ["My project (open)", "My project"]
 }
 
 test "the list of projects mentions c on every row" {
-  expect after("onStool\ro").text.contains("n new · c copy · e rename · Esc close")
-  expect after("onStool\ro{down}").text
+  expect after("{start_project("Stool")}o").text.contains("n new · c copy · e rename · Esc close")
+  expect after("{start_project("Stool")}o{down}").text
     .contains("Enter open · n new · c copy · x delete · Esc close")
 }
 
 test "a copy says to buy a sheet where its original used a leftover" {
-  var screen = after("{with_leftovers("a")}f{each("", "cdyc")}")
+  var screen = after("{with_leftovers("a")}f{each("", cut_sheet)}")
   (rack, places) = (copy screen.app.shop.rack, screen.places())
-  screen.press("oc\r")
+  screen.press(copy_project())
   expect screen.text.contains("Copied Stool. It has a new sheet in place of each leftover.")
   expect screen.to_buy() == [`1 sheet of plywood, 23 5/8" × 11"`, `1 sheet of birch, 96" × 48"`]
   expect screen.places() == places and screen.app.shop.rack == rack
@@ -774,7 +786,14 @@ test "a copy says to buy a sheet where its original used a leftover" {
 }
 
 test "f and s don't take a leftover's size for a new sheet, in a copy or in a copy of that" {
-  copied = "{short_shelves}cdycw{down}\r{parts_of(1, "20", "10")}\r{"oc\r".repeat(each(1, 2))}"
+  copied = short_shelves
+    + cut_sheet
+    + "w"
+    + down
+    + "\r"
+    + parts_of(1, "20", "10")
+    + "\r"
+    + copy_project().repeat(each(1, 2))
   boards: List<Text> = [`plywood 96" × 48"`, `plywood 23 5/8" × 11"`, `plywood 96" × 48"`]
   filled = after("{copied}{parts_of(1, "90", "40")}f")
   expect filled.app.notice == "Placed 1 part. Took 0 leftovers and added 1 sheet."
@@ -836,7 +855,7 @@ test "a cut sheet's screens don't change with the saw" (seed: u64, later: Saw) {
 }
 
 test "a cut sheet keeps its blade, and its leftovers aren't called scrap later" {
-  screen = after("{laid_out}cdycb1/4\r40\rc")
+  screen = after("{laid_out}{cut_sheet}{set_blade("1/4", "40")}c")
   expect screen.app.shop.project.saw.min_leftover == 40 * measure.inch
   expect screen.text.contains(`Beyond: leftover 3, 96" × 36 7/8"`)
     and not screen.text.contains("scrap")
@@ -846,8 +865,8 @@ test "a cut sheet keeps its blade, and its leftovers aren't called scrap later" 
 const phrases: List<Text> = [
   new_sheet,
   three_shelves,
-  "a\r20\r9\ra\r2\r\r",
-  "a\r9\r20\rw\r\r\r",
+  parts_of(2, "20", "9", grain: "a"),
+  parts_of(1, "9", "20", grain: "w"),
   "\r",
   "\r",
   "\r\r",
@@ -860,18 +879,18 @@ const phrases: List<Text> = [
   "H",
   "J",
   "r",
-  "\x7f",
-  "e\r50\r\ra\r\r",
-  "e\r\r\r\rOAK\r",
-  "a\r30\r20\r\r\roak\r",
-  "soak\r\r\r",
+  backspace,
+  change_part(length: "50", grain: "a"),
+  change_part(material: "OAK"),
+  parts_of(1, "30", "20", "oak"),
+  sheet_of("oak"),
   "x",
   "X",
   "[",
   "]",
   "c",
-  "cdyc",
-  "cdyc",
+  cut_sheet,
+  cut_sheet,
   "t",
   "d",
   "y",
@@ -879,11 +898,11 @@ const phrases: List<Text> = [
   "w\r",
   "w\r",
   "wx",
-  "b1/4\r\r",
+  set_blade("1/4"),
   "m",
   "u",
-  "on\r",
-  "oc\r",
+  start_project(),
+  copy_project(),
   "o{down}c\r",
   "o{down}\r",
   "o{down}x",
