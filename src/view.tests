@@ -12,107 +12,42 @@ import ./shop { Shop }
 import ./wording
 
 // The program on a screen of 80 by 24.
-type Screen { app: App, session: ui.Session, text: Text = "" }
+pub data Screen { app: App, session: ui.Session, text: Text = "" }
 
 fn Screen.new() -> Screen {
   Screen { app: App.new(Shop.new()), session: ui.Session.new((80, 24)) }
 }
 
-fn Screen.press(edit self, keys: Str) {
+pub fn Screen.press(edit self, keys: Str) {
   @session.send_keys(keys)
   frame = @session.render((edit provider) => with ui.View = edit provider { show(edit @app) })
   @text = frame.text()
 }
 
-fn after(keys: Str) -> Screen {
+// Returns a new shop's screen, after these keys.
+pub fn after(keys: Str) -> Screen {
   var screen = Screen.new()
   screen.press(keys)
   screen
 }
 
-test "parts are entered in a form, and listed" {
-  screen = after("ashelf\r30 1/2\r11\r\r2\r\r")
-  expect screen.app.dialog is none
-  expect screen.text.contains(`A shelf 30 1/2" × 11" · grain along its length · not placed`)
-    and screen.text.contains("B shelf")
+// Returns what's in the panels on the left, a row at a time.
+pub fn left_rows(screen: Str) -> List<Text> {
+  screen.lines()
+    .filter_map(line => line.split_text("│").get(1).map(row => row.words().list().join(" ")))
 }
 
-test "a part is listed with the grain that was entered" {
-  (letter, words) =
-    each(("l", "grain along its length"), ("w", "grain along its width"), ("a", "any grain"))
-  expect after(parts_of(1, "30", "11", grain: letter)).text.contains(" · {words} · ")
+// Returns the letters of the parts in sight that are marked as blocking the saw.
+pub fn Screen.marked(self) -> List<Text> {
+  left_rows(@text).filter(row => row.ends_with("!")).map(row => copy row.cut(' ').0)
 }
 
-test "the selected part's material is shown, however long its description is" {
-  var screen = after(
-    new_sheet
-      + parts_of(1, "30 11/16", "11 1/2", name: "shelf")
-      + "\r"
-      + parts_of(1, "9", "9", "1/4 lauan")
-  )
-  expect screen.text.contains("B is 1/4 lauan")
-  screen.press("\tLJ")
-  expect screen.text.contains("A is plywood") and not screen.text.contains("lauan")
-  expect screen.text.contains(`sheet 1 at 1/4", 1/4"`)
-}
-
-fn Screen.part_materials(self) -> Text {
+pub fn Screen.part_materials(self) -> Text {
   @app.shop.project.parts.map(part => part.design.material).join(" ")
 }
 
-test "a new part is offered the last part's material, or the shown sheet's, or plywood" {
-  (blank, two_sheets) = (parts_of(1, "9", "9"), "{sheet_of("oak")}{sheet_of("ash")}")
-  expect after(blank).part_materials() == "plywood"
-  expect after("{two_sheets}{blank}").part_materials() == "ash"
-  expect after("{two_sheets}[{blank}").part_materials() == "oak"
-  expect after("{two_sheets}{blank}{parts_of(1, "9", "9", "elm")}\t{blank}").part_materials()
-    == "ash elm elm"
-}
-
-test "a wrong answer is explained, and can be corrected" {
-  var screen = after(parts_of(1, "30x", "11", name: "shelf"))
-  expect screen.text.contains("Length: write it like") and screen.app.shop.project.parts.is_empty()
-  screen.press("{backspace}\r\r\r\r\r")
-  expect screen.app.shop.project.parts.size == 1
-  expect after(parts_of(1, "1", "1", grain: "x")).text.contains("type l, w or a")
-  expect after("a\r1\r1\r\r{each("0", "1000", "two")}\r\r").text.contains("from 1 to 999")
-}
-
-test "a length with a hyphen that could be a minus sign is refused" {
-  screen = after(parts_of(1, each("24 - 1/8", "24 -1/8", "24- 1/8", "24--1/8"), "11"))
-  expect screen.app.dialog is some(:form(_)) and screen.app.shop.project.parts.is_empty()
-  expect screen.text.contains("Length: write it like")
-}
-
-test "a hyphen or a space joins a whole number to its fraction" {
-  screen = after(parts_of(1, each("24-1/8", `24-1/8"`, "24 1/8"), "11", name: "shelf"))
-  expect screen.text.contains(`A shelf 24 1/8" × 11"`)
-}
-
-test "Esc closes a form without adding anything" {
-  screen = after("ashelf\r30\r11{escape}")
-  expect screen.app.dialog is none and screen.app.shop.project.parts.is_empty()
-}
-
-test "Tab goes round the parts" {
-  expect after("{parts_of(3, "1", "1")}\t").app.selected == 1
-  expect after("{parts_of(3, "1", "1")}{shift_tab}").app.selected == 2
-  expect after("\t").app.selected == 0
-}
-
-test "Enter lays out one part after another" {
-  screen = after("{new_sheet}{three_shelves}\r\r\r")
-  expect screen.text.contains(`sheet 1 at 60 1/4", 0"`) and screen.text.contains("Can be cut, in 4")
-  expect after("{new_sheet}{three_shelves}\r\r\r\r").text.contains("Every part has a place.")
-}
-
-// Adds parts to a new sheet, selects A, and presses Enter for each.
-fn entered(parts: [(Int, Int, Str)]) -> Screen {
-  forms = parts.map(((length, width, grain)) => parts_of(1, "{length}", "{width}", grain: grain))
-  after("{new_sheet}{forms.join("")}\t{"\r".repeat(parts.size)}")
-}
-
-fn Screen.places(self) -> List<Text> {
+// Returns where each part is on its sheet, in inches.
+pub fn Screen.places(self) -> List<Text> {
   @app.shop.project.parts.map(part => {
     spot = part.spot else return "none"
     (x, y) = (measure.show(spot.x, :inches), measure.show(spot.y, :inches))
@@ -120,135 +55,22 @@ fn Screen.places(self) -> List<Text> {
   })
 }
 
-test "Enter passes over a free place that would block the saw" {
-  screen = entered([(40, 10, "l"), (50, 20, "l"), (20, 10, "l"), (30, 15, "l")])
-  expect screen.places() == ["0, 0", "40 1/8, 0", "0, 10 1/8", "40 1/8, 20 1/8"]
-  expect screen.text.contains("Can be cut") and screen.app.notice.is_empty()
+// Returns the number of each part's sheet, or 0 if it has none.
+pub fn Screen.sheet_numbers(self) -> List<Int> {
+  @app.shop.project.parts.map(part => if part.spot is some(spot) { spot.sheet + 1 } else { 0 })
 }
 
-test "Enter turns a part if only that lets the sheet be cut" {
-  screen = entered([(50, 25, "l"), (40, 15, "l"), (60, 10, "l"), (10, 30, "a")])
-  expect screen.places() == ["0, 0", "50 1/8, 0", "0, 25 1/8", "60 1/8, 25 1/8 turned"]
-  expect screen.text.contains("Can be cut") and screen.app.notice.is_empty()
+pub fn Screen.boards(self) -> List<Text> {
+  @app.shop.project.sheets.map(sheet => wording.board(sheet.board, @app.shop.units))
 }
 
-const no_place = "No place here can be cut. Slide parts aside, or try another sheet."
+pub fn Screen.printed(self) -> Text { cut_list.of(@app.shop.project, @app.shop.units) }
 
-test "if no place can be cut, Enter takes the first that's free, and says so" {
-  var screen = entered([(50, 25, "l"), (40, 15, "l"), (60, 10, "l"), (10, 30, "l")])
-  expect screen.places() == ["0, 0", "50 1/8, 0", "0, 25 1/8", "60 1/8, 15 1/8"]
-  expect left_rows(screen.text).count(row => row.ends_with("!")) == 4
-  expect screen.text.contains(no_place)
-
-  // The sheet is now blocked wherever the next part goes.
-  screen.press("{parts_of(1, "2", "2")}\r")
-  expect screen.places()[4] == "90 1/4, 0" and screen.text.contains(no_place)
-}
-
-test "with no room at all, Enter puts the part in the corner, and says so" {
-  screen = entered([(48, 48, "a"), (48, 48, "a")])
-  expect screen.places() == ["0, 0", "0, 0"] and screen.app.notice.starts_with("No room.")
-}
-
-test "Enter skips parts of other materials, and refuses one that's selected" {
-  var screen = after(
-    sheet_of("birch")
-      + parts_of(1, "20", "10")
-      + parts_of(1, "20", "10", "lauan")
-      + parts_of(1, "20", "10", "BIRCH")
-  )
-  screen.press("\t\r\r\r")
-  expect screen.places() == ["0, 0", "none", "20 1/8, 0"]
-  expect screen.text.contains("No more parts of this material.")
-
-  before = copy screen.app.shop
-  screen.press("{shift_tab}\r")
-  expect screen.app.shop == before
-  expect screen.text.contains("That part is lauan, and this sheet is birch.")
-
-  screen.press("\t{change_part(material: "Birch")}")
-  expect screen.places()[2] == "20 1/8, 0" and screen.part_materials() == "birch lauan Birch"
-  screen.press(change_part(material: "oak"))
-  expect screen.places()[2] == "none" and screen.text.contains("took the part off its sheet")
-}
-
-test "a part that Enter won't bring to another material stays where it was" {
-  screen = after("{laid_out}{sheet_of("oak")}\r")
-  expect screen.app.shop.project.parts == after(laid_out).app.shop.project.parts
-  expect screen.app.notice == "That part is plywood, and this sheet is oak."
-}
-
-test "a key that can't act says why, until the next key" {
-  expect after(each("\r", "r", right)).text.contains("no parts yet")
-  expect after("{three_shelves}\r").text.contains("no sheets yet")
-  expect after("{new_sheet}{three_shelves}\rr").text.contains("across its grain")
-  expect after("{new_sheet}{three_shelves}\rrj").app.notice.is_empty()
-}
-
-test "an arrow jumps to the next stop, and with Shift it nudges" {
-  expect after("{new_sheet}{three_shelves}\r{each(right, "l")}").text.contains(`at 66", 0"`)
-  expect after("{new_sheet}{three_shelves}\r{each(shift_right, "L")}").text.contains(`at 1/4", 0"`)
-}
-
-test "parts that overlap are named" {
-  expect after("{new_sheet}{three_shelves}\r\rH").text.contains("Can't be cut: A and B overlap.")
-}
-
-// Returns what's in the panel on the right.
-fn Screen.right_pane(self) -> Text {
-  @text.lines().filter_map(line => line.cut_text("││").1.map(row => copy row)).join("\n")
-}
-
-test "the captions of parts that overlap don't run together" {
-  pane = after(
-    new_sheet
-      + parts_of(2, "72 1/2", "23 1/4", name: "side")
-      + "\r\r"
-      + parts_of(1, "64", "22", name: "top")
-      + "\r"
-  ).right_pane()
-  expect pane.contains(" C top ") and pane.contains(` 64" × 22" `) and pane.contains(" A side ")
-}
-
-test "the letters of narrow parts don't join up into another part's" {
-  // A to T are on the sheet, and AB is only in the list.
-  pane = after("{new_sheet}{parts_of(28, "3", "3", name: "leg")}{"\r".repeat(20)}").right_pane()
-  expect pane.contains("T") and not pane.contains("AB")
-}
-
-test "a pinwheel is shown, and goes away when one of its parts moves" {
-  var screen = after("{new_sheet}{pinwheel}")
-  expect screen.text.contains("Can't be cut: A, B, C and D block every cut")
-  expect screen.text.count(`10" !`) == 4 and screen.text.contains("═")
-  screen.press("l")
-  expect screen.text.contains("Can be cut") and not screen.text.contains("!")
-}
-
-// Returns what's in the panels on the left, a row at a time.
-fn left_rows(screen: Str) -> List<Text> {
-  screen.lines()
-    .filter_map(line => line.split_text("│").get(1).map(row => row.words().list().join(" ")))
-}
-
-test "just the parts that block the saw are marked, wherever the list has scrolled" {
-  // Thirty tiles fill three rows and a bit. B is nudged into A, and then AC into AB.
-  var screen = after("{new_sheet}{parts_of(30, "10", "10", name: "tile")}{"\r".repeat(30)}\t\tH")
-  marked = left_rows(screen.text).filter(row => row.ends_with("!"))
-  expect marked.map(row => copy row.cut(' ').0) == ["A", "B"]
-
-  screen.press("{shift_tab.repeat(3)}H\t")
-  marked_below = left_rows(screen.text).filter(row => row.ends_with("!"))
-  expect marked_below.map(row => copy row.cut(' ').0) == ["AB", "AC"]
-  expect screen.text.contains("AB and AC overlap. A and B") and screen.text.count("╔") == 4
-}
-
-test "a part moves to the sheet that's shown, and never slides out of sight" {
-  var screen = after("{new_sheet}{three_shelves}\r{new_sheet}{right}")
-  expect screen.text.contains("Sheet 1 of 2") and screen.text.contains(`sheet 1 at 0", 0"`)
-  screen.press("]\r")
-  expect screen.text.contains(`sheet 2 at 0", 0"`)
-  screen.press(backspace)
-  expect screen.text.contains("not placed")
+// Returns the lines under the heading that follows the project's name.
+pub fn Screen.to_buy(self) -> List<Text> {
+  paragraph = copy @printed().split_text("\n\n")[1]
+  expect paragraph.starts_with("To buy:\n")
+  paragraph.lines()[1..].map(line => copy line.trim())
 }
 
 test "the cuts are shown one at a time, with the pieces that are left" {
@@ -265,62 +87,6 @@ test "the cuts are shown one at a time, with the pieces that are left" {
   expect screen.text.contains("uncut 4608 = 4608")
   screen.press(escape)
   expect screen.text.contains("Can be cut")
-}
-
-// Cut short with no mark, 30 11/16 would read as 30 1 or as 30.
-test "a narrow screen never shows part of a length as if it were all of it" {
-  var screen = after("{new_sheet}{parts_of(1, "30 11/16", "11 1/2", name: "shelf")}\r")
-  columns = each(16..80)
-  screen.session.resize((columns, 24))
-  screen.press("")
-  part_row = screen.text.lines()[1].split_text("│")[1]
-  expect part_row.ends_with(`30 11/16" × 11 1/2" 1`) or part_row.ends_with("…")
-
-  screen.press("c")
-  cut_row = screen.text.lines()[2].split_text("│")[1]
-  expect cut_row.ends_with(` 30 11/16"`) or (columns < 32 and cut_row.ends_with("…"))
-}
-
-test "nor does it cut short the blade's width, or a form's gray value, with no mark" {
-  var screen =
-    after("{new_sheet}{parts_of(1, "30 11/16", "11", name: "shelf")}\r{set_blade("3/32")}")
-  screen.session.resize((33, 24))
-  screen.press("")
-  expect screen.text.contains("blade 3/…")
-
-  screen.session.resize((38, 24))
-  screen.press("e")
-  expect screen.text.contains("Length 30…")
-}
-
-// Returns each number on the screen, with its unit or its ellipsis.
-fn Screen.numbers(self) -> List<Text> {
-  spaced =
-    @text.char_list().map(char => if "0123456789.m…".contains("{char}") { "{char}" } else { " " })
-  spaced.join("").words().filter(word => word[0].is_digit()).map(word => copy word)
-}
-
-test "every number on every narrow screen is whole, or ends in an ellipsis" {
-  // In millimeters a length has no spaces, and these begin unlike any piece's number.
-  var screen = after(
-    "m{sheet_of(length: "987.6", width: "876.5")}{parts_of(1, "765.4", "654.3")}\r{set_blade("8.7", "76.5")}"
-  )
-  screen.press(each("", "c", "c{end}", "cd", "{cut_sheet}w", "e", "s", "b"))
-  screen.session.resize((200, 60))
-  screen.press("")
-  whole = screen.numbers()
-
-  // Up to this width a dialog fills its rows, so it covers no part of a number behind it.
-  for columns in 28..=60 {
-    screen.session.resize((columns, 24))
-    screen.press("")
-    for number in screen.numbers() { expect whole.has(number) or number.contains("…") }
-  }
-}
-
-test "the grain's direction and the blade are given for a sheet of any shape" {
-  (length, width) = each((96, 48), (60, 60), (12, 48))
-  expect after(sheet_of(length: "{length}", width: "{width}")).text.contains(`↔ grain · blade 1/8"`)
 }
 
 test "t tries another order" {
@@ -398,66 +164,6 @@ test "a leftover can be thrown away" {
   expect after("{laid_out}{cut_sheet}wxx\r").text.contains("The rack is empty")
 }
 
-test "e changes a part, and a blank answer keeps what it had" {
-  expect after("{laid_out}{change_part(length: "29")}").text
-    .contains(`C shelf 29" × 11" · grain along its length · sheet 1`)
-  expect after("{laid_out}{change_part(grain: "w")}").text.contains("took the part off its sheet")
-}
-
-test "x deletes a part, and the selection stays on the list" {
-  expect after("{laid_out}x").app.selected == 1
-  expect after("{laid_out}xxxx").text.contains("no parts yet")
-}
-
-test "a wider blade no longer fits between the parts" {
-  expect after("{laid_out}{set_blade("1/4")}").text.contains("A and B are closer than the blade")
-}
-
-test "only enough parts are marked that the rest could be cut" {
-  marked = left_rows(after("{laid_out}{set_blade("1/4")}").text).filter(row => row.ends_with("!"))
-  expect marked.map(row => copy row.cut(' ').0) == ["A", "B"]
-}
-
-test "a blade that would have to be rounded is refused" {
-  screen = after(set_blade("0.098"))
-  expect screen.text.contains("use 64ths of an inch") and screen.app.shop == Shop.new()
-}
-
-test "m switches to millimeters" {
-  expect after("{laid_out}mc").text.contains("Fence at 279.4mm")
-  expect after("m{new_sheet}").text.contains("plywood 2440mm × 1220mm")
-}
-
-const needs_unit = `add " or mm to a fraction`
-
-test "in millimeters, a blade of 1/8 is refused until it has its unit" {
-  var screen = after("m{set_blade("1/8")}")
-  expect screen.text.contains("Width of the blade's cut: {needs_unit}")
-  screen.press(`"` + "\r\r")
-  expect screen.app.dialog is none
-  expect measure.show(screen.app.shop.project.saw.kerf, :millimeters) == "3.175mm"
-
-  screen.press("{parts_of(4, "609", "300")}f")
-  expect screen.places() == ["0, 0", "612.175mm, 0", "1224.35mm, 0", "0, 303.175mm"]
-}
-
-test "in millimeters, a mixed number is refused unless it has a unit" {
-  expect after("m{parts_of(1, each("23 1/2", "23-1/2"), "10")}").text
-    .contains("Length: {needs_unit}")
-  expect after("m{sheet_of(width: "48 1/2")}").text
-    .contains("Width, across the grain: {needs_unit}")
-
-  (typed, shown) = each((`23 1/2"`, "596.9mm"), ("23 1/2mm", "23.5mm"), ("23.5", "23.5mm"))
-  expect after("m{parts_of(1, typed, "10")}").text.contains("A part {shown} × 10mm")
-  expect after("mm{parts_of(1, "23 1/2", "10")}").text.contains(`A part 23 1/2" × 10"`)
-}
-
-test "the hint for a length that can't be read has a fraction only in inches" {
-  keys = parts_of(1, each("30x", "30xmm", `30x"`, "24 - 1/8"), "10")
-  expect after(keys).text.contains("Length: write it like 23 1/2, 23.5 or 600mm")
-  expect after("m{keys}").text.contains(`Length: write it like 600, 23.5 or 24"`)
-}
-
 test "u undoes each change in turn" {
   expect after("{laid_out}cdyu").app.shop == after(laid_out).app.shop
   var screen = after("{laid_out}cuuuuu")
@@ -482,8 +188,6 @@ test "undo goes back 200 changes, and no further" {
   expect app.shop == seen[5] and app.notice.contains("nothing to undo")
 }
 
-test "? lists the keys" { expect after("?").text.contains("inches or millimeters") }
-
 test "a second project finds the first one's leftovers" {
   var screen = after("{rename_project("Bookcase")}{laid_out}{cut_sheet}{start_project("Stool")}w\r")
   expect screen.text.contains("Stool") and screen.text.contains(`1 of 1: plywood 96" × 36 7/8"`)
@@ -493,24 +197,6 @@ test "a second project finds the first one's leftovers" {
   expect screen.text.contains("Deleted Stool") and screen.app.shop.rack.size == 1
   screen.press("x")
   expect screen.text.contains("Bookcase (open)")
-}
-
-fn Screen.boards(self) -> List<Text> {
-  @app.shop.project.sheets.map(sheet => wording.board(sheet.board, @app.shop.units))
-}
-
-// Returns the number of each part's sheet, or 0 if it has none.
-fn Screen.sheet_numbers(self) -> List<Int> {
-  @app.shop.project.parts.map(part => if part.spot is some(spot) { spot.sheet + 1 } else { 0 })
-}
-
-fn Screen.printed(self) -> Text { cut_list.of(@app.shop.project, @app.shop.units) }
-
-// Returns the lines under the heading that follows the project's name.
-fn Screen.to_buy(self) -> List<Text> {
-  paragraph = copy @printed().split_text("\n\n")[1]
-  expect paragraph.starts_with("To buy:\n")
-  paragraph.lines()[1..].map(line => copy line.trim())
 }
 
 const cabinet = parts_of(4, "30", "11", "birch")
@@ -731,8 +417,7 @@ test "a copy uses the blade that its original is set to now, even where another 
   screen.press("{set_blade("1/4")}{copy_project()}")
   expect screen.places() == ["0, 0", "24 1/8, 0", "48 1/4, 0"]
   expect screen.text.contains(`blade 1/4"`) and screen.text.contains("Can't be cut")
-  marked = left_rows(screen.text).filter(row => row.ends_with("!"))
-  expect marked.map(row => copy row.cut(' ').0) == ["A", "B"]
+  expect screen.marked() == ["A", "B"]
 
   screen.press("o{down}\r")
   expect screen.printed() == list and list.contains(`Blade 1/8"`)
