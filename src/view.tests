@@ -1,12 +1,6 @@
-// A Session runs the view with no terminal.
+// The tests in screen_tests/ use this to type into the view, which runs with no terminal or files.
 import ./cut_list
-import ./keys {
-  backspace, change_part, copy_project, cut_sheet, down, end, escape, laid_out, new_sheet,
-  page_down, parts_of, pinwheel, rename_project, right, set_blade, sheet_of, shift_right, shift_tab,
-  short_shelves, start_project, three_shelves, with_leftovers,
-}
 import ./measure
-import ./planner { Saw }
 import ./shop { Shop }
 import ./wording
 
@@ -70,234 +64,4 @@ pub fn Screen.to_buy(self) -> List<Text> {
   paragraph = copy @printed().split_text("\n\n")[1]
   expect paragraph.starts_with("To buy:\n")
   paragraph.lines()[1..].map(line => copy line.trim())
-}
-
-test "u undoes each change in turn" {
-  expect after("{laid_out}cdyu").app.shop == after(laid_out).app.shop
-  var screen = after("{laid_out}cuuuuu")
-  expect screen.app.shop == Shop.new() and screen.app.step is none
-  screen.press("u")
-  expect screen.text.contains("nothing to undo")
-}
-
-test "undo goes back 200 changes, and no further" {
-  var app = after("{new_sheet}{three_shelves}\r").app, seen = List<Shop>()
-  for _ in 0..205 {
-    seen.push(app.shop)
-    app.slide(:right, is_nudge: true)
-  }
-
-  for earlier in reverse seen[5..] {
-    app.undo()
-    expect app.shop == earlier
-  }
-
-  app.undo()
-  expect app.shop == seen[5] and app.notice.contains("nothing to undo")
-}
-
-test "a second project finds the first one's leftovers" {
-  var screen = after("{rename_project("Bookcase")}{laid_out}{cut_sheet}{start_project("Stool")}w\r")
-  expect screen.text.contains("Stool") and screen.text.contains(`1 of 1: plywood 96" × 36 7/8"`)
-  screen.press("o{down}\r")
-  expect screen.text.contains("Bookcase") and screen.text.contains("A shelf")
-  screen.press("o{down}x")
-  expect screen.text.contains("Deleted Stool") and screen.app.shop.rack.size == 1
-  screen.press("x")
-  expect screen.text.contains("Bookcase (open)")
-}
-
-test "the keys act on the project that's selected" {
-  listed = "{start_project("Stool")}{start_project("Desk")}{start_project("Bed")}o{down}{down}"
-  expect after("{listed}\r").app.shop.project.name == "Stool"
-  expect after("{listed}x").app.shop.shelved.map(project => project.name) == ["Desk", "My project"]
-}
-
-// Returns the rows of the list of projects, as `o` shows them.
-fn Screen.project_list(edit self) -> List<Text> {
-  @press("o")
-  rows = @text.lines().map(line => copy line)
-  @press(escape)
-  title = rows.find_where(row => row.contains("Projects")) else panic("the list is open")
-  left = rows[title].cut_text("╭ Projects").0.char_count()
-  rows[title + 1..].first_items(@app.shop.shelved.size + 1)
-    .map(row => row.char_list()[left + 1..].map(char => "{char}").join(""))
-    .map(row => copy row.cut_text("│").0.trim())
-}
-
-test "c copies a project with its layout, and opens the copy at its first part and sheet" {
-  var screen = after(
-    parts_of(4, "30", "11", "birch")
-      + parts_of(1, "72", "31 1/2", "lauan")
-      + "f{parts_of(1, "10", "10")}]ct{escape}"
-  )
-  (before, list) = (copy screen.app.shop, screen.printed())
-  screen.press("oc")
-  expect screen.text.contains("My project copy") and screen.app.shop == before
-  screen.press("\r")
-  expect screen.app.shop.project.name == "My project copy" and screen.app.dialog is none
-  expect screen.app.notice == "Copied My project." and screen.text.contains("Copied My project.")
-  expect screen.text.contains("A is birch") and screen.text.contains("Sheet 1 of 2: lauan")
-  expect screen.sheet_numbers() == [2, 2, 2, 2, 1, 0]
-  expect screen.places() == ["0, 0", "30 1/8, 0", "60 1/4, 0", "0, 11 1/8", "0, 0", "none"]
-  expect screen.app.shop.project.sheets.map(sheet => Int(sheet.order)) == [0, 1]
-  expect screen.printed() == "My project copy" + list.trim_prefix("My project")
-
-  screen.press("u")
-  expect screen.app.shop == before and (screen.app.selected, screen.app.sheet) == (5, 1)
-}
-
-test "a copy of a cut sheet has to be bought, and can be changed and cut again" {
-  var screen = after("{short_shelves}{cut_sheet}")
-  before = copy screen.app.shop
-  expect before.rack.map(board => measure.show_size(board.length, board.width, :inches))
-    == [`96" × 36 7/8"`, `23 5/8" × 11"`]
-  screen.press(copy_project("Second"))
-  expect screen.app.shop.project.name == "Second" and screen.app.shop.rack == before.rack
-  expect screen.to_buy() == [`1 sheet of plywood, 96" × 48"`]
-  screen.press(backspace)
-  expect screen.sheet_numbers() == [0, 1, 1]
-  screen.press("u")
-  expect screen.sheet_numbers() == [1, 1, 1]
-  screen.press(cut_sheet)
-  expect screen.app.shop.rack == before.rack + before.rack
-
-  screen.press("o{down}\r{backspace}")
-  expect screen.text.contains("That sheet has been cut")
-  expect screen.app.shop.project == before.project and not screen.printed().contains("To buy:")
-}
-
-test "a copy uses the blade that its original is set to now, even where another cut it" {
-  var screen = after("{short_shelves}{cut_sheet}")
-  list = screen.printed()
-  screen.press("{set_blade("1/4")}{copy_project()}")
-  expect screen.places() == ["0, 0", "24 1/8, 0", "48 1/4, 0"]
-  expect screen.text.contains(`blade 1/4"`) and screen.text.contains("Can't be cut")
-  expect screen.marked() == ["A", "B"]
-
-  screen.press("o{down}\r")
-  expect screen.printed() == list and list.contains(`Blade 1/8"`)
-}
-
-test "c copies a project that isn't open, with its own saw, and one undo takes the copy away" {
-  var screen = after(
-    rename_project("One")
-      + set_blade("3/32", "4")
-      + start_project("Two")
-      + set_blade("1/8", "6")
-      + start_project("Three")
-      + "o"
-      + down
-      + down
-      + "c\r"
-  )
-  expect screen.app.notice == "Copied One."
-  expect screen.project_list() == ["One copy (open)", "Three", "Two", "One"]
-  project = screen.app.shop.project
-  expect project.parts.is_empty() and project.sheets.is_empty()
-  expect project.saw == Saw { kerf: 3 * measure.inch / 32, min_leftover: 4 * measure.inch }
-  screen.press("u")
-  expect screen.project_list() == ["Three (open)", "Two", "One"]
-}
-
-test "Esc copies nothing, and a copy may have its original's name" {
-  var screen = after("ocSpare{escape}")
-  expect screen.app.dialog is none and screen.app.shop == Shop.new()
-  screen.press("u")
-  expect screen.text.contains("There's nothing to undo.")
-  screen.press(copy_project("My project"))
-  expect screen.project_list() == ["My project (open)", "My project"]
-}
-
-test "the list of projects mentions c on every row" {
-  expect after("{start_project("Stool")}o").text.contains("n new · c copy · e rename · Esc close")
-  expect after("{start_project("Stool")}o{down}").text
-    .contains("Enter open · n new · c copy · x delete · Esc close")
-}
-
-test "a copy says to buy a sheet where its original used a leftover" {
-  var screen = after("{with_leftovers("a")}f{each("", cut_sheet)}")
-  (rack, places) = (copy screen.app.shop.rack, screen.places())
-  screen.press(copy_project())
-  expect screen.text.contains("Copied Stool. It has a new sheet in place of each leftover.")
-  expect screen.to_buy() == [`1 sheet of plywood, 23 5/8" × 11"`, `1 sheet of birch, 96" × 48"`]
-  expect screen.places() == places and screen.app.shop.rack == rack
-  screen.press("X")
-  expect screen.boards() == [`birch 96" × 48"`] and screen.app.shop.rack == rack
-}
-
-test "f and s don't take a leftover's size for a new sheet, in a copy or in a copy of that" {
-  copied = short_shelves
-    + cut_sheet
-    + "w"
-    + down
-    + "\r"
-    + parts_of(1, "20", "10")
-    + "\r"
-    + copy_project().repeat(each(1, 2))
-  boards: List<Text> = [`plywood 96" × 48"`, `plywood 23 5/8" × 11"`, `plywood 96" × 48"`]
-  filled = after("{copied}{parts_of(1, "90", "40")}f")
-  expect filled.app.notice == "Placed 1 part. Took 0 leftovers and added 1 sheet."
-  expect filled.boards() == boards and after("{copied}{new_sheet}").boards() == boards
-}
-
-// Single keys seldom get through a form, so the generated test types these.
-const phrases: List<Text> = [
-  new_sheet,
-  three_shelves,
-  parts_of(2, "20", "9", grain: "a"),
-  parts_of(1, "9", "20", grain: "w"),
-  "\r",
-  "\r",
-  "\r\r",
-  "\t",
-  "f",
-  "h",
-  "j",
-  "k",
-  "l",
-  "H",
-  "J",
-  "r",
-  backspace,
-  change_part(length: "50", grain: "a"),
-  change_part(material: "OAK"),
-  parts_of(1, "30", "20", "oak"),
-  sheet_of("oak"),
-  "x",
-  "X",
-  "[",
-  "]",
-  "c",
-  cut_sheet,
-  cut_sheet,
-  "t",
-  "d",
-  "y",
-  "n",
-  "w\r",
-  "w\r",
-  "wx",
-  set_blade("1/4"),
-  "m",
-  "u",
-  start_project(),
-  copy_project(),
-  "o{down}c\r",
-  "o{down}\r",
-  "o{down}x",
-  "?",
-  escape,
-  escape,
-]
-
-test "no keys break the screen or lose the selection" (choices: List<u8>, columns: u8, rows: u8) {
-  var screen = after(laid_out)
-  screen.session.resize((Int(columns % 100), Int(rows % 40)))
-  for choice in choices.first_items(60) {
-    screen.press(phrases[choice % phrases.size])
-    shop = screen.app.shop
-    expect screen.app.selected < max(shop.project.parts.size, 1)
-    expect screen.app.sheet < max(shop.project.sheets.size, 1)
-  }
 }
