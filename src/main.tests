@@ -16,30 +16,57 @@ import ./project { Spot }
 import ./sample_shops { older_file, scattered_shop }
 import ./wording
 
-const shop_file = "shop/shop.json"
+pub const shop_file = "shop/shop.json"
 
-fn screen(program: HostProcess) -> Text {
+// Runs the scene on a simulated machine that has the program, and on which waiting takes no time.
+pub fn on_machine(settings: [Str] = [], scene: fn()) {
+  scenarios.run(main, autostart: false, settings: settings, scene)
+}
+
+pub fn screen(program: HostProcess) -> Text {
   var pane = tui.Pane.new(80, 24, 0)
   _ = pane.push(program.terminal_output().bytes)
   pane.frame(0).text()
 }
 
 // Types the keys, and waits for the screen to show the text.
-fn press(program: HostProcess, keys: Str, expected: Str) {
+pub fn press(program: HostProcess, keys: Str, expected: Str) {
   program.type_text(keys)
   expect becomes_true(2s, () => screen(program).contains(expected))
 }
 
-fn start_program() -> HostProcess { start_command("--shop shop", has_terminal: true) }
+pub fn start_program() -> HostProcess { start_command("--shop shop", has_terminal: true) }
 
-fn open_shop() -> HostProcess {
+pub fn open_shop() -> HostProcess {
   program = start_program()
   press(program, "", "My project")
   program
 }
 
+pub fn saved_shop() -> Shop {
+  json.decode_saved<Shop>(read_file(shop_file) else panic("it's saved"))
+}
+
+// Renames the project in shop.json as another program would, and returns the file's new text.
+pub fn rename_outside(name: Str) -> Text {
+  var shop = saved_shop()
+  shop.project.name = name
+  text = json.encode(shop)
+  write_file(shop_file, text)
+  text
+}
+
+pub fn files_in_shop() -> List<Text> {
+  paths = main_host().edit_disk((edit disk) => disk.files.keys())
+  paths.filter_map(path => path.strip_prefix("shop/").map(name => copy name)).sorted()
+}
+
+pub fn sizes(project: Project) -> List<Text> {
+  project.parts.map(part => "{part.label} {wording.part_size(part, :inches)}")
+}
+
 test "the work is there next time, however the program was stopped" with scenarios {
-  scenarios.run(main, autostart: false, () => {
+  on_machine(() => {
     first = open_shop()
     press(first, "{placed_shelf}cdy", "2 leftovers went on the rack")
     match each("q", "Ctrl-C", "SIGTERM", "SIGHUP", "power cut") {
@@ -64,16 +91,8 @@ test "the work is there next time, however the program was stopped" with scenari
   })
 }
 
-fn saved_shop() -> Shop {
-  json.decode_saved<Shop>(read_file(shop_file) else panic("it's saved"))
-}
-
-fn sizes(project: Project) -> List<Text> {
-  project.parts.map(part => "{part.label} {wording.part_size(part, :inches)}")
-}
-
 test "a copy and its original are saved apart, and the copy outlives it" with scenarios {
-  scenarios.run(main, autostart: false, () => {
+  on_machine(() => {
     first = open_shop()
     press(first, "{parts_of(3, "20", "10")}\tx{copy_project("Wide")}", "Copied My project.")
     wait(1s)
@@ -94,98 +113,8 @@ test "a copy and its original are saved apart, and the copy outlives it" with sc
   })
 }
 
-test "Alt-Backspace leaves a form open, and the part behind it alone" with scenarios {
-  scenarios.run(main, autostart: false, () => {
-    program = open_shop()
-    press(program, "{one_side}fadvider", "dvider")
-    program.type_text("\x1b\x7f")
-    wait(1s)
-    expect screen(program).contains("Add parts")
-
-    program.type_text("\x17divider\r20\r10\r\r\r\rq")
-    expect program.wait_for_exit(2s) == 0
-    project = saved_shop().project
-    expect project.parts.map(part => part.design.name) == ["side", "divider"]
-    expect sizes(project) == [`A 72" × 11"`, `B 20" × 10"`]
-    expect project.parts.map(part => part.spot)
-      == [Spot { sheet: 0, x: 0, y: 0, is_turned: false }, none]
-  })
-}
-
-test "a letter with Alt is neither Esc nor a command" with scenarios {
-  scenarios.run(main, autostart: false, () => {
-    program = open_shop()
-    program.type_text("{one_side}ashelf\x1bf\x1bb\x1bx")
-    wait(1s)
-    expect screen(program).contains("Add parts")
-    program.type_text("\x1b")
-    wait(100ms)
-    expect not screen(program).contains("Add parts")
-
-    program.type_text("\x1bx\x1bf\x1bq")
-    expect program.wait_for_exit(1s) is none
-    expect sizes(saved_shop().project) == [`A 72" × 11"`] and saved_shop().project.sheets.is_empty()
-
-    program.type_text("fcd\x1by")
-    wait(1s)
-    expect screen(program).contains("Done cutting?") and saved_shop().rack.is_empty()
-  })
-}
-
-// Returns what terminals send for each key with Alt. For an arrow and the like, some put Esc before
-// the key's sequence, and others put a number in it.
-fn alt_keys() -> List<Text> {
-  var keys = List.filled_by(128, code => "\x1b{Char(u8(code))}") + ["\x1bé", "\x1b\x1b[Z"]
-  for letter in "ABCDFH".chars {
-    keys.extend(["\x1b\x1b[{letter}", "\x1b\x1bO{letter}", "\x1b[1;3{letter}", "\x1b[1;4{letter}"])
-  }
-
-  for number in 1..=6 { keys.extend(["\x1b\x1b[{number}~", "\x1b[{number};3~"]) }
-  keys
-}
-
-// It has a second project, leftovers on the rack, and two sheets of which the last is uncut.
-const busy_shop = one_side
-  + "f"
-  + cut_sheet
-  + start_project("Stool")
-  + new_sheet
-  + sheet_of("oak")
-  + one_side
-  + "\r"
-  + one_side
-  + "\t"
-
-test "no key with Alt changes the shop, or opens or closes anything" with scenarios {
-  scenarios.run(main, autostart: false, () => {
-    (keys, title) = each(
-      ("", "arrows slide"),
-      ("c", "Pieces left"),
-      ("cd", "Done cutting?"),
-      ("w", "Leftovers"),
-      ("o", "Projects"),
-      ("o{down}", "Projects"),
-      ("?", "Keys"),
-      ("adoor\r20\r12", "Add parts"),
-      ("e\r20\r12\r\r", "Change the part"),
-      ("oeBench", "Rename the project"),
-    )
-    program = open_shop()
-    press(program, busy_shop + keys, title)
-    wait(1s)
-    (shop, shown) = (read_file(shop_file), screen(program))
-    is_form = shown.contains("Enter next or finish")
-
-    for key in alt_keys() {
-      program.type_text(key)
-      expect program.wait_for_exit(300ms) is none and read_file(shop_file) == shop
-      if is_form { expect screen(program).contains(title) } else { expect screen(program) == shown }
-    }
-  })
-}
-
 test "changes are saved promptly, even while keys keep coming" with scenarios {
-  scenarios.run(main, autostart: false, () => {
+  on_machine(() => {
     program = open_shop()
     program.type_text(placed_shelf)
     for _ in 0..6 {
@@ -198,7 +127,7 @@ test "changes are saved promptly, even while keys keep coming" with scenarios {
   })
 }
 
-test "whatever fails, the file holds her work as it was after some key" with scenarios {
+test "whatever fails, shop.json holds her work as it was after some key" with scenarios {
   var shop = scattered_shop(1)
   at_first = json.encode(shop)
   shop.finish_sheet(0)
@@ -206,7 +135,7 @@ test "whatever fails, the file holds her work as it was after some key" with sce
   shop.use_leftover(0)
   at_last = json.encode(shop)
 
-  scenarios.run(main, autostart: false, () => {
+  on_machine(() => {
     write_file(shop_file, at_first)
     program = open_shop()
     exit_code = simulate(() => {
@@ -223,68 +152,8 @@ test "whatever fails, the file holds her work as it was after some key" with sce
   })
 }
 
-test "a second copy can't open the same shop" with scenarios {
-  scenarios.run(main, autostart: false, () => {
-    first = open_shop()
-    second = start_program()
-    press(first, placed_shelf, "Can be cut")
-    expect second.wait_for_exit(2s) == 1 and screen(second).contains("open in another window")
-
-    wait(1s)
-    expect run_command("--shop shop --print").stdout.contains("part A shelf")
-    third = start_program()
-    expect third.wait_for_exit(2s) == 1
-  })
-}
-
-test "the shop is in the home folder unless one is named" with scenarios {
-  scenarios.run(main, autostart: false, settings: ["HOME=/home/ann"], () => {
-    program = start_command("", has_terminal: true)
-    press(program, "", "My project")
-    program.type_text("{placed_shelf}q")
-    expect program.wait_for_exit(2s) == 0
-    expect read_file("/home/ann/plywood-shop/shop.json") is some(saved) and saved.contains("shelf")
-  })
-}
-
-test "a damaged file is left alone" with scenarios {
-  scenarios.run(main, autostart: false, () => {
-    write_file(shop_file, "shopping list")
-    result = run_command("--shop shop", has_terminal: true)
-    expect result.exit_code == 1 and result.stderr.contains("can't read shop.json")
-    expect read_file(shop_file) == "shopping list"
-  })
-}
-
-test "an older shop is rewritten only by a change, and then has to keep to its materials"
-    with scenarios {
-  scenarios.run(main, autostart: false, () => {
-    write_file(shop_file, older_file)
-    printed = run_command("--shop shop --print")
-    expect printed.exit_code == 0 and printed.stdout.contains("part B back")
-    expect read_file(shop_file) == older_file
-
-    program = start_program()
-    press(program, "", "A is birch")
-    press(program, "\t", "B is lauan")
-    wait(1s)
-    expect read_file(shop_file) == older_file
-    program.type_text("mq")
-    expect program.wait_for_exit(2s) == 0
-
-    saved = read_file(shop_file) else panic("it's saved")
-    (before_a, some(after_a)) =
-      saved.cut_text(`"length","material":"birch"`) else panic("A is birch")
-    edited = before_a + `"length","material":"oak"` + after_a
-    write_file(shop_file, edited)
-    refused = run_command(each("--shop shop", "--shop shop --print"), has_terminal: true)
-    expect refused.exit_code == 1 and refused.stderr.contains("a sheet of another material")
-    expect read_file(shop_file) == edited
-  })
-}
-
 test "a full disk is reported until there's room" with scenarios {
-  scenarios.run(main, autostart: false, () => {
+  on_machine(() => {
     program = open_shop()
     main_host().edit_disk((edit disk) => disk.free_bytes = 0)
     press(program, placed_shelf, "Not saved")
@@ -296,7 +165,7 @@ test "a full disk is reported until there's room" with scenarios {
 
 // A save can fail after it has replaced the file, as when the folder can't be synced.
 test "an undo is saved, even if the change that it undoes seemed not to be" with scenarios {
-  scenarios.run(main, autostart: false, () => {
+  on_machine(() => {
     program = open_shop()
     press(program, placed_shelf, "Can be cut")
     wait(1s)
@@ -312,8 +181,8 @@ test "an undo is saved, even if the change that it undoes seemed not to be" with
   })
 }
 
-test "a file that was replaced while the shop was open isn't saved over" with scenarios {
-  scenarios.run(main, autostart: false, () => {
+test "a shop.json that was replaced while the shop was open isn't saved over" with scenarios {
+  on_machine(() => {
     program = open_shop()
     press(program, placed_shelf, "Can be cut")
     wait(1s)
@@ -331,8 +200,8 @@ test "a file that was replaced while the shop was open isn't saved over" with sc
   })
 }
 
-test "nor is a backup from earlier in the same run" with scenarios {
-  scenarios.run(main, autostart: false, () => {
+test "a backup from earlier in the same run isn't saved over" with scenarios {
+  on_machine(() => {
     program = open_shop()
     press(program, new_sheet, "Sheet 1 of 1")
     wait(1s)
@@ -350,8 +219,8 @@ test "nor is a backup from earlier in the same run" with scenarios {
   })
 }
 
-test "nor is a shop with nothing in it" with scenarios {
-  scenarios.run(main, autostart: false, () => {
+test "an empty shop that something else wrote isn't saved over" with scenarios {
+  on_machine(() => {
     program = open_shop()
     if each(true, false) { press(program, placed_shelf, "Can be cut") }
     wait(1s)
@@ -364,8 +233,8 @@ test "nor is a shop with nothing in it" with scenarios {
   })
 }
 
-test "nor is a backup that's restored while saves are failing" with scenarios {
-  scenarios.run(main, autostart: false, () => {
+test "a backup that's restored while saves are failing isn't saved over" with scenarios {
+  on_machine(() => {
     program = open_shop()
     press(program, placed_shelf, "Can be cut")
     wait(1s)
@@ -458,7 +327,7 @@ test "what others write is never saved over, and nothing else stops a save" (mis
 }
 
 test "work that can't be saved is printed at the end" with scenarios {
-  scenarios.run(main, autostart: false, () => {
+  on_machine(() => {
     program = open_shop()
     main_host().edit_disk((edit disk) => disk.free_bytes = 0)
     program.type_text("{placed_shelf}q")
@@ -468,23 +337,9 @@ test "work that can't be saved is printed at the end" with scenarios {
   })
 }
 
-// Renames the project in shop.json as another program would, and returns the file's new text.
-fn rename_outside(name: Str) -> Text {
-  var shop = saved_shop()
-  shop.project.name = name
-  text = json.encode(shop)
-  write_file(shop_file, text)
-  text
-}
-
-fn files_in_shop() -> List<Text> {
-  paths = main_host().edit_disk((edit disk) => disk.files.keys())
-  paths.filter_map(path => path.strip_prefix("shop/").map(name => copy name)).sorted()
-}
-
 test "work that can't be saved goes to a new file, which opens in place of shop.json"
     with scenarios {
-  scenarios.run(main, autostart: false, () => {
+  on_machine(() => {
     first = open_shop()
     first.type_text(one_side)
     wait(1s)
@@ -542,8 +397,8 @@ fn with_saved_side() -> HostProcess {
   program
 }
 
-test "with nothing unsaved, there's no such file" with scenarios {
-  scenarios.run(main, autostart: false, () => {
+test "with nothing unsaved, ending writes no file for unsaved work" with scenarios {
+  on_machine(() => {
     (program, exit) = (with_saved_side(), each(Exit.all))
     synced = rename_outside("Synced")
     expect end_by(program, exit) == exit.usual and read_file(shop_file) == synced
@@ -551,9 +406,9 @@ test "with nothing unsaved, there's no such file" with scenarios {
   })
 }
 
-test "whatever stops a save and however it ends, her work is in the folder and replaces nothing"
+test "whatever stops a save, every ending leaves her work in the folder and replaces nothing"
     with scenarios {
-  scenarios.run(main, autostart: false, () => {
+  on_machine(() => {
     (program, exit) = (with_saved_side(), each(Exit.all))
     var work = saved_shop()
     work.units = :millimeters
@@ -580,9 +435,9 @@ test "whatever stops a save and however it ends, her work is in the folder and r
   })
 }
 
-test "whatever fails, that file is whole or isn't there, and is named only if it's kept"
+test "whatever fails, the file of unsaved work is whole or absent, and is named only if it's kept"
     with scenarios {
-  scenarios.run(main, autostart: false, () => {
+  on_machine(() => {
     program = with_saved_side()
     var work = saved_shop()
     work.units = :millimeters
@@ -605,7 +460,7 @@ fn delete_shop_file() {
 }
 
 test "a shop.json that has gone missing is written again at the end" with scenarios {
-  scenarios.run(main, autostart: false, () => {
+  on_machine(() => {
     first = with_saved_side()
     saved = read_file(shop_file)
     delete_shop_file()
@@ -619,9 +474,9 @@ test "a shop.json that has gone missing is written again at the end" with scenar
   })
 }
 
-test "however it ends, a missing shop is written again, or else is work that can't be saved"
+test "at every ending, a missing shop.json is written again, or else is work that can't be saved"
     with scenarios {
-  scenarios.run(main, autostart: false, () => {
+  on_machine(() => {
     work = json.encode(scattered_shop(1))
     write_file(shop_file, work)
     (program, exit) = (open_shop(), each(Exit.all))
@@ -647,102 +502,9 @@ test "however it ends, a missing shop is written again, or else is work that can
 }
 
 test "a new shop that was never changed writes no file" with scenarios {
-  scenarios.run(main, autostart: false, () => {
+  on_machine(() => {
     exit = each(Exit.all)
     expect end_by(open_shop(), exit) == exit.usual and files_in_shop().is_empty()
-  })
-}
-
-test "it says so if there's no terminal" with scenarios {
-  scenarios.run(main, autostart: false, () => {
-    result = run_command("--shop shop")
-    expect result.exit_code == 1 and result.stderr.contains("can't use the terminal")
-  })
-}
-
-test "p writes the same cut list that --print prints" with scenarios {
-  scenarios.run(main, autostart: false, () => {
-    program = open_shop()
-    (name, file) = each(
-      ("3-4 top", "3-4 top cuts.txt"),
-      (
-        "3/4 top",
-        "3-4 top {"_".repeat(29)}"
-          + "07041014d83ee18da29d33cdd2ddabaab0d24e60b14fcc78ecd73382819f97d2 cuts.txt",
-      ),
-    )
-    press(
-      program,
-      "{placed_shelf}{rename_project(name)}p",
-      "ready to print: shop/{file.first_bytes(7)}",
-    )
-    expect screen(program).words().list().join("").contains(file.replace(" ", ""))
-    program.type_text("q")
-    expect program.wait_for_exit(2s) == 0
-
-    printed = run_command("--shop shop --print")
-    expect printed.exit_code == 0 and printed.stdout.contains(`Fence at 30"`)
-    expect read_file("shop/{file}") == printed.stdout
-  })
-}
-
-// Returns the name and the text of each printed list.
-fn printed_lists() -> List<(Text, Text)> {
-  files_in_shop()
-    .filter(name => name.ends_with(" cuts.txt"))
-    .map(name => (copy name, read_file("shop/{name}") else panic("it's listed")))
-}
-
-test "printing a copy leaves its original's list, however long their names are" with scenarios {
-  scenarios.run(main, autostart: false, () => {
-    name = "Книжный шкаф для гостиной, левая секция с дверцами и полками"
-    program = open_shop()
-    program.type_text(
-      rename_project(name)
-        + parts_of(1, "24", "11")
-        + "fp"
-        + copy_project()
-        + change_part(length: "26")
-        + "ppq"
-    )
-    expect program.wait_for_exit(2s) == 0
-
-    lists = printed_lists()
-    expect lists.size == 2 and lists.all(((file, _)) => file.starts_with("Книжный шкаф"))
-    for (title, size) in [("{name}\n", `24" × 11"`), ("{name} copy\n", `26" × 11"`)] {
-      expect lists.any(((_, text)) => text.starts_with(title) and text.contains(size))
-    }
-  })
-}
-
-test "names that differ only in a slash or in their last letter get their own lists"
-    with scenarios {
-  scenarios.run(main, autostart: false, () => {
-    long = "x".repeat(299)
-    (first, second) = each(("Shelf 3/4", "Shelf 3-4"), (long + "a", long + "b"))
-    program = open_shop()
-    program.type_text("{rename_project(first)}p{start_project(second)}pq")
-    expect program.wait_for_exit(2s) == 0
-    expect printed_lists().map(((_, text)) => copy text.cut('\n').0).sorted()
-      == [copy first, second].sorted()
-    if second == "Shelf 3-4" {
-      expect read_file("shop/Shelf 3-4 cuts.txt") is some(text) and text.starts_with(second)
-    }
-  })
-}
-
-test "--print says that there's no shop in a folder that's missing or empty" with scenarios {
-  scenarios.run(main, autostart: false, () => {
-    has_folder = each(false, true)
-    if has_folder {
-      main_host().edit_disk((edit disk) => disk.folders["garag"] = true)
-    }
-
-    expect run_command("--shop garag --print")
-      == CommandResult { exit_code: 1, stderr: "plywood: there's no shop in garag\n" }
-    main_host().edit_disk((edit disk) => {
-      expect disk.files.is_empty() and disk.is_folder("garag") == has_folder
-    })
   })
 }
 
