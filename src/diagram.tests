@@ -34,7 +34,7 @@ test "a cut is marked from edge to edge" {
   expect lines[if bench.steps[0].cut.edge is :top { 2 } else { 4 }] == "━".repeat(25)
 }
 
-test "so is a crosscut, on the side that's away from the fence" {
+test "a crosscut is marked from edge to edge, on the side that's away from the fence" {
   (edge, column) = each((Edge.left, 4), (Edge.right, 20))
   var bench = Bench.new(sheet, 1, [])
   bench.cut(0, Cut { edge, fence: 160 })

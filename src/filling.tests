@@ -120,7 +120,7 @@ test "filling does what trying each sheet, each leftover and a new sheet by hand
   expect (shop, placed) == expected
 }
 
-test "those shops have parts for every kind of home, and parts that have none" {
+test "the used shops have parts for every kind of home, and parts that have none" {
   var kinds = Map<Text, Int>()
   for seed in 0..300 {
     before = used_shop(u64(seed), 1)

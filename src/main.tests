@@ -4,12 +4,10 @@ import system { FakeDisk, FakeEnv, FakeStdin, FakeStdout }
 import unix { FakeTerminal }
 import extra/tui
 import server/scenarios {
-  CommandResult, HostProcess, becomes_true, main_host, read_file, run_command, start_command, wait,
-  write_file,
+  HostProcess, becomes_true, main_host, read_file, start_command, write_file,
 }
 import ./forms
-import ./project { Spot }
-import ./sample_shops { older_file, scattered_shop }
+import ./sample_shops { scattered_shop }
 import ./wording
 
 pub const shop_file = "shop/shop.json"

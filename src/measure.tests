@@ -65,7 +65,7 @@ test "what's shown reads back exactly" (length: Length, shown_in: Units, read_in
   expect parse(show(length, shown_in), read_in) == length
 }
 
-test "so does every 64th of an inch" {
+test "every 64th of an inch reads back exactly as it's shown" {
   for count in 1..=200 {
     length = count * inch / 64
     expect parse(show(length, :inches), :millimeters) == length

@@ -52,7 +52,7 @@ test "the first place is the one that trying every place and every cut finds" (
   expect first_place(small_sheet, others, newcomer, kerf) == expected
 }
 
-test "in those layouts, the first free place often can't be cut" {
+test "in the scattered layouts, the first free place often can't be cut" {
   var passed_over = 0, hopeless = 0
   for seed in 0..1500 {
     others = uncrossed(u64(seed), 1)

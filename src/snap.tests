@@ -23,7 +23,7 @@ test "a part stops a blade's width from its neighbor, and then hops over it" {
   expect path(90, 0, :left, :jump) == [62, 28, 0]
 }
 
-test "it also lines up with the edges of a part that it passes" {
+test "a sliding part lines up with the edges of a part that it passes" {
   expect path(0, 30, :right, :jump) == [28, 40, 50, 62, 90]
 }
 
