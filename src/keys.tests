@@ -3,11 +3,13 @@
 pub const right = "\x1b[C"
 pub const shift_right = "\x1b[1;2C"
 pub const down = "\x1b[B"
+pub const home = "\x1b[H"
 pub const end = "\x1b[F"
 pub const page_down = "\x1b[6~"
 pub const escape = "\x1b"
 pub const shift_tab = "\x1b[Z"
 pub const backspace = "\x7f"
+pub const delete = "\x1b[3~"
 
 pub fn parts_of(
   count: Int,

@@ -1,6 +1,8 @@
 // The printed list, from p and from --print.
-import server/scenarios { CommandResult, main_host, read_file, run_command }
-import ../keys { change_part, copy_project, parts_of, placed_shelf, rename_project, start_project }
+import server/scenarios { CommandResult, main_host, read_file, run_command, wait }
+import ../keys {
+  change_part, copy_project, new_sheet, parts_of, placed_shelf, rename_project, start_project,
+}
 import ../main { files_in_shop, on_machine, open_shop, press, screen }
 
 test "p writes the same cut list that --print prints" with scenarios {
@@ -26,6 +28,33 @@ test "p writes the same cut list that --print prints" with scenarios {
     printed = run_command("--shop shop --print")
     expect printed.exit_code == 0 and printed.stdout.contains(`Fence at 30"`)
     expect read_file("shop/{file}") == printed.stdout
+  })
+}
+
+test "--print says so if a project has no parts, and if a sheet has none" with scenarios {
+  on_machine(() => {
+    program = open_shop()
+    press(program, new_sheet, "Sheet 1 of 1")
+    wait(1s)
+    expect run_command("--shop shop --print").stdout == """
+      My project
+
+      There are no parts.
+
+      Sheet 1 of 1: plywood 96" × 48"
+      There are no parts on it.
+
+      """
+  })
+}
+
+test "p says so if it can't write the list, and the program still ends well" with scenarios {
+  on_machine(() => {
+    program = open_shop()
+    main_host().edit_disk((edit disk) => disk.folders["shop/My project cuts.txt"] = true)
+    press(program, "{new_sheet}p", "Can't write the cut list:")
+    program.type_text("q")
+    expect program.wait_for_exit(2s) == 0
   })
 }
 

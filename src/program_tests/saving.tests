@@ -68,6 +68,34 @@ test "a copy and its original are saved apart, and the copy outlives it" with sc
   })
 }
 
+test "shop.json tells a leftover from the new sheet that a copy, or its copy, has in its place"
+    with scenarios {
+  on_machine(() => {
+    program = open_shop()
+    press(program, "{parts_of(3, "24", "11")}f{cut_sheet}w\r", "Sheet 2 of 2")
+    press(
+      program,
+      copy_project(),
+      "Copied My project. It has a new sheet in place of each leftover.",
+    )
+    press(program, copy_project(), "Copied My project copy.")
+    expect not screen(program).contains("It has a new sheet")
+    program.type_text("q")
+    expect program.wait_for_exit(2s) == 0
+
+    saved = json.parse(read_file(shop_file) else panic("it's saved"))
+    for copied in [saved.at("project"), saved.at("shelved").item(0)] {
+      expect copied.at("sheets")
+        .item(1)
+        .json()
+        .contains(`"is_from_rack":false,"stands_for":"leftover"`)
+    }
+
+    original = saved.at("shelved").item(1).at("sheets").item(1).json()
+    expect original.contains(`"is_from_rack":true`) and not original.contains("stands_for")
+  })
+}
+
 test "whatever fails, shop.json holds her work as it was after some key" with scenarios {
   var shop = scattered_shop(1)
   at_first = json.encode(shop)

@@ -1,6 +1,6 @@
 // Finding the shop, and opening it.
 import server/scenarios { read_file, run_command, start_command, wait, write_file }
-import ../keys { placed_shelf }
+import ../keys { home, placed_shelf }
 import ../main { on_machine, open_shop, press, screen, shop_file, start_program }
 import ../sample_shops { older_file }
 import ../shop
@@ -12,6 +12,14 @@ test "the shop is in the home folder unless one is named" with scenarios {
     program.type_text("{placed_shelf}q")
     expect program.wait_for_exit(2s) == 0
     expect read_file("/home/ann/plywood-shop/shop.json") is some(saved) and saved.contains("shelf")
+  })
+}
+
+test "with no home folder, the shop's has to be named" with scenarios {
+  on_machine(() => {
+    result = run_command("--print")
+    expect result.exit_code == 1
+    expect result.stderr.contains("plywood: HOME isn't set, so name a folder with --shop")
   })
 }
 

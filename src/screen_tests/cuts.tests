@@ -3,7 +3,8 @@ import extra/term_ui as ui
 import ../app { App }
 import ../cut_list
 import ../keys {
-  cut_sheet, end, escape, laid_out, new_sheet, page_down, parts_of, pinwheel, right, set_blade,
+  cut_sheet, delete, end, escape, home, laid_out, new_sheet, page_down, parts_of, pinwheel, right,
+  set_blade,
 }
 import ../measure
 import ../planner { Saw }
@@ -25,6 +26,18 @@ test "the cuts are shown one at a time, with the pieces that are left" {
   expect screen.text.contains("uncut 4608 = 4608")
   screen.press(escape)
   expect screen.text.contains("Can be cut")
+}
+
+test "Space, Enter, h and Home step through the cuts, and Delete works again after Esc" {
+  var screen = after("{parts_of(3, "30", "11")}fc \r")
+  expect screen.text.contains(`At the fence: part B part, 30" × 11"`)
+  screen.press("h")
+  expect screen.text.contains(`At the fence: part A part, 30" × 11"`)
+  screen.press(home)
+  expect screen.text.contains("No cuts have been made.")
+  screen.press(escape)
+  screen.press(delete)
+  expect screen.app.shop.project.parts.map(part => part.label) == ["B", "C"]
 }
 
 test "t tries another order" {

@@ -16,9 +16,24 @@ test "x deletes a part, and the selection stays on the list" {
   expect after("{laid_out}xxxx").text.contains("no parts yet")
 }
 
+test "x only shows a part that's on another sheet, and a second x deletes it" {
+  var screen = after("{parts_of(1, "30", "11")}f{new_sheet}x")
+  expect screen.text.contains("Sheet 1 of 2") and screen.sheet_numbers() == [1]
+  expect screen.text.contains("A is on this sheet. Press the key again to go ahead.")
+  screen.press("x")
+  expect screen.app.shop.project.parts.is_empty()
+}
+
 test "an arrow jumps to the next stop, and with Shift it nudges" {
   expect after("{new_sheet}{three_shelves}\r{each(right, "l")}").text.contains(`at 66", 0"`)
   expect after("{new_sheet}{three_shelves}\r{each(shift_right, "L")}").text.contains(`at 1/4", 0"`)
+}
+
+test "a nudge is 5 mm in millimeters, and a quarter of an inch in inches" {
+  var screen = after("m{parts_of(1, "600", "300")}fLLJ")
+  expect screen.text.contains("sheet 1 at 10mm, 5mm")
+  screen.press("mL")
+  expect screen.text.contains("sheet 1 at 16.35mm, 5mm")
 }
 
 test "a part moves to the sheet that's shown, and never slides out of sight" {
@@ -107,4 +122,16 @@ test "a wider blade no longer fits between the parts" {
 
 test "only enough parts are marked that the rest could be cut" {
   expect after("{laid_out}{set_blade("1/4")}").marked() == ["A", "B"]
+}
+
+test "the screen names three groups that block the saw, and the printed list names them all" {
+  screen = after("{parts_of(8, "10", "10")}f{set_blade("1/4")}")
+  expect screen.marked() == ["A", "B", "C", "D", "E", "F", "G", "H"]
+
+  reasons = ["A and B", "C and D", "E and F", "G and H"].map(
+    pair => "{pair} are closer than the blade is wide."
+  )
+  pane = screen.right_pane().replace("│", "").words().list().join(" ")
+  expect pane.contains("Can't be cut: {reasons[..3].join(" ")} And 1 more.")
+  expect screen.printed().ends_with(reasons.map(reason => "Can't be cut: {reason}\n").join(""))
 }

@@ -1,7 +1,7 @@
 // Marking a sheet as cut, and using the leftovers that it puts on the rack.
 import ../keys {
-  backspace, cut_sheet, down, end, escape, laid_out, new_sheet, page_down, parts_of, right,
-  sheet_of, short_shelves,
+  backspace, change_part, cut_sheet, down, end, escape, laid_out, new_sheet, page_down, parts_of,
+  right, sheet_of, short_shelves,
 }
 import ../measure
 import ../view { Screen, after }
@@ -59,6 +59,17 @@ test "d keeps the leftovers once, and w takes one off the rack" {
   expect screen.app.shop.rack.is_empty()
   screen.press("X")
   expect screen.text.contains("Sheet 1 of 1") and screen.app.shop.rack.size == 1
+}
+
+test "changing a part of a cut sheet closes the form, is refused, and leaves nothing to undo" {
+  var screen = after("{parts_of(3, "24", "11")}fcdy{escape}")
+  cut = copy screen.app.shop
+  screen.press(change_part(length: "20"))
+  expect screen.app.dialog is none and screen.app.shop == cut
+  expect screen.text.contains("That sheet has been cut, so it and its parts can't change.")
+  expect screen.text.contains(`A part 24" × 11"`)
+  screen.press("u")
+  expect not screen.app.shop.project.sheets[0].is_cut() and screen.app.shop.rack.is_empty()
 }
 
 test "a leftover can be thrown away" {

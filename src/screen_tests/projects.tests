@@ -1,7 +1,7 @@
 // The list of projects, and copying one.
 import ../keys {
-  backspace, copy_project, cut_sheet, down, escape, laid_out, new_sheet, parts_of, rename_project,
-  set_blade, short_shelves, start_project, with_leftovers,
+  backspace, copy_project, cut_sheet, delete, down, escape, laid_out, new_sheet, parts_of,
+  rename_project, set_blade, short_shelves, start_project, with_leftovers,
 }
 import ../measure
 import ../planner { Saw }
@@ -24,6 +24,22 @@ test "the keys act on the project that's selected" {
   listed = "{start_project("Stool")}{start_project("Desk")}{start_project("Bed")}o{down}{down}"
   expect after("{listed}\r").app.shop.project.name == "Stool"
   expect after("{listed}x").app.shop.shelved.map(project => project.name) == ["Desk", "My project"]
+}
+
+test "x spares the open project, e renames no other, and undo puts a deleted one back in its row" {
+  var screen = after("{start_project("Two")}{start_project("Three")}o")
+  for (key, row) in [("x", 0), ("e", 1)] {
+    (shop, text) = (copy screen.app.shop, copy screen.text)
+    screen.press(key)
+    expect screen.app.shop == shop and screen.text == text and screen.app.dialog == :projects(row)
+    screen.press(down)
+  }
+
+  screen.press("x")
+  expect screen.text.contains("Deleted My project. To get it back, press Esc and then u.")
+  screen.press(escape)
+  screen.press("u")
+  expect screen.project_list() == ["Three (open)", "Two", "My project"]
 }
 
 test "a second project finds the first one's leftovers" {
