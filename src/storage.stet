@@ -64,7 +64,7 @@ pub fn save_aside(folder: Path, shop: Shop) -> Path {
   }
 }
 
-// Keeps other copies of the program out for as long as the result is held. Two of them could each
+// Keeps other windows out of the shop for as long as the result is held. Two of them could each
 // use the same leftover, and would save over each other's work.
 pub fn claim_folder(folder: Path) -> io.Lock {
   io.make_folders(folder)
