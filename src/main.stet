@@ -3,21 +3,15 @@
 // Lays out parts on sheets of plywood, and finds an order of edge-to-edge saw cuts.
 import cli
 import io
-import screen_io { ScreenIo }
 import settings
-import sockets
 import system
-import terminal
-import extra/term_ui as ui
-import ./app { App }
 import ./cut_list
 import ./dialogs
 import ./failure { Failure }
-import ./keyboard
 import ./project { Project }
 import ./saving { ShopFile }
 import ./storage
-import ./view
+import ./window
 
 // Lays out parts on sheets of plywood, and finds an order of edge-to-edge saw cuts.
 data Options {
@@ -28,7 +22,7 @@ data Options {
 Options is cli.Cli { shop as "--shop FOLDER" }
 
 // Files are reached only through these, and the shop is saved only while it's on the screen.
-claim never uses storage.save except [run_on_screen]
+claim never uses storage.save except [window.run]
 claim never uses storage.save except [ShopFile.write]
 
 claim never uses files except [
@@ -44,40 +38,13 @@ claim never uses files except [
 // A sheet is marked as cut only from the question that asks about it.
 claim never uses Project.mark_cut except [dialogs.finish_dialog]
 
-// How long the program has to finish after a signal such as SIGTERM.
-const time_to_stop = 5s
-
-const save_delay = 200ms
-
-// All that an open window holds.
-data Window { app: App, file: ShopFile }
-
 fn shop_folder(options: Options) -> Path {
   if options.shop is some(named) { return named.path() }
   home = settings.path("HOME/plywood-shop") catch e { fail Failure { message: "{e}" } }
   home else fail Failure { message: "HOME isn't set, so name a folder with --shop" }
 }
 
-// Work goes on after a failure, and the save is tried again.
-fn autosave(edit window: Window) {
-  if window.file.is_saved(window.app.shop) {
-    window.app.save_problem.clear()
-  } else if ui.every("save", save_delay) {
-    window.file.save_changes(window.app.shop) catch e { window.app.save_problem = "Not saved: {e}" }
-  }
-}
-
-fn save_cut_list(folder: Path, edit app: App) {
-  text = cut_list.of(app.shop.project, app.shop.units)
-  path = storage.save_cut_list(folder, app.shop.project.name, text) catch e {
-    app.notice = "Can't write the cut list: {e}"
-    return
-  }
-
-  app.notice = "The cut list is ready to print: {path.display()}"
-}
-
-fn print_cut_list(folder: Path) {
+fn print_to_stdout(folder: Path) {
   // **A list is printed only from a file that was read,** and printing creates nothing.
   claim before io.write_stdout(_) { io.read returned _ }
   claim never uses files except [files.read]
@@ -89,67 +56,14 @@ fn print_cut_list(folder: Path) {
   }
 }
 
-fn run_on_screen(folder: Path) -> ui.Ending {
-  // **A shop is saved over only after this window has locked its folder, and then read it.**
-  claim before storage.load(_) { storage.claim_folder returned _ }
-  claim before show(_, _) { storage.load returned _ }
-  claim before ShopFile.finish(_, _) { storage.load returned _ }
-  claim never uses storage.save except [show, ShopFile.finish]
-
-  // However the screen ends, what's unsaved is then saved.
-  claim after show(_, _) returned _ { ShopFile.finish called }
-  claim after show(_, _) failed _ { ShopFile.finish called }
-
-  _lock = storage.claim_folder(folder) catch e {
-    if e.reason is :busy {
-      fail Failure { message: "this shop is open in another window" }
-    }
-
-    fail Failure { message: "can't open the shop: {e}" }
-  }
-
-  (shop, file) = saving.open(folder)
-  var window = Window { app: App.new(shop), file }
-
-  // The screen answers these while it's up. After that, they mustn't cut the last save short.
-  sockets.ignore_signals([:int, :term, :hup, :quit], () => {
-    shown = show(folder, edit window) catch e {
-      window.file.finish(window.app.shop)
-      fail Failure { message: "can't use the terminal: {e}" }
-    }
-
-    window.file.finish(window.app.shop)
-    shown
-  })
-}
-
-// Takes over the terminal, runs the view until it ends, and then puts the terminal back.
-fn show(folder: Path, edit window: Window) -> ui.Ending {
-  // With the mouse off, a fence setting can be selected and copied.
-  options = ui.Options { uses_mouse: false }
-  (ending, received) = terminal.full_screen(time_to_stop, screen => {
-    with ScreenIo = screen.io(), ScreenIo = keyboard.WithoutAltEscape {} {
-      ui.run(edit window, options, (edit draft, edit provider) => with ui.View = edit provider {
-        autosave(edit draft)
-        view.show(edit draft.app)
-        if ui.is_pressed(:char('p')) { save_cut_list(folder, edit draft.app) }
-      })
-    }
-  })
-
-  // If a signal stopped the program, it exits by that signal once main has returned.
-  if received is some(signal) { Signals.exit_with_signal(signal) }
-  ending
-}
-
 fn run(options: Options) -> u8 {
   folder = shop_folder(options)
   if options.print {
-    print_cut_list(folder)
+    print_to_stdout(folder)
     return 0
   }
 
-  match run_on_screen(folder) {
+  match window.run(folder) {
     :quit => 0
     :interrupted => 130  // as a shell reports Ctrl-C
   }
