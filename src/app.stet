@@ -3,7 +3,8 @@
 import ./filling
 import ./forms { Form }
 import ./measure { Length, Units, inch, millimeter }
-import ./project { Board, Landing, Part, Project, Refusal, is_copy_of, usual_board, usual_material }
+import ./project { Board, Landing, Part, Project, is_copy_of, usual_board, usual_material }
+import ./refusal { Refusal }
 import ./shop { Shop, can_be_finished, in_stock, left_by_cutting }
 import ./snap { Direction }
 import ./wording

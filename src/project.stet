@@ -1,5 +1,5 @@
 // A project: the parts to make, the sheets to make them from, and where each part lies.
-part project_v1
+part project_parts, project_sheets, project_v1
 
 import json { Json }
 import ./bench { Outline, are_distinct, area, area_of_parts }
@@ -8,64 +8,8 @@ import ./knots { are_to_blame, has_no_knot, is_knot }
 import ./measure { Length, Units, inch, millimeter }
 import ./placing { Newcomer, can_join }
 import ./planner { Order, Plan, Saw }
+import ./refusal { Refusal }
 import ./snap { Direction, Stride, Surroundings }
-
-// Which of a part's sides has to run along the grain.
-pub type Grain = length | width | any
-
-pub const usual_material = "plywood"
-
-// What the woodworker enters for a part.
-pub data Design { name: Text, length: Length, width: Length, grain: Grain, material: Text }
-
-// Where a part's top left corner is. Its length runs along the grain unless it's turned.
-pub data Spot { sheet: Size, x: Position, y: Position, is_turned: Bool }
-
-// The label is a letter or two to pencil on the part. It never changes.
-pub data Part { label: Text, design: Design, spot: Spot? = none }
-
-// A piece of plywood. Its length is the side that runs along the grain, even if that's the shorter.
-pub data Board { material: Text, length: Length, width: Length }
-
-pub fn usual_board(units: Units, material: Str) -> Board {
-  match units {
-    :inches => Board { material, length: 96 * inch, width: 48 * inch }
-    :millimeters => Board { material, length: 2440 * millimeter, width: 1220 * millimeter }
-  }
-}
-
-// What a copied project's original had, where the copy has a new sheet.
-pub type Replaced = | leftover
-
-pub data Sheet {
-  board: Board,
-  is_from_rack: Bool = false,
-  stands_for: Replaced? = none,
-  order: Order = :leftovers_first,
-  // Once the sheet has been cut, this keeps its plan as it was, whatever blade is fitted later.
-  cut_with: Saw? = none,
-}
-
-pub type Refusal =
-  | across_grain
-  | too_big
-  | other_material(part: Text, sheet: Text)
-  | not_placed
-  | already_cut
-  | blocked
-  | nothing_to_cut
-
-pub fn Refusal.message(self) -> Text {
-  match self {
-    :across_grain => "That would turn the part across its grain."
-    :too_big => "The part doesn't fit on this sheet that way."
-    :other_material(part, sheet) => "That part is {part}, and this sheet is {sheet}."
-    :not_placed => "That part isn't on a sheet yet."
-    :already_cut => "That sheet has been cut, so it and its parts can't change."
-    :blocked => "First move the parts that are marked !"
-    :nothing_to_cut => "There are no parts on this sheet."
-  }
-}
 
 pub type Project {
   pub name: Text,
@@ -116,12 +60,6 @@ pub type Project {
     }
   }
 
-spec fn labels_differ(parts: [Part]) -> Bool {
-  every i in 0..parts.size {
-    every j in 0..i { parts[i].label != parts[j].label }
-  }
-}
-
 pub Project is Json {
   version = 2
 
@@ -130,56 +68,6 @@ pub Project is Json {
     Project { name: old.name, saw: old.saw, parts, sheets: old.sheets }
   }
 }
-
-fn Design.allows(self, is_turned: Bool) -> Bool {
-  match @grain {
-    :length => not is_turned
-    :width => is_turned
-    :any => true
-  }
-}
-
-// Returns the part's size along the grain, and then across it.
-fn Design.extent(self, is_turned: Bool) -> (Length, Length) {
-  if is_turned { (@width, @length) } else { (@length, @width) }
-}
-
-fn Design.fits(self, spot: Spot, board: Board) -> Bool {
-  (along, across) = @extent(spot.is_turned)
-  spot.x + along <= board.length and spot.y + across <= board.width
-}
-
-fn Design.rect(self, spot: Spot) -> Rect {
-  (along, across) = @extent(spot.is_turned)
-  Rect.at(spot.x, spot.y, along, across)
-}
-
-pub fn Design.area(self) -> Size { @length * @width }
-
-pub fn Board.area(self) -> Size { @length * @width }
-
-pub fn Board.rect(self) -> Rect { Rect.at(0, 0, @length, @width) }
-
-// Two materials are the same if they differ only in the case of A to Z.
-pub fn Board.is_made_of(self, material: Str) -> Bool { @material.equals_no_case_ascii(material) }
-
-pub fn Board.is_like(self, other: Board) -> Bool {
-  @is_made_of(other.material) and @length == other.length and @width == other.width
-}
-
-// Returns whether a part could be cut from this board, if nothing else were on it.
-pub fn Board.can_hold(self, design: Design) -> Bool {
-  @is_made_of(design.material) and [false, true].any(is_turned => {
-    design.allows(is_turned) and design.fits(Spot { sheet: 0, x: 0, y: 0, is_turned }, self)
-  })
-}
-
-pub fn Sheet.is_cut(self) -> Bool { @cut_with is not none }
-
-// Whether its size is one that she chose to buy, and not just what another sheet left over.
-pub fn Sheet.is_stock_size(self) -> Bool { not @is_from_rack and @stands_for is none }
-
-pub fn Part.is_on(self, sheet: Size) -> Bool { @spot is some(spot) and spot.sheet == sheet }
 
 pub fn Project.new(name: Str, saw: Saw) -> Project { Project { name, saw } }
 
@@ -209,13 +97,6 @@ pub fn Project.duplicate(self, name: Str) -> Project {
   })
 
   Project { name, saw: @saw, parts: @parts, sheets }
-}
-
-// The rectangle has the part's size, and the side that has to follow the grain lies along x.
-spec fn is_true_to(rect: Rect, design: Design) -> Bool {
-  (along, across) = (rect.x.size(), rect.y.size())
-  (along == design.length and across == design.width and design.grain is not :width)
-    or (along == design.width and across == design.length and design.grain is not :length)
 }
 
 // Returns the parts on a sheet, as they're drawn and cut.
@@ -342,12 +223,6 @@ pub fn Project.remove_part(edit self, part: Size) {
 
   @check_movable(part)
   @parts.remove(part)
-}
-
-// Counts A to Z, and then AA, AB and so on.
-fn letters(number: Size) -> Text {
-  last = "{Char(u8('A' + number % 26))}"
-  if number < 26 { last } else { letters(number / 26 - 1) + last }
 }
 
 pub fn Project.add_sheet(edit self, board: Board, is_from_rack: Bool = false) {

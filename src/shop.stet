@@ -4,7 +4,8 @@ import json { Json }
 import ./bench { Bench }
 import ./measure { Units, inch }
 import ./planner { Saw, is_useful }
-import ./project { Board, Project, Refusal, Sheet, is_copy_of }
+import ./project { Board, Project, Sheet, is_copy_of }
+import ./refusal { Refusal }
 
 const usual_saw = Saw { kerf: inch / 8, min_leftover: 6 * inch }
 
