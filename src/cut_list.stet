@@ -41,7 +41,7 @@ pub fn of(project: Project, units: Units) -> Text {
 spec fn has_to_be_bought(project: Project, sheet: Int) -> Bool {
   project.sheets.get(sheet) is some(found)
     and found.cut_with is none
-    and not found.is_from_rack
+    and found.origin() is not :rack
     and any part in project.parts { part.spot is some(spot) and spot.sheet == sheet }
 }
 
@@ -61,7 +61,7 @@ fn to_buy(project: Project) -> List<(Board, Size)> {
     invariant orders.sum(((_, count)) => count)
       == range_list(0, at).count(earlier => has_to_be_bought(project, earlier))
 
-    if sheet.is_cut() or sheet.is_from_rack { continue }
+    if not sheet.needs_buying() { continue }
     if not project.parts.any(part => part.is_on(at)) { continue }
     match orders.find_where(((board, _)) => board.is_like(sheet.board)) {
       some(line) => orders[line].1 += 1

@@ -95,7 +95,7 @@ test "there's a line to buy for each material and size, in the order and spellin
     ("birch", 60, 48, "new"),
   ] {
     board = Board { material, length: length * inch, width: width * inch }
-    project.add_sheet(board, is_from_rack: state == "leftover")
+    project.add_sheet(board, if state == "leftover" { :rack } else { :bought })
     project.add_parts(Design { name: "top", length: inch, width: inch, grain: :any, material }, 1)
     if state != "empty" { _ = project.place(sheet, sheet) }
     if state == "cut" { project.mark_cut(sheet) }

@@ -125,13 +125,12 @@ fn find_home(edit shop: Shop, part: Size) -> Bool {
     shop.project.sheets == was.project.sheets and shop.rack == was.rack
   } else if smallest_leftover(was.rack, wanted) is some(at) {
     shop.project.parts[part].is_on(was.project.sheets.size)
-      and shop.project.sheets
-        == was.project.sheets + [Sheet { board: was.rack[at], is_from_rack: true }]
+      and shop.project.sheets == was.project.sheets + [Sheet.new(was.rack[at], :rack)]
       and shop.rack == was.rack.without(at)
   } else if board_to_buy(was, wanted.material).can_hold(wanted) {
     shop.project.parts[part].is_on(was.project.sheets.size)
       and shop.project.sheets
-        == was.project.sheets + [Sheet { board: board_to_buy(was, wanted.material) }]
+        == was.project.sheets + [Sheet.new(board_to_buy(was, wanted.material), :bought)]
       and shop.rack == was.rack
   } else {
     not result

@@ -87,7 +87,7 @@ fn housed(shop: Shop, part: Size) -> Shop? {
   }
 
   for sheet in shop.project.sheets {
-    if sheet.is_from_rack or sheet.stands_for is some(:leftover) { continue }
+    if sheet.origin() is :rack | :replacement { continue }
     if is_same(sheet.board.material, material) { board = sheet.board }
   }
 
@@ -132,7 +132,7 @@ test "the used shops have parts for every kind of home, and parts that have none
       kinds.increment(match part.spot {
         none => "none"
         some(spot) if spot.sheet < before.project.sheets.size => "its own"
-        some(spot) if shop.project.sheets[spot.sheet].is_from_rack => "leftover"
+        some(spot) if shop.project.sheets[spot.sheet].origin() is :rack => "leftover"
         some(spot) if shop.project.sheets[spot.sheet].board.length < inch => "like another"
         else => "usual"
       })

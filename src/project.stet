@@ -197,8 +197,8 @@ pub fn Project.remove_part(edit self, part: Size) {
   @parts.remove(part)
 }
 
-pub fn Project.add_sheet(edit self, board: Board, is_from_rack: Bool = false) {
-  @sheets.push(Sheet { board, is_from_rack })
+pub fn Project.add_sheet(edit self, board: Board, origin: Origin = :bought) {
+  @sheets.push(Sheet.new(board, origin))
 }
 
 // The sheet's parts stay in the project, with no place.

@@ -11,7 +11,7 @@ pub spec fn is_copy_of(duplicate: Project, original: Project) -> Bool {
       sheet.board == original.sheets[at].board
         and sheet.order == original.sheets[at].order
         and sheet.cut_with is none
-        and not sheet.is_from_rack
+        and sheet.origin() is not :rack
     }
 }
 
@@ -20,10 +20,9 @@ pub spec fn is_copy_of(duplicate: Project, original: Project) -> Bool {
 pub fn Project.duplicate(self, name: Str) -> Project {
   claim is_copy_of(result, self) and result.name == name
 
-  sheets = @sheets.map(sheet => Sheet {
-    board: sheet.board,
-    stands_for: if sheet.is_stock_size() { none } else { :leftover },
-    order: sheet.order,
+  sheets = @sheets.map(sheet => {
+    origin: Origin = if sheet.is_stock_size() { :bought } else { :replacement }
+    Sheet.new(sheet.board, origin, sheet.order)
   })
 
   Project { name, saw: @saw, parts: @parts, sheets }

@@ -31,11 +31,13 @@ pub fn Board.can_hold(self, design: Design) -> Bool {
   })
 }
 
-// What a copied project's original had, where the copy has a new sheet.
-pub type Replaced = | leftover
+// Where a sheet comes from. A leftover can be used only once, so where a project took one from the
+// `rack`, its copy has a new sheet of that size, which is a `replacement`.
+pub type Origin = bought | rack | replacement
 
 pub data Sheet {
   board: Board,
+  // These two are how shop.json spells the origin. Use `new` and `origin` in place of them.
   is_from_rack: Bool = false,
   stands_for: Replaced? = none,
   order: Order = :leftovers_first,
@@ -43,7 +45,31 @@ pub data Sheet {
   cut_with: Saw? = none,
 }
 
+// It has one case because that's the one word that shop.json has for `stands_for`.
+pub type Replaced = | leftover
+
+pub fn Sheet.new(board: Board, origin: Origin, order: Order = :leftovers_first) -> Sheet {
+  claim result.board == board and result.origin() == origin and result.order == order
+  claim result.cut_with is none
+
+  match origin {
+    :bought => Sheet { board, order }
+    :rack => Sheet { board, is_from_rack: true, order }
+    :replacement => Sheet { board, stands_for: :leftover, order }
+  }
+}
+
+pub fn Sheet.origin(self) -> Origin {
+  if @is_from_rack { :rack } else if @stands_for is none { :bought } else { :replacement }
+}
+
 pub fn Sheet.is_cut(self) -> Bool { @cut_with is not none }
 
 // Whether its size is one that she chose to buy, and not just what another sheet left over.
-pub fn Sheet.is_stock_size(self) -> Bool { not @is_from_rack and @stands_for is none }
+pub fn Sheet.is_stock_size(self) -> Bool { @origin() is :bought }
+
+// Whether she'd have to buy it before she could cut it.
+pub fn Sheet.needs_buying(self) -> Bool { @origin() is not :rack and not @is_cut() }
+
+// Whether it goes back on the rack if it leaves its project.
+pub fn Sheet.returns_to_rack(self) -> Bool { @origin() is :rack and not @is_cut() }

@@ -29,7 +29,9 @@ spec fn held_by(project: Project, board: Board) -> Int {
   project.sheets.count(sheet => is_whole_leftover(sheet) and sheet.board == board)
 }
 
-spec fn is_whole_leftover(sheet: Sheet) -> Bool { sheet.is_from_rack and sheet.cut_with is none }
+spec fn is_whole_leftover(sheet: Sheet) -> Bool {
+  sheet.origin() is :rack and sheet.cut_with is none
+}
 
 pub Shop is Json { is_saved = true }
 
@@ -89,7 +91,7 @@ pub fn Shop.delete_project(edit self, at: Size) {
 
   deleted = @shelved.remove(at)
   for sheet in deleted.sheets {
-    if sheet.is_from_rack and not sheet.is_cut() { @rack.push(sheet.board) }
+    if sheet.returns_to_rack() { @rack.push(sheet.board) }
   }
 }
 
@@ -159,10 +161,9 @@ pub fn Shop.use_leftover(edit self, at: Size) {
 
   // **A leftover that's in use is no longer on the rack.**
   claim @rack == (old @rack).without(at)
-  claim @project.sheets
-    == (old @project).sheets + [Sheet { board: (old @rack)[at], is_from_rack: true }]
+  claim @project.sheets == (old @project).sheets + [Sheet.new((old @rack)[at], :rack)]
 
-  @project.add_sheet(@rack.remove(at), is_from_rack: true)
+  @project.add_sheet(@rack.remove(at), :rack)
 }
 
 pub fn Shop.discard_leftover(edit self, at: Size) {
@@ -182,8 +183,8 @@ pub fn Shop.remove_sheet(edit self, sheet: Size) {
   claim fails == removed.is_cut()
   claim if succeeds { @project.sheets == (old @project).sheets.without(sheet) }
   claim @rack
-    == if succeeds and removed.is_from_rack { old @rack + [removed.board] } else { old @rack }
+    == if succeeds and removed.origin() is :rack { old @rack + [removed.board] } else { old @rack }
 
   unused = @project.remove_sheet(sheet)
-  if unused.is_from_rack { @rack.push(unused.board) }
+  if unused.returns_to_rack() { @rack.push(unused.board) }
 }

@@ -1,6 +1,6 @@
 import system { FakeDisk }
 import ./measure { inch }
-import ./project { Board, Design }
+import ./project { Board, Design, Origin }
 import ./sample_shops { older_file, shelf_shop }
 
 with Fs, Disk, FileInfo, FileControl = FakeDisk.new()
@@ -24,6 +24,19 @@ test "a copy remembers which of its sheets stand for leftovers, and no other she
   shop.copy_project(0, "again")
   text = json.encode(shop)
   expect text.count("stands_for") == 1 and load_text(text) == shop
+}
+
+test "each spelling of a sheet's origin is read, and is written back as it was" {
+  (fields, origin) = each(
+    (`"is_from_rack":false`, Origin.bought),
+    (`"is_from_rack":true`, Origin.rack),
+    (`"is_from_rack":false,"stands_for":"leftover"`, Origin.replacement),
+    // Only an edit by hand gives this one.
+    (`"is_from_rack":true,"stands_for":"leftover"`, Origin.rack),
+  )
+  text = json.encode(shelf_shop()).replace(`"is_from_rack":false`, fields)
+  shop = load_text(text)
+  expect shop.project.sheets[0].origin() == origin and json.encode(shop) == text
 }
 
 test "a file that breaks a rule is refused" {

@@ -54,7 +54,7 @@ pub fn filled(placed: Size, leftovers: Size, new_sheets: Size, too_big: [Part]) 
 
 pub fn copied(original: Project) -> Text {
   done = "Copied {original.name}."
-  if not original.sheets.any(sheet => sheet.is_from_rack) { return done }
+  if not original.sheets.any(sheet => sheet.origin() is :rack) { return done }
   "{done} It has a new sheet in place of each leftover."
 }
 
