@@ -3,7 +3,7 @@
 import ./filling
 import ./forms { Form }
 import ./measure { Length, Units, inch, millimeter }
-import ./project { Board, Landing, Part, Project, is_copy_of, usual_board, usual_material }
+import ./project { Board, Part, Project, is_copy_of, usual_board, usual_material }
 import ./refusal { Refusal }
 import ./shop { Shop, can_be_finished, in_stock, left_by_cutting }
 import ./snap { Direction }
@@ -76,18 +76,21 @@ pub fn App.has_sheet(self) -> Bool { not @shop.project.sheets.is_empty() }
 
 fn App.tell(edit self, message: Str) { @notice = message }
 
-// Every change to the shop goes through here. One that's refused changes nothing, and leaves a
-// notice that says why.
-fn App.change(edit self, action: fn(edit Shop) fails Refusal) {
+fn App.refuse(edit self, refusal: Refusal) { @tell(refusal.message()) }
+
+// Every change to the shop goes through here. It returns what the action does, or else fails with
+// the action's refusal, and leaves the shop as it was.
+fn App.change<T: Owned, E>(edit self, action: fn(edit Shop) -> T fails E) -> T {
   @notice.clear()
   var changed = copy @shop
-  action(edit changed) catch refusal { return @tell(refusal.message()) }
-  if changed == @shop { return }
+  outcome = action(edit changed)
+  if changed == @shop { return outcome }
   if @history.size == max_undo { @history.remove(0) }
   @history.push(Frozen.of(Snapshot { shop: @shop, selected: @selected, sheet: @sheet }))
   @shop = changed
   @selected = min(@selected, max(@shop.project.parts.size - 1, 0))
   @sheet = min(@sheet, max(@shop.project.sheets.size - 1, 0))
+  outcome
 }
 
 pub fn App.undo(edit self) {
@@ -122,7 +125,7 @@ pub fn App.turn_page(edit self, offset: Int) {
 pub fn App.show_cuts(edit self) {
   @step = none
   if not @has_sheet() { return @tell(no_sheets) }
-  :cuts(bench) = @shop.project.plan(@sheet) else return @tell(Refusal.blocked.message())
+  :cuts(bench) = @shop.project.plan(@sheet) else return @refuse(:blocked)
   @step = min(1, bench.steps.size)
 }
 
@@ -135,7 +138,7 @@ pub fn App.go_to_step(edit self, step: Int) {
 
 pub fn App.change_order(edit self) {
   sheet = @sheet
-  @change((edit shop) => shop.project.change_order(sheet))
+  @change((edit shop) => shop.project.change_order(sheet)) catch refusal { @refuse(refusal) }
   @show_cuts()
 }
 
@@ -150,12 +153,14 @@ pub fn App.place(edit self) {
   }
 
   (part, sheet) = (@selected, @sheet)
-  var landing: Landing? = none
-  @change((edit shop) => landing = shop.project.place(part, sheet))
+  landing = @change((edit shop) => shop.project.place(part, sheet)) catch refusal {
+    return @refuse(refusal)
+  }
+
   match landing {
-    none | some(:can_be_cut) => {}
-    some(:only_free) => @tell("No place here can be cut. Slide parts aside, or try another sheet.")
-    some(:no_room) =>
+    :can_be_cut => {}
+    :only_free => @tell("No place here can be cut. Slide parts aside, or try another sheet.")
+    :no_room =>
       @tell("No room. Slide parts aside, or add a sheet with s and move it there with Enter.")
   }
 }
@@ -181,8 +186,7 @@ pub fn App.fill(edit self) {
   if @shop.project.unplaced().is_empty() { return @tell(all_placed) }
 
   (had_leftovers, had_sheets) = (@shop.rack.size, @shop.project.sheets.size)
-  var placed = List<Size>()
-  @change((edit shop) => placed = filling.fill(edit shop))
+  placed = @change((edit shop) => filling.fill(edit shop))
   if placed.first() is some(first) and @shop.project.parts[first].spot is some(spot) {
     (@selected, @sheet) = (first, spot.sheet)
   }
@@ -215,7 +219,7 @@ fn App.change_in_sight(edit self, action: fn(edit Project, Size) fails Refusal) 
   }
 
   part = @selected
-  @change((edit shop) => action(edit shop.project, part))
+  @change((edit shop) => action(edit shop.project, part)) catch refusal { @refuse(refusal) }
 }
 
 pub fn App.ask_to_finish_sheet(edit self) {
@@ -227,7 +231,7 @@ pub fn App.ask_to_finish_sheet(edit self) {
     @dialog == old @dialog
   }
 
-  kept = @shop.to_keep_from(@sheet) catch refusal { return @tell(refusal.message()) }
+  kept = @shop.to_keep_from(@sheet) catch refusal { return @refuse(refusal) }
   @dialog = :finish(kept.size)
 }
 
@@ -242,17 +246,15 @@ pub fn App.finish_sheet(edit self) {
   }
 
   (sheet, had) = (@sheet, @shop.rack.size)
-  @change((edit shop) => shop.finish_sheet(sheet))
-  if @notice.is_empty() {
-    kept = (@shop.rack.size - had).with_noun("leftover", "leftovers")
-    @tell("The sheet is marked as cut, and {kept} went on the rack.")
-  }
+  @change((edit shop) => shop.finish_sheet(sheet)) catch refusal { return @refuse(refusal) }
+  kept = (@shop.rack.size - had).with_noun("leftover", "leftovers")
+  @tell("The sheet is marked as cut, and {kept} went on the rack.")
 }
 
 pub fn App.remove_sheet(edit self) {
   if not @has_sheet() { return @tell(no_sheets) }
   sheet = @sheet
-  @change((edit shop) => shop.remove_sheet(sheet))
+  @change((edit shop) => shop.remove_sheet(sheet)) catch refusal { @refuse(refusal) }
 }
 
 pub fn App.use_leftover(edit self, at: Size) {
@@ -329,7 +331,10 @@ pub fn App.submit(edit self, form: Form) {
     }
     :edit_part(part) => {
       (design, spot) = (form.design(@shop.units), @shop.project.parts[part].spot)
-      @change((edit shop) => shop.project.redesign(part, design))
+      @change((edit shop) => shop.project.redesign(part, design)) catch refusal {
+        return @refuse(refusal)
+      }
+
       if @shop.project.parts[part].spot != spot { @tell("That took the part off its sheet.") }
     }
     :start_project => @change((edit shop) => shop.start_project(form.answer(:project_name)))
