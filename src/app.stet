@@ -185,15 +185,12 @@ pub fn App.fill(edit self) {
   if @shop.project.parts.is_empty() { return @tell(no_parts) }
   if @shop.project.unplaced().is_empty() { return @tell(all_placed) }
 
-  (had_leftovers, had_sheets) = (@shop.rack.size, @shop.project.sheets.size)
-  placed = @change((edit shop) => filling.fill(edit shop))
-  if placed.first() is some(first) and @shop.project.parts[first].spot is some(spot) {
+  filled = @change((edit shop) => filling.fill(edit shop))
+  if filled.placed.first() is some(first) and @shop.project.parts[first].spot is some(spot) {
     (@selected, @sheet) = (first, spot.sheet)
   }
 
-  taken = had_leftovers - @shop.rack.size
-  added = @shop.project.sheets.size - had_sheets - taken
-  @tell(wording.filled(placed.size, taken, added, too_big: @shop.project.unplaced()))
+  @tell(wording.filled(filled, too_big: @shop.project.unplaced()))
 }
 
 pub fn App.slide(edit self, direction: Direction, is_nudge: Bool) {

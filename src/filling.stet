@@ -29,8 +29,17 @@ pub spec fn wastes_no_sheet(before: Project, after: Project) -> Bool {
   }
 }
 
-// Returns the parts that it placed, in the order that it placed them.
-pub fn fill(edit shop: Shop) -> List<Size> {
+// What filling did. It has the parts in the order that they were placed.
+pub data Filled { placed: List<Size> = [], leftovers_taken: Size = 0, sheets_added: Size = 0 }
+
+// The counts are what the rack has lost, and what else the project has gained.
+spec fn is_counted(filled: Filled, before: Shop, after: Shop) -> Bool {
+  after.rack.size == before.rack.size - filled.leftovers_taken
+    and after.project.sheets.size
+      == before.project.sheets.size + filled.leftovers_taken + filled.sheets_added
+}
+
+pub fn fill(edit shop: Shop) -> Filled {
   spec was = old shop
   claim moves_no_part(was.project, shop.project)
   claim blocks_no_sheet(was.project, shop.project)
@@ -44,25 +53,34 @@ pub fn fill(edit shop: Shop) -> List<Size> {
   }
 
   claim every at, part in was.project.parts {
-    result.has(at) == (part.spot is none and shop.project.parts[at].spot is not none)
+    result.placed.has(at) == (part.spot is none and shop.project.parts[at].spot is not none)
   }
 
-  var placed = List<Size>()
+  claim is_counted(result, was, shop)
+
+  var filled = Filled {}
   queue = largest_first(shop.project)
   for done, part in queue {
     invariant moves_no_part(was.project, shop.project)
     invariant blocks_no_sheet(was.project, shop.project)
     invariant wastes_no_sheet(was.project, shop.project)
     invariant every board: Board { in_stock(shop, board) == in_stock(was, board) }
+    invariant is_counted(filled, was, shop)
     invariant every at in done..queue.size { shop.project.parts[queue[at]].spot is none }
     invariant every at, listed in was.project.parts {
-      placed.has(at) == (listed.spot is none and shop.project.parts[at].spot is not none)
+      filled.placed.has(at) == (listed.spot is none and shop.project.parts[at].spot is not none)
     }
 
-    if find_home(edit shop, part) { placed.push(part) }
+    home = find_home(edit shop, part) else continue
+    filled.placed.push(part)
+    match home {
+      :own_sheet => {}
+      :leftover => filled.leftovers_taken += 1
+      :new_sheet => filled.sheets_added += 1
+    }
   }
 
-  placed
+  filled
 }
 
 // Returns the parts that have no place. Those with the same area keep the list's order.
@@ -92,14 +110,16 @@ fn largest_first(project: Project) -> List<Size> {
   unplaced.sorted_by(at => -project.parts[at].design.area())
 }
 
+type Home = own_sheet | leftover | new_sheet
+
 // Puts a part on a sheet that the project has, or else on a leftover, or else on a new sheet.
-// Returns false, and changes nothing, if it's too big for them all.
-fn find_home(edit shop: Shop, part: Size) -> Bool {
+// Returns none, and changes nothing, if it's too big for them all.
+fn find_home(edit shop: Shop, part: Size) -> Home? {
   require part < shop.project.parts.size and shop.project.parts[part].spot is none
 
   spec was = old shop
   spec wanted = was.project.parts[part].design
-  claim if not result { shop == was }
+  claim if result is none { shop == was }
   claim shop.project.parts == was.project.parts.with_item_at(part, Part {
     ..was.project.parts[part],
     spot: shop.project.parts[part].spot,
@@ -107,7 +127,7 @@ fn find_home(edit shop: Shop, part: Size) -> Bool {
 
   claim shop.project.saw == was.project.saw and shop.shelved == was.shelved
   claim every board: Board { in_stock(shop, board) == in_stock(was, board) }
-  claim result == (shop.project.parts[part].spot is not none)
+  claim (result is not none) == (shop.project.parts[part].spot is not none)
   claim if shop.project.parts[part].spot is some(spot) {
     not shop.project.sheets[spot.sheet].is_cut()
       and is_cuttable(shop.project.parts, spot.sheet, shop.project.saw.kerf)
@@ -122,35 +142,39 @@ fn find_home(edit shop: Shop, part: Size) -> Bool {
 
   // **Only then does it take a leftover, and only with none that would do does it buy a sheet.**
   claim if shop.project.parts[part].spot is some(spot) and spot.sheet < was.project.sheets.size {
-    shop.project.sheets == was.project.sheets and shop.rack == was.rack
+    result == :own_sheet and shop.project.sheets == was.project.sheets and shop.rack == was.rack
   } else if smallest_leftover(was.rack, wanted) is some(at) {
-    shop.project.parts[part].is_on(was.project.sheets.size)
+    result == :leftover
+      and shop.project.parts[part].is_on(was.project.sheets.size)
       and shop.project.sheets == was.project.sheets + [Sheet.new(was.rack[at], :rack)]
       and shop.rack == was.rack.without(at)
   } else if board_to_buy(was, wanted.material).can_hold(wanted) {
-    shop.project.parts[part].is_on(was.project.sheets.size)
+    result == :new_sheet
+      and shop.project.parts[part].is_on(was.project.sheets.size)
       and shop.project.sheets
         == was.project.sheets + [Sheet.new(board_to_buy(was, wanted.material), :bought)]
       and shop.rack == was.rack
   } else {
-    not result
+    result is none
   }
 
   count = shop.project.sheets.size
   for sheet in 0..count {
-    if shop.project.place_for_cutting(part, sheet) { return true }
+    if shop.project.place_for_cutting(part, sheet) { return :own_sheet }
   }
 
   design = shop.project.parts[part].design
-  if smallest_leftover(shop.rack, design) is some(at) {
+  home: Home = if smallest_leftover(shop.rack, design) is some(at) {
     shop.use_leftover(at)
+    :leftover
   } else {
     board = board_to_buy(shop, design.material)
-    if not board.can_hold(design) { return false }
+    if not board.can_hold(design) { return none }
     shop.project.add_sheet(board)
+    :new_sheet
   }
 
-  shop.project.place_for_cutting(part, count)
+  if shop.project.place_for_cutting(part, count) { home } else { none }
 }
 
 // Returns the position of the smallest board that can hold the part, and the earliest on a tie.

@@ -96,7 +96,8 @@ fn housed(shop: Shop, part: Size) -> Shop? {
   entered(tried, part, last)
 }
 
-fn filled_by_hand(take shop: Shop) -> (Shop, List<Size>) {
+fn filled_by_hand(take shop: Shop) -> (Shop, Filled) {
+  had = shop.project.sheets.size
   var queue = List<(Int, Size)>(), placed = List<Size>()
   for at, part in shop.project.parts {
     if part.spot is none { queue.push((-part.design.length * part.design.width, at)) }
@@ -107,7 +108,10 @@ fn filled_by_hand(take shop: Shop) -> (Shop, List<Size>) {
     placed.push(part)
   }
 
-  (shop, placed)
+  gained = shop.project.sheets[had..]
+  leftovers_taken = gained.count(sheet => sheet.origin() is :rack)
+  sheets_added = gained.count(sheet => sheet.origin() is :bought)
+  (shop, Filled { placed, leftovers_taken, sheets_added })
 }
 
 test "filling does what trying each sheet, each leftover and a new sheet by hand does" (
@@ -116,8 +120,8 @@ test "filling does what trying each sheet, each leftover and a new sheet by hand
 ) {
   var shop = used_shop(seed, kerf)
   expected = filled_by_hand(shop)
-  placed = fill(edit shop)
-  expect (shop, placed) == expected
+  filled = fill(edit shop)
+  expect (shop, filled) == expected
 }
 
 test "the used shops have parts for every kind of home, and parts that have none" {
@@ -125,8 +129,8 @@ test "the used shops have parts for every kind of home, and parts that have none
   for seed in 0..300 {
     before = used_shop(u64(seed), 1)
     var shop = copy before
-    placed = fill(edit shop)
-    expect (shop, placed) == filled_by_hand(before)
+    filled = fill(edit shop)
+    expect (shop, filled) == filled_by_hand(before)
     for at, part in shop.project.parts {
       if before.project.parts[at].spot is not none { continue }
       kinds.increment(match part.spot {
@@ -146,5 +150,5 @@ test "filling again changes nothing" (seed: u64, kerf: Kerf) {
   var shop = used_shop(seed, kerf)
   _ = fill(edit shop)
   once = copy shop
-  expect fill(edit shop).is_empty() and shop == once
+  expect fill(edit shop) == Filled {} and shop == once
 }

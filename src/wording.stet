@@ -1,5 +1,6 @@
 // The words for sheets, parts, knots and cuts, which the screen and the printed list share.
 import ./bench { Bench, Piece, Step }
+import ./filling { Filled }
 import ./geometry { Rect }
 import ./knots { Knot }
 import ./measure { Units }
@@ -41,10 +42,10 @@ pub fn knot(parts: Knot, project: Project) -> Text {
 const max_named = 5
 
 // What filling the sheets did.
-pub fn filled(placed: Size, leftovers: Size, new_sheets: Size, too_big: [Part]) -> Text {
-  done = "Placed {placed.with_noun("part", "parts")}."
-    + " Took {leftovers.with_noun("leftover", "leftovers")}"
-    + " and added {new_sheets.with_noun("sheet", "sheets")}."
+pub fn filled(work: Filled, too_big: [Part]) -> Text {
+  done = "Placed {work.placed.size.with_noun("part", "parts")}."
+    + " Took {work.leftovers_taken.with_noun("leftover", "leftovers")}"
+    + " and added {work.sheets_added.with_noun("sheet", "sheets")}."
   if too_big.is_empty() { return done }
 
   named = too_big.first_items(max_named).map(part => part.label).join(", ")
