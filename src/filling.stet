@@ -1,6 +1,7 @@
 // Lays out all of a project's unplaced parts, and takes leftovers and adds sheets as they need
 // them.
-import ./project { Board, Design, Part, Project, Sheet, can_take, is_cuttable, usual_board }
+import ./knots { has_no_knot }
+import ./project { Board, Design, Part, Project, Sheet, can_take, usual_board }
 import ./shop { Shop, in_stock }
 
 // Every part that had a place is where it was.
@@ -17,7 +18,8 @@ pub spec fn moves_no_part(before: Project, after: Project) -> Bool {
 pub spec fn blocks_no_sheet(before: Project, after: Project) -> Bool {
   every at, part in after.parts {
     if part.spot is some(spot) and before.parts.get(at) != part {
-      not after.sheets[spot.sheet].is_cut() and is_cuttable(after.parts, spot.sheet, after.saw.kerf)
+      not after.sheets[spot.sheet].is_cut()
+        and has_no_knot(after.outlines(spot.sheet), after.saw.kerf)
     }
   }
 }
@@ -130,7 +132,7 @@ fn find_home(edit shop: Shop, part: Size) -> Home? {
   claim (result is not none) == (shop.project.parts[part].spot is not none)
   claim if shop.project.parts[part].spot is some(spot) {
     not shop.project.sheets[spot.sheet].is_cut()
-      and is_cuttable(shop.project.parts, spot.sheet, shop.project.saw.kerf)
+      and has_no_knot(shop.project.outlines(spot.sheet), shop.project.saw.kerf)
   }
 
   // **It passes over no sheet that could take the part.**

@@ -4,7 +4,7 @@ part project_copying, project_parts, project_placing, project_sheets, project_v1
 import json { Json }
 import ./bench { Outline, are_distinct, area, area_of_parts }
 import ./geometry { Position, Rect }
-import ./knots { are_to_blame, has_no_knot, is_knot }
+import ./knots { are_to_blame, has_no_knot }
 import ./measure { Length, Units, inch, millimeter }
 import ./placing { Newcomer, can_join }
 import ./planner { Order, Plan, Saw }
@@ -146,7 +146,6 @@ pub fn Project.plan(self, sheet: Size) -> Plan {
 
   // So a sheet with no knot always has its cuts.
   claim if has_no_knot(@outlines(sheet), @saw_for(sheet).kerf) { result is :cuts(_) }
-  claim if is_cuttable(@parts, sheet, @saw_for(sheet).kerf) { result is :cuts(_) }
 
   planner.plan(@sheets[sheet].board.rect(), @outlines(sheet), @saw_for(sheet), @sheets[sheet].order)
 }

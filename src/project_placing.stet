@@ -95,21 +95,6 @@ pub fn Project.place(edit self, part: Size, sheet: Size) -> Landing {
   :no_room
 }
 
-// The outline is that of a part on this sheet.
-spec fn lies_on(parts: [Part], sheet: Int, outline: Outline) -> Bool {
-  parts.get(outline.part) is some(part)
-    and part.spot is some(spot)
-    and (spot.sheet, spot.x, spot.y) == (sheet, outline.rect.x.start, outline.rect.y.start)
-    and (outline.rect.x.size(), outline.rect.y.size()) == part.design.extent(spot.is_turned)
-}
-
-// No group of the parts on this sheet blocks the saw.
-pub spec fn is_cuttable(parts: [Part], sheet: Int, kerf: Int) -> Bool {
-  every group: List<Outline> {
-    not (is_knot(group, kerf) and every outline in group { lies_on(parts, sheet, outline) })
-  }
-}
-
 // The sheet is uncut and of the part's material, and has a place for it that can be cut.
 pub spec fn can_take(project: Project, part: Size, sheet: Size) -> Bool {
   not project.sheets[sheet].is_cut()
@@ -129,7 +114,7 @@ pub fn Project.place_for_cutting(edit self, part: Size, sheet: Size) -> Bool {
     @parts[part].is_on(sheet)
       and @parts
         == was.parts.with_item_at(part, Part { ..was.parts[part], spot: @parts[part].spot })
-      and is_cuttable(@parts, sheet, @saw.kerf)
+      and has_no_knot(@outlines(sheet), @saw.kerf)
   }
 
   // It's the place that `place` chooses.
