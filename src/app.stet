@@ -5,7 +5,7 @@ import ./forms { Form }
 import ./measure { Length, Units, inch, millimeter }
 import ./project { Board, Part, Project, is_copy_of, usual_board, usual_material }
 import ./refusal { Refusal }
-import ./shop { Shop, can_be_finished, in_stock, left_by_cutting }
+import ./shop { Shop, can_be_finished, in_stock, left_by_cutting, rows_of }
 import ./snap { Direction }
 import ./wording
 
@@ -265,21 +265,20 @@ pub fn App.discard_leftover(edit self, at: Size) {
   @change((edit shop) => shop.discard_leftover(at))
 }
 
-pub fn App.open_project(edit self, at: Size) {
-  claim @shop.project == (old @shop).shelved[at]
-  claim @shop.shelved == [(old @shop).project] + (old @shop).shelved.without(at)
+pub fn App.open_project(edit self, row: Size) {
+  claim @shop.project == rows_of(old @shop)[row]
+  claim @shop.shelved == rows_of(old @shop).without(row)
 
-  @change((edit shop) => shop.open_project(at))
+  @change((edit shop) => shop.open_project(row))
   (@selected, @sheet) = (0, 0)
 }
 
 fn App.copy_project(edit self, row: Size, name: Str) {
   // **Copying changes no project that she already has,** nor the rack.
-  spec projects = [(old @shop).project] + (old @shop).shelved
-  claim @shop.shelved == projects and @shop.rack == (old @shop).rack
+  claim @shop.shelved == rows_of(old @shop) and @shop.rack == (old @shop).rack
 
   // **The copy has every part of the original, with the same size, grain and material.**
-  claim is_copy_of(@shop.project, projects[row]) and @shop.project.name == name
+  claim is_copy_of(@shop.project, rows_of(old @shop)[row]) and @shop.project.name == name
   claim @selected == 0 and @sheet == 0
 
   notice = wording.copied(@shop.listed(row))
@@ -288,11 +287,11 @@ fn App.copy_project(edit self, row: Size, name: Str) {
   @tell(notice)
 }
 
-pub fn App.delete_project(edit self, at: Size) {
-  claim @shop.project == (old @shop).project and @shop.shelved == (old @shop).shelved.without(at)
+pub fn App.delete_project(edit self, row: Size) {
+  claim @shop.project == (old @shop).project and rows_of(@shop) == rows_of(old @shop).without(row)
 
-  name = copy @shop.shelved[at].name
-  @change((edit shop) => shop.delete_project(at))
+  name = copy @shop.listed(row).name
+  @change((edit shop) => shop.delete_project(row))
   @tell("Deleted {name}. To get it back, press Esc and then u.")
 }
 

@@ -4,6 +4,7 @@ import extra/tui
 import ./app { App }
 import ./forms { Form }
 import ./project { Project }
+import ./shop { open_row }
 import ./wording
 
 const help = """
@@ -126,17 +127,20 @@ fn rack_dialog(edit app: App, was_selected: Size) {
   })
 }
 
-// The open project comes first, and then the shelved ones.
 fn projects_dialog(edit app: App, was_selected: Size) {
   ui.dialog("projects", "Projects", width: :fixed(60), () => {
-    names = ["{app.shop.project.name} (open)"] + app.shop.shelved.map(project => project.name)
+    names = List.filled_by(app.shop.row_count(), row => {
+      name = app.shop.listed(row).name
+      if row == open_row { "{name} (open)" } else { name }
+    })
+
     selected =
-      ui.list("names", names.size, was_selected, height: :at_most(12), at => ui.label(names[at]))
+      ui.list("names", names.size, was_selected, height: :at_most(12), row => ui.label(names[row]))
     app.dialog = :projects(selected)
 
-    shelved = Size.of(selected - 1)
+    is_shelved = selected != open_row
     if ui.is_pressed(:enter) {
-      if shelved is some(at) { app.open_project(at) }
+      if is_shelved { app.open_project(selected) }
       app.dialog = none
     }
 
@@ -145,8 +149,8 @@ fn projects_dialog(edit app: App, was_selected: Size) {
       app.dialog = :form(forms.copy_project(selected, app.shop.listed(selected).name))
     }
 
-    if shelved is some(at) {
-      if ui.is_pressed(:char('x')) { app.delete_project(at) }
+    if is_shelved {
+      if ui.is_pressed(:char('x')) { app.delete_project(selected) }
       footer(edit app, "Enter open · n new · c copy · x delete · ")
     } else {
       if ui.is_pressed(:char('e')) {

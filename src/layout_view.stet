@@ -6,6 +6,7 @@ import ./diagram { Diagram, Shape }
 import ./measure
 import ./planner { Plan }
 import ./project { Part }
+import ./shop { open_row }
 import ./snap { Direction }
 import ./wording
 
@@ -79,7 +80,7 @@ fn handle_keys(edit app: App) {
   if ui.is_pressed(:char('s')) { app.ask_for_sheet() }
   if ui.is_pressed(:char('c')) { app.show_cuts() }
   if ui.is_pressed(:char('w')) { app.dialog = :rack(0) }
-  if ui.is_pressed(:char('o')) { app.dialog = :projects(0) }
+  if ui.is_pressed(:char('o')) { app.dialog = :projects(open_row) }
   if ui.is_pressed(:char('X')) { app.remove_sheet() }
 }
 

@@ -18,6 +18,11 @@ pub type Shop {
   pub readonly shelved: List<Project> = [],
 }
 
+// A project is picked by its row in one list, which has the open one and then the shelved ones.
+pub const open_row = 0
+
+pub spec fn rows_of(shop: Shop) -> [Project] { [shop.project] + shop.shelved }
+
 // How many leftovers like this one she has, on the rack or waiting to be cut in any project.
 pub spec fn in_stock(shop: Shop, board: Board) -> Int {
   shop.rack.count_of(board)
@@ -39,7 +44,7 @@ pub fn Shop.new() -> Shop { Shop { project: Project.new("My project", usual_saw)
 
 // The new project starts with the saw as it's set now.
 pub fn Shop.start_project(edit self, name: Str) {
-  claim @shelved == [old @project] + old @shelved
+  claim @shelved == rows_of(old self)
   claim @project.parts.is_empty() and @project.sheets.is_empty()
   claim @project.name == name and @project.saw == (old @project).saw
   claim @rack == old @rack
@@ -48,19 +53,20 @@ pub fn Shop.start_project(edit self, name: Str) {
   @shelved.insert(0, replace(edit @project, fresh))
 }
 
-// Returns the project on a row of the list, which has the open one first and then the shelved ones.
-pub fn Shop.listed(self, row: Size) -> read Project {
-  require row <= @shelved.size
+pub fn Shop.row_count(self) -> Size { 1 + @shelved.size }
 
-  if row == 0 { @project } else { @shelved[row - 1] }
+pub fn Shop.listed(self, row: Size) -> read Project {
+  require row < @row_count()
+
+  if row == open_row { @project } else { @shelved[row - 1] }
 }
 
 // Opens a copy of the project on that row of the list.
 pub fn Shop.copy_project(edit self, row: Size, name: Str) {
-  require row <= @shelved.size
+  require row < @row_count()
 
-  claim is_copy_of(@project, ([old @project] + old @shelved)[row]) and @project.name == name
-  claim @shelved == [old @project] + old @shelved
+  claim is_copy_of(@project, rows_of(old self)[row]) and @project.name == name
+  claim @shelved == rows_of(old self)
   claim @rack == old @rack
   claim every board: Board { in_stock(self, board) == in_stock(old self, board) }
 
@@ -68,28 +74,28 @@ pub fn Shop.copy_project(edit self, row: Size, name: Str) {
   @shelved.insert(0, replace(edit @project, fresh))
 }
 
-pub fn Shop.open_project(edit self, at: Size) {
-  require at < @shelved.size
+pub fn Shop.open_project(edit self, row: Size) {
+  require open_row < row < @row_count()
 
-  claim @project == (old @shelved)[at]
-  claim @shelved == [old @project] + (old @shelved).without(at)
+  claim @project == rows_of(old self)[row]
+  claim @shelved == rows_of(old self).without(row)
   claim @rack == old @rack
 
-  chosen = @shelved.remove(at)
+  chosen = @shelved.remove(row - 1)
   @shelved.insert(0, replace(edit @project, chosen))
 }
 
 // Leftovers that the project took and didn't cut go back on the rack.
-pub fn Shop.delete_project(edit self, at: Size) {
-  require at < @shelved.size
+pub fn Shop.delete_project(edit self, row: Size) {
+  require open_row < row < @row_count()
 
-  claim @project == old @project and @shelved == (old @shelved).without(at)
+  claim rows_of(self) == rows_of(old self).without(row)
   claim @rack
-    == old @rack + (old @shelved)[at].sheets
+    == old @rack + rows_of(old self)[row].sheets
       .filter(sheet => is_whole_leftover(sheet))
       .map(sheet => sheet.board)
 
-  deleted = @shelved.remove(at)
+  deleted = @shelved.remove(row - 1)
   for sheet in deleted.sheets {
     if sheet.returns_to_rack() { @rack.push(sheet.board) }
   }

@@ -76,9 +76,9 @@ test "the next project can use a leftover, and gives back only what it didn't cu
   shop.finish_sheet(1)
   expect shop.rack.is_empty()
 
-  shop.open_project(0)
+  shop.open_project(1)
   expect shop.project == finished().project
-  shop.delete_project(0)
+  shop.delete_project(1)
   expect shop.shelved.is_empty() and shop.rack == [long_leftover]
 }
 
@@ -89,18 +89,18 @@ fn Shop.names(self) -> Text {
 test "opening or deleting a project leaves the others as they were" {
   var shop = finished()
   for name in ["stool", "desk", "bed"] { shop.start_project(name) }
-  shop.open_project(1)
+  shop.open_project(2)
   expect shop.names() == "stool, bed, desk, My project"
-  shop.delete_project(1)
+  shop.delete_project(2)
   expect shop.names() == "stool, bed, My project"
-  shop.open_project(1)
+  shop.open_project(2)
   expect shop.names() == "My project, stool, bed" and shop.project == finished().project
 }
 
 test "deleting a project doesn't turn its new sheets into leftovers" {
   var shop = shelf_shop()
   shop.start_project("stool")
-  shop.delete_project(0)
+  shop.delete_project(1)
   expect shop.rack.is_empty()
 }
 
@@ -134,7 +134,7 @@ test "a copy has a new sheet in place of a leftover, so it can't give that back 
   expect shop.project.parts == before.project.parts
 
   if each(false, true) { shop.remove_sheet(1) }
-  shop.open_project(0)
-  shop.delete_project(0)
+  shop.open_project(1)
+  shop.delete_project(1)
   expect shop == before
 }
