@@ -6,6 +6,7 @@ import ./measure { Length, Units, inch, millimeter }
 import ./project { Board, Part, Project, is_copy_of, usual_board, usual_material }
 import ./refusal { Refusal }
 import ./shop { Shop, can_be_finished, in_stock, left_by_cutting, rows_of }
+import ./shown_sheet { ShownSheet }
 import ./snap { Direction }
 import ./wording
 
@@ -73,6 +74,10 @@ pub fn App.new(shop: Shop) -> App { App { shop } }
 pub fn App.selected_part(self) -> Part? { @shop.project.parts.get(@selected) }
 
 pub fn App.has_sheet(self) -> Bool { not @shop.project.sheets.is_empty() }
+
+pub fn App.shown_sheet(self) -> ShownSheet {
+  ShownSheet { project: @shop.project, at: @sheet, units: @shop.units }
+}
 
 fn App.tell(edit self, message: Str) { @notice = message }
 

@@ -5,8 +5,9 @@ import ./bench { Bench }
 import ./diagram { Diagram }
 import ./measure { Units }
 import ./pieces_picture
-import ./planner { Saw }
+import ./planner
 import ./project { Board, Project }
+import ./shown_sheet { ShownSheet }
 import ./wording
 
 const picture_size = (73, 25)
@@ -22,9 +23,10 @@ pub fn of(project: Project, units: Units) -> Text {
     lines.push("  {count.with_noun("sheet", "sheets")} of {board.material}, {size}")
   }
 
-  for sheet in 0..project.sheets.size {
-    lines.extend(["", wording.sheet_title(project, sheet, units)])
-    lines.append(sheet_lines(project, sheet, units))
+  for at in 0..project.sheets.size {
+    shown = ShownSheet { project, at, units }
+    lines.extend(["", wording.sheet_title(shown)])
+    lines.append(sheet_lines(shown))
   }
 
   unplaced = project.unplaced()
@@ -72,19 +74,21 @@ fn to_buy(project: Project) -> List<(Board, Size)> {
   orders
 }
 
-fn sheet_lines(project: Project, sheet: Size, units: Units) -> List<Text> {
+fn sheet_lines(shown: ShownSheet) -> List<Text> {
   // **A sheet that has been cut is described by the saw that cut it.**
-  claim before planner.fate(_, used) { used == (project.sheets[sheet].cut_with else project.saw) }
+  claim before planner.fate(_, used) {
+    used == (shown.project.sheets[shown.at].cut_with else shown.project.saw)
+  }
 
-  match project.plan(sheet) {
-    :blocked(knots) => knots.map(knot => "Can't be cut: {wording.knot(knot, project)}")
+  match shown.project.plan(shown.at) {
+    :blocked(knots) => knots.map(knot => "Can't be cut: {wording.knot(knot, shown)}")
     :cuts(bench) if bench.parts.is_empty() => ["There are no parts on it."]
     :cuts(bench) => {
-      saw = project.saw_for(sheet)
-      ["Blade {measure.show(saw.kerf, units)}. The grain runs from left to right."]
-        + picture_lines(pieces_picture.of(bench, project, saw, units))
-        + step_lines(bench, project, saw, units)
-        + ["", wording.areas(bench, saw, units)]
+      kerf = measure.show(shown.saw().kerf, shown.units)
+      ["Blade {kerf}. The grain runs from left to right."]
+        + picture_lines(pieces_picture.of(bench, shown))
+        + step_lines(bench, shown)
+        + ["", wording.areas(bench, shown)]
     }
   }
 }
@@ -95,15 +99,15 @@ fn picture_lines(picture: Diagram) -> List<Text> {
   frame.text().lines()[..rows].map(line => copy line)
 }
 
-fn step_lines(bench: Bench, project: Project, saw: Saw, units: Units) -> List<Text> {
+fn step_lines(bench: Bench, shown: ShownSheet) -> List<Text> {
   var lines = List<Text>(), waiting = List<Size>()
   for done, step in bench.steps {
-    lines.extend(["", "{done + 1}.".pad_end(3) + " " + wording.instruction(step, units)])
-    for line in wording.outcome(step, project, saw, units) { lines.push("    {line}") }
+    lines.extend(["", "{done + 1}.".pad_end(3) + " " + wording.instruction(step, shown.units)])
+    for line in wording.outcome(step, shown) { lines.push("    {line}") }
 
     waiting.retain(number => number != step.piece.number)
     for piece in step.results() {
-      if planner.fate(piece, saw) is :to_cut { waiting.push(piece.number) }
+      if shown.fate(piece) is :to_cut { waiting.push(piece.number) }
     }
 
     if not waiting.is_empty() {

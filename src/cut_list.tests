@@ -1,4 +1,5 @@
 import ./measure { inch }
+import ./planner { Saw }
 import ./project { Board, Design }
 import ./sample_shops { scattered_shop }
 import ./woodworker

@@ -3,29 +3,36 @@ import extra/term_ui as ui
 import extra/tui { Style }
 import ./app { App }
 import ./bench { Bench }
-import ./measure
+import ./measure { Units }
 import ./pieces_picture
 import ./planner
+import ./shown_sheet { ShownSheet }
 import ./wording
 
 pub const hint = "arrows step · t another order · p print · d done, keep leftovers · Esc back"
 
 // Shows the bench after `step` of its cuts.
 pub fn show(edit app: App, finished: Bench, step: Size) {
-  bench = finished.after(step)
+  draw(app, finished, step)
+  handle_keys(edit app, step, finished.steps.size)
+}
+
+fn draw(app: App, finished: Bench, step: Size) {
+  claim before planner.fate(_, used) { used == app.shop.project.saw_for(app.sheet) }
+
+  (shown, bench) = (app.shown_sheet(), finished.after(step))
   ui.row(height: :fill, () => {
     ui.column(width: :weighted(3), () => {
-      order = app.shop.project.sheets[app.sheet].order
-      ui.panel("Cuts: {order.title}", height: :fill, () => cut_list(app, finished, step))
-      ui.panel("Pieces left", height: :fill, () => piece_list(app, bench))
+      title = "Cuts: {shown.sheet().order.title}"
+      ui.panel(title, height: :fill, () => step_list(finished, step, shown.units))
+      ui.panel("Pieces left", height: :fill, () => piece_list(bench, shown))
     })
 
-    title = wording.sheet_title(app.shop.project, app.sheet, app.shop.units)
-    ui.panel(title, width: :weighted(5), height: :fill, () => bench_pane(app, bench))
+    title = wording.sheet_title(shown)
+    ui.panel(title, width: :weighted(5), height: :fill, () => bench_pane(bench, shown))
   })
 
-  ui.text(wording.areas(bench, app.shop.project.saw_for(app.sheet), app.shop.units))
-  handle_keys(edit app, step, finished.steps.size)
+  ui.text(wording.areas(bench, shown))
 }
 
 fn handle_keys(edit app: App, step: Size, last: Size) {
@@ -44,13 +51,13 @@ fn handle_keys(edit app: App, step: Size, last: Size) {
   if ui.is_pressed(:escape) or ui.is_pressed(:char('c')) { app.show_layout() }
 }
 
-fn cut_list(app: App, finished: Bench, current: Size) {
+fn step_list(finished: Bench, current: Size, units: Units) {
   ui.canvas((edit frame) => {
     first = max(0, min(current - 1 - frame.rows / 2, finished.steps.size - frame.rows))
     for row, step in finished.steps[first..].first_items(frame.rows) {
       number = first + row + 1
       action = "{number}".pad_start(2) + " {wording.cut_kind(step)} {step.piece.number}"
-      fence = " {measure.show(step.cut.fence, app.shop.units)}"
+      fence = " {measure.show(step.cut.fence, units)}"
       room = max(0, frame.columns - fence.size)
       line = tui.truncate(tui.truncate(action, room).pad_end(room) + fence, frame.columns)
       frame.put(0, row, line, Style { reverse: number == current, dim: number < current })
@@ -59,33 +66,21 @@ fn cut_list(app: App, finished: Bench, current: Size) {
 }
 
 // The newest pieces come first.
-fn piece_list(app: App, bench: Bench) {
-  claim before planner.fate(_, used) { used == app.shop.project.saw_for(app.sheet) }
-
+fn piece_list(bench: Bench, shown: ShownSheet) {
   pieces = bench.pieces.reversed()
   ui.scroll_list("pieces", pieces.size, takes_focus: false, at => {
-    ui.label(
-      wording.piece(
-        pieces[at],
-        app.shop.project,
-        app.shop.project.saw_for(app.sheet),
-        app.shop.units,
-      )
-    )
+    ui.label(wording.piece(pieces[at], shown))
   })
 }
 
-fn bench_pane(app: App, bench: Bench) {
-  claim before planner.fate(_, used) { used == app.shop.project.saw_for(app.sheet) }
-
-  saw = app.shop.project.saw_for(app.sheet)
-  picture = pieces_picture.of(bench, app.shop.project, saw, app.shop.units)
+fn bench_pane(bench: Bench, shown: ShownSheet) {
+  picture = pieces_picture.of(bench, shown)
   ui.canvas((edit frame) => { _ = picture.draw(edit frame) })
 
   // The height is fixed so that the picture stays the same size from step to step.
   ui.column(height: :fixed(6), () => {
     step = bench.steps.last() else return ui.text("No cuts have been made.")
-    ui.text(wording.instruction(step, app.shop.units), style: Style { bold: true })
-    for line in wording.outcome(step, app.shop.project, saw, app.shop.units) { ui.text(line) }
+    ui.text(wording.instruction(step, shown.units), style: Style { bold: true })
+    for line in wording.outcome(step, shown) { ui.text(line) }
   })
 }

@@ -7,6 +7,7 @@ import ./measure
 import ./planner { Plan }
 import ./project { Part }
 import ./shop { open_row }
+import ./shown_sheet { ShownSheet }
 import ./snap { Direction }
 import ./wording
 
@@ -40,12 +41,7 @@ pub fn show(edit app: App, plan: Plan?) {
       if app.selected_part() is some(part) { ui.text("{part.label} is {part.design.material}") }
     })
 
-    title = if app.has_sheet() {
-      wording.sheet_title(app.shop.project, app.sheet, app.shop.units)
-    } else {
-      ""
-    }
-
+    title = if app.has_sheet() { wording.sheet_title(app.shown_sheet()) } else { "" }
     ui.panel(title, width: :weighted(5), height: :fill, () => match plan {
       some(found) => sheet_pane(app, found, blamed)
       none => ui.text("Press a to enter your parts, and s to add a sheet of plywood.")
@@ -114,36 +110,40 @@ fn part_list(app: App, blamed: Set<Size>) {
 }
 
 fn sheet_pane(app: App, plan: Plan, blamed: Set<Size>) {
-  ui.canvas((edit frame) => { _ = sheet_diagram(app, blamed).draw(edit frame) })
-  kerf = measure.show(app.shop.project.saw_for(app.sheet).kerf, app.shop.units)
+  shown = app.shown_sheet()
+  ui.canvas((edit frame) => {
+    _ = sheet_diagram(shown, app.selected, blamed).draw(edit frame)
+  })
+
+  kerf = measure.show(shown.saw().kerf, shown.units)
   ui.label("↔ grain · blade {kerf}", style: ui.theme().muted)
 
   match plan {
-    :cuts(_) if app.shop.project.sheets[app.sheet].is_cut() => ui.text("This sheet has been cut.")
+    :cuts(_) if shown.sheet().is_cut() => ui.text("This sheet has been cut.")
     :cuts(bench) if bench.parts.is_empty() => ui.text("Enter puts the selected part here.")
     :cuts(bench) => ui.text(
       "Can be cut, in {bench.steps.size.with_noun("cut", "cuts")}. Press c to see how.",
       style: Style { color: :green },
     )
     :blocked(knots) => {
-      var reasons = knots.first_items(3).map(knot => wording.knot(knot, app.shop.project))
+      var reasons = knots.first_items(3).map(knot => wording.knot(knot, shown))
       if knots.size > 3 { reasons.push("And {knots.size - 3} more.") }
       ui.text("Can't be cut: {reasons.join(" ")}", style: Style { color: :red, bold: true })
     }
   }
 }
 
-fn sheet_diagram(app: App, blamed: Set<Size>) -> Diagram {
-  in_drawing_order = app.shop.project.outlines(app.sheet)
-    .sorted_by(outline => (outline.part == app.selected, blamed.has(outline.part)))
+fn sheet_diagram(shown: ShownSheet, selected: Size, blamed: Set<Size>) -> Diagram {
+  in_drawing_order = shown.project.outlines(shown.at)
+    .sorted_by(outline => (outline.part == selected, blamed.has(outline.part)))
   shapes = in_drawing_order.map(outline => {
-    part = app.shop.project.parts[outline.part]
-    (is_selected, is_blamed) = (outline.part == app.selected, blamed.has(outline.part))
+    part = shown.part(outline)
+    (is_selected, is_blamed) = (outline.part == selected, blamed.has(outline.part))
     Shape {
       rect: outline.rect,
       label: part.label,
       name: part.design.name,
-      size: wording.part_size(part, app.shop.units),
+      size: wording.part_size(part, shown.units),
       border: if is_selected { :heavy } else if is_blamed { :double } else { :thin },
       border_style: Style { color: if is_selected { :cyan } else { :red }, bold: true },
       fill_style: if is_blamed {
@@ -156,11 +156,7 @@ fn sheet_diagram(app: App, blamed: Set<Size>) -> Diagram {
     }
   })
 
-  Diagram {
-    sheet: app.shop.project.sheets[app.sheet].board.rect(),
-    kerf: app.shop.project.saw_for(app.sheet).kerf,
-    shapes,
-  }
+  Diagram { sheet: shown.sheet().board.rect(), kerf: shown.saw().kerf, shapes }
 }
 
 fn describe(part: Part, app: App) -> Text {

@@ -4,17 +4,18 @@ import ./filling { Filled }
 import ./geometry { Rect }
 import ./knots { Knot }
 import ./measure { Units }
-import ./planner { Saw }
+import ./planner
 import ./project { Board, Grain, Part, Project }
+import ./shown_sheet { ShownSheet }
 
 pub fn board(wood: Board, units: Units) -> Text {
   "{wood.material} {measure.show_size(wood.length, wood.width, units)}"
 }
 
-pub fn sheet_title(project: Project, sheet: Size, units: Units) -> Text {
-  shown = project.sheets[sheet]
-  state = if shown.is_cut() { " (cut)" } else { "" }
-  "Sheet {sheet + 1} of {project.sheets.size}{state}: {board(shown.board, units)}"
+pub fn sheet_title(shown: ShownSheet) -> Text {
+  sheet = shown.sheet()
+  state = if sheet.is_cut() { " (cut)" } else { "" }
+  "Sheet {shown.at + 1} of {shown.project.sheets.size}{state}: {board(sheet.board, shown.units)}"
 }
 
 pub fn part_size(part: Part, units: Units) -> Text {
@@ -27,9 +28,8 @@ pub table grain(rule: Grain) -> Str {
   :any    => "any grain"
 }
 
-pub fn knot(parts: Knot, project: Project) -> Text {
-  labels =
-    parts.sorted_by(outline => outline.part).map(outline => project.parts[outline.part].label)
+pub fn knot(parts: Knot, shown: ShownSheet) -> Text {
+  labels = parts.sorted_by(outline => outline.part).map(outline => shown.part(outline).label)
   names = "{labels[..labels.size - 1].join(", ")} and {labels[labels.size - 1]}"
   [first, second] = parts else return "{names} block every cut between them."
   if first.rect.clears(second.rect, 0) {
@@ -85,29 +85,29 @@ pub fn instruction(step: Step, units: Units) -> Text {
 }
 
 // Returns a line for each side of the blade.
-pub fn outcome(step: Step, project: Project, saw: Saw, units: Units) -> List<Text> {
-  beyond = if step.beyond is some(rest) { piece(rest, project, saw, units) } else { "only sawdust" }
-  ["At the fence: {piece(step.fenced, project, saw, units)}", "Beyond: {beyond}"]
+pub fn outcome(step: Step, shown: ShownSheet) -> List<Text> {
+  beyond = if step.beyond is some(rest) { piece(rest, shown) } else { "only sawdust" }
+  ["At the fence: {piece(step.fenced, shown)}", "Beyond: {beyond}"]
 }
 
-pub fn piece(wood: Piece, project: Project, saw: Saw, units: Units) -> Text {
-  size = rect_size(wood.rect, units)
-  match planner.fate(wood, saw) {
+pub fn piece(wood: Piece, shown: ShownSheet) -> Text {
+  size = rect_size(wood.rect, shown.units)
+  match shown.fate(wood) {
     :to_cut => {
-      labels = wood.parts.map(outline => project.parts[outline.part].label)
+      labels = wood.parts.map(outline => shown.part(outline).label)
       "piece {wood.number}, {size}, with {labels.join(" ")}"
     }
     :part(outline) => {
-      part = project.parts[outline.part]
-      "part {part.label} {part.design.name}, {part_size(part, units)}"
+      part = shown.part(outline)
+      "part {part.label} {part.design.name}, {part_size(part, shown.units)}"
     }
     :leftover => "leftover {wood.number}, {size}"
     :scrap => "scrap, {size}"
   }
 }
 
-pub fn areas(bench: Bench, saw: Saw, units: Units) -> Text {
-  total = planner.tally(bench, saw)
+pub fn areas(bench: Bench, shown: ShownSheet) -> Text {
+  (total, units) = (planner.tally(bench, shown.saw()), shown.units)
   terms = [
     ("uncut", total.to_cut),
     ("parts", total.parts),
