@@ -27,8 +27,8 @@ pub fn run(folder: Path) -> ui.Ending {
   claim never uses storage.save except [show, ShopFile.finish]
 
   // However the screen ends, what's unsaved is then saved.
-  claim after show(_, _) returned _ { ShopFile.finish called }
-  claim after show(_, _) failed _ { ShopFile.finish called }
+  claim after show(_, closed) returned _ { ShopFile.finish(_, closed.app.shop) called }
+  claim after show(_, closed) failed _ { ShopFile.finish(_, closed.app.shop) called }
 
   _lock = storage.claim_folder(folder) catch e {
     if e.reason is :busy {
@@ -74,6 +74,8 @@ fn show(folder: Path, edit window: Window) -> ui.Ending {
 
 // Work goes on after a failure, and the save is tried again.
 fn autosave(edit window: Window) {
+  claim before ShopFile.save_changes(_, shop) { shop == (old window).app.shop }
+
   if window.file.is_saved(window.app.shop) {
     window.app.save_problem.clear()
   } else if ui.every("save", save_delay) {
