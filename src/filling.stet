@@ -62,16 +62,8 @@ pub fn fill(edit shop: Shop) -> Filled {
 
   var filled = Filled {}
   queue = largest_first(shop.project)
-  for done, part in queue {
-    invariant moves_no_part(was.project, shop.project)
+  for part in queue {
     invariant blocks_no_sheet(was.project, shop.project)
-    invariant wastes_no_sheet(was.project, shop.project)
-    invariant every board: Board { in_stock(shop, board) == in_stock(was, board) }
-    invariant is_counted(filled, was, shop)
-    invariant every at in done..queue.size { shop.project.parts[queue[at]].spot is none }
-    invariant every at, listed in was.project.parts {
-      filled.placed.has(at) == (listed.spot is none and shop.project.parts[at].spot is not none)
-    }
 
     home = find_home(edit shop, part) else continue
     filled.placed.push(part)

@@ -79,6 +79,8 @@ pub fn first_gap(parts: [Outline], axis: Axis, kerf: Length) -> Position? {
   for done, part in sorted {
     invariant every i in 0..done { sorted[i].rect.span(axis).end <= reach }
     invariant first.rect.span(axis).end <= reach
+
+    // No gap has been passed over, so the one that's found is the first.
     invariant every at: Int {
       if divides(parts, axis, at, kerf) { reach <= at }
     }

@@ -206,7 +206,6 @@ proof fn knot_blocks_zone(
 
   // The others have no knot by themselves, so this one needs the newcomer.
   prove not is_knot_among(knot, others, kerf)
-  prove knot.has(tried)
   prove every part in rest { others.has(part) }
   prove are_distinct(rest) and rest.size > 0
   prove not divides(knot, :x, zone.right - kerf, kerf)

@@ -79,7 +79,6 @@ pub fn Project.place(edit self, part: Size, sheet: Size) -> Landing {
       ).has(outline)
     }
 
-    prove has_no_knot(@outlines(sheet), @saw.kerf)
     return :can_be_cut
   }
 
