@@ -204,8 +204,11 @@ proof fn knot_blocks_zone(
 
   rest = knot.filter(part => part != tried)
 
-  // The others have no knot by themselves, so this one needs the newcomer.
+  // The others have no knot by themselves.
   prove not is_knot_among(knot, others, kerf)
+
+  // So this one needs the newcomer.
+  prove knot.has(tried)
   prove every part in rest { others.has(part) }
   prove are_distinct(rest) and rest.size > 0
   prove not divides(knot, :x, zone.right - kerf, kerf)
